@@ -1,0 +1,3 @@
+# notecount
+
+Turns a banknote counter's saved serial exchange into deposit totals for each till bag.
