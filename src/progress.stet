@@ -1,0 +1,76 @@
+// Works out which of a reply's events are new, by comparing it with the reply before.
+
+import ./status { Status, blank, shown }
+
+// How a reply follows from the one before. Each number is a count of events that no reply showed.
+pub type Link =
+  | advanced(missing: Size)
+  | restarted(missing: Size)
+  // The count fell, and the list has filled up since, so nothing tells the two apart.
+  | restarted_or_wrapped(missing_if_restarted: Size, missing_if_wrapped: Size)
+  // The replies can't both be right about one run of events, so no event is known to be new.
+  | contradicted
+
+// The first `new_count` events of the reply are new.
+pub data Progress { link: Link, new_count: Int where 0 <= it <= shown }
+
+// The number of events that take the count from `last` to `now`, if the device doesn't restart.
+fn distance(last: Status, now: Status) -> Int {
+  ahead = Int(now.count) - Int(last.count)
+  if ahead >= 0 { ahead } else { ahead + 255 }
+}
+
+// Whether the events that both replies should show are the same in each.
+fn agree(last: Status, now: Status) -> Bool {
+  shift = distance(last, now)
+  every i in 0..shown { i < shift or now.events[i] == last.events[i - shift] }
+}
+
+// Whether the list is blank beyond the count, as it is soon after a restart.
+fn looks_restarted(now: Status) -> Bool {
+  now.count < shown and every i in 0..shown { i < now.count or now.events[i] == blank }
+}
+
+fn beyond_shown(events: Int) -> Size {
+  require events <= 255
+
+  if events > shown { events - shown } else { 0 }
+}
+
+fn since_restart(now: Status) -> Progress {
+  Progress { link: :restarted(beyond_shown(now.count)), new_count: min(Int(now.count), shown) }
+}
+
+pub fn between(last: Status, now: Status) -> Progress {
+  if now.count == 0 {
+    if last.count > 0 { return since_restart(now) }
+    return Progress { link: :advanced(0), new_count: 0 }
+  }
+
+  has_fallen = now.count < last.count
+  is_agreed = agree(last, now)
+
+  // This comes first, so that a restart which could pass for a wraparound is still a restart.
+  if looks_restarted(now) and (has_fallen or not is_agreed) { return since_restart(now) }
+  if not is_agreed { return Progress { link: :contradicted, new_count: 0 } }
+
+  advance = distance(last, now)
+  link: Link = if has_fallen and now.count >= shown {
+    :restarted_or_wrapped(beyond_shown(now.count), beyond_shown(advance))
+  } else {
+    :advanced(beyond_shown(advance))
+  }
+
+  Progress { link, new_count: min(advance, shown) }
+}
+
+// For the first reply after the device agreed to a reset. `last` is the reply before that, if any.
+pub fn after_reset(last: Status?, now: Status) -> Progress {
+  // A full list that carries on from the last one suggests that the reset hasn't happened yet.
+  carries_on = last is some(before) and distance(before, now) < shown and agree(before, now)
+  if carries_on and now.count > 0 and not looks_restarted(now) {
+    return Progress { link: :contradicted, new_count: 0 }
+  }
+
+  since_restart(now)
+}

@@ -1,0 +1,60 @@
+import ./status { Event }
+
+// A reply whose events are notes stacked from these channels, newest first.
+fn reply(count: u8, channels: [u8]) -> Status {
+  var events = [blank; shown]
+  for i, channel in channels { events[i] = Event { channel, code: 0 } }
+  Status { count, events }
+}
+
+fn full(count: u8) -> Status { reply(count, [5, 4, 3, 2, 1]) }
+
+fn step(link: Link, new_count: Int) -> Progress { Progress { link, new_count } }
+
+test "a repeated reply has nothing new" {
+  same = each(reply(0, []), reply(2, [2, 1]), full(2), full(255))
+  expect between(same, same) == step(:advanced(0), 0)
+}
+
+test "the count says how many events are new, even if they all look alike" {
+  expect between(reply(0, []), reply(2, [2, 1])) == step(:advanced(0), 2)
+  expect between(full(9), reply(11, [7, 6, 5, 4, 3])) == step(:advanced(0), 2)
+  expect between(reply(9, [1; 5]), reply(12, [1; 5])) == step(:advanced(0), 3)
+}
+
+test "the count wraps from 255 to 1" {
+  expect between(full(255), reply(1, [6, 5, 4, 3, 2])) == step(:advanced(0), 1)
+  expect between(full(253), reply(2, [9, 8, 7, 6, 5])) == step(:advanced(0), 4)
+}
+
+test "events beyond the five shown are missing" {
+  expect between(full(10), full(15)) == step(:advanced(0), 5)
+  expect between(full(10), full(16)) == step(:advanced(1), 5)
+  expect between(reply(0, []), full(255)) == step(:advanced(250), 5)
+  expect between(full(250), full(3)) == step(:advanced(3), 5)
+}
+
+test "a restart is found, whether or not a poll saw the count at 0" {
+  expect between(full(each(1, 200, 255)), reply(0, [])) == step(:restarted(0), 0)
+  expect between(full(each(1, 2, 200, 255)), reply(2, [7, 6])) == step(:restarted(0), 2)
+  expect between(reply(255, []), reply(1, [7])) == step(:restarted(0), 1)
+}
+
+test "a fall to a full list may be a restart or a wraparound" {
+  expect between(full(200), full(7)) == step(:restarted_or_wrapped(2, 57), 5)
+  expect between(full(255), full(5)) == step(:restarted_or_wrapped(0, 0), 5)
+}
+
+test "nothing is new in a reply that contradicts the last" {
+  expect between(full(40), reply(each(40, 41, 44), [9; 5])) == step(:contradicted, 0)
+}
+
+test "after a reset, the count starts from 0" {
+  expect after_reset(none, reply(2, [2, 1])) == step(:restarted(0), 2)
+  expect after_reset(reply(1, [1]), reply(1, [1])) == step(:restarted(0), 1)
+  expect after_reset(full(250), full(8)) == step(:restarted(3), 5)
+}
+
+test "a reset doesn't make an old reply new" {
+  expect after_reset(full(40), full(40)) == step(:contradicted, 0)
+}
