@@ -1,6 +1,8 @@
 // Works out which of a reply's events are new, by comparing it with the reply before.
 
-import ./status { Status, blank, shown }
+part progress_proofs
+
+import ./status { Event, Status, blank, shown }
 
 // How a reply follows from the one before. Each number is a count of events that no reply showed.
 pub type Link =

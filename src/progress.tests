@@ -1,5 +1,3 @@
-import ./status { Event }
-
 // A reply whose events are notes stacked from these channels, newest first.
 fn reply(count: u8, channels: [u8]) -> Status {
   var events = [blank; shown]

@@ -1,0 +1,73 @@
+// Proves what `between` and `after_reset` say about a working device. The device is described by
+// its history: all of its events since it last restarted, oldest first.
+
+part of progress
+
+// Whether this is how a device answers after the first `size` events of its history.
+pub spec fn shows(reply: Status, history: [Event], size: Int) -> Bool {
+  0 <= size <= history.size
+    and reply.count == (if size == 0 { 0 } else { (size - 1) % 255 + 1 })
+    and every i in 0..5 {
+      reply.events[i]
+        == (if i < size { history[size - 1 - i] } else { Event { channel: 0, code: 0 } })
+    }
+}
+
+// However long the wait between two polls, an event that the first one covered is never new again.
+pub proof fn nothing_is_new_twice(history: [Event], seen: Int, last: Status, now: Status) {
+  require shows(last, history, seen), shows(now, history, history.size)
+  claim between(last, now).new_count <= history.size - seen
+}
+
+// Short of a whole turn of the count, each event since the last poll is either new or counted as
+// missing. The exception is a count that wraps to a list which a restart could have left.
+pub proof fn nothing_is_lost(history: [Event], seen: Int, last: Status, now: Status) {
+  require shows(last, history, seen), shows(now, history, history.size)
+  require history.size - seen < 255
+
+  spec happened = history.size - seen
+  spec progress = between(last, now)
+  claim match progress.link {
+    :advanced(missing) | :restarted_or_wrapped(_, missing) =>
+      progress.new_count == min(happened, 5) and missing == happened - progress.new_count
+    :restarted(_) => now.count < last.count
+      and now.count < 5
+      and every i in Int(now.count)..5 { now.events[i] == Event { channel: 0, code: 0 } }
+    :contradicted => false
+  }
+}
+
+// If a restart made the count fall, that's never taken for a plain wraparound, whatever came
+// before.
+pub proof fn restart_is_no_wraparound(history: [Event], last: Status, now: Status) {
+  require shows(now, history, history.size), history.size <= 255, now.count < last.count
+
+  spec progress = between(last, now)
+  claim match progress.link {
+    :restarted(missing) | :restarted_or_wrapped(missing, _) =>
+      progress.new_count == min(history.size, 5) and missing == history.size - progress.new_count
+    :contradicted => progress.new_count == 0
+    :advanced(_) => false
+  }
+
+  claim if history.size < 5 { progress.link is :restarted(_) }
+}
+
+// After any restart, the blanks in the list are never taken for events.
+pub proof fn restart_invents_nothing(history: [Event], last: Status, now: Status) {
+  require shows(now, history, history.size)
+  claim between(last, now).new_count <= history.size
+}
+
+// After a reset, each event is new or counted as missing, or else none is trusted.
+pub proof fn reset_counts_from_zero(history: [Event], last: Status?, now: Status) {
+  require shows(now, history, history.size), history.size <= 255
+
+  spec progress = after_reset(last, now)
+  claim match progress.link {
+    :restarted(missing) =>
+      progress.new_count == min(history.size, 5) and missing == history.size - progress.new_count
+    :contradicted => progress.new_count == 0 and history.size >= 5
+    :advanced(_) | :restarted_or_wrapped(_, _) => false
+  }
+}
