@@ -1,0 +1,54 @@
+import ./wire { frame_line, reply, request, status_reply }
+
+// What the last of these lines tells us.
+fn last_entry(lines: [Text], checksum: Checksum = :sum) -> Entry {
+  var reader = Reader.new(40, checksum), entry = Entry.nothing
+  for line in lines { entry = reader.read(line) }
+  entry
+}
+
+fn poll() -> Text { request(159, []) }
+
+fn idle() -> Text { status_reply(0, []) }
+
+test "reads bags, comments and blank lines" {
+  expect last_entry([" bag  Till 3 "]) == :bag("Till 3")
+  expect last_entry([each("", "  ", "# bag 3")]) == :nothing
+  expect last_entry([each("bga 3", "baggage", "28 00 01 9F 38")]) fails BadLine.unknown
+  expect last_entry(["bag "]) fails BadLine.unnamed_bag
+}
+
+test "a reply means what its request asked" {
+  expect last_entry([poll()]) == :poll
+  expect last_entry([poll(), status_reply(3, [])]) is :status(Status { count: 3, .. })
+  expect last_entry([request(1, [])]) == :reset_requested
+  expect last_entry([request(1, []), reply([])]) == :reset_confirmed
+  expect last_entry([request(157, [3]), reply("US0020A")])
+    == :bill_id(3, BillId { country: ['U', 'S'], units: 20 })
+  expect last_entry([request(156, "US"), reply([100, 0, 2])])
+    == :scale(['U', 'S'], Scale { factor: 100, places: 2 })
+  expect last_entry(["> 28 00 46 01 3F", "< 01 00 30 00 37"], :crc) == :reset_confirmed
+}
+
+test "other requests, unused channels and refusals tell us nothing" {
+  expect last_entry([request(244, []), reply("NoteCount11")]) == :nothing
+  expect last_entry([request(157, [9]), reply(".......")]) == :nothing
+  expect last_entry([request(157, [0]), reply("US0020A")]) == :nothing
+  expect last_entry([request(1, []), frame_line("<", 1, 40, each(5, 6), [])]) == :nothing
+}
+
+test "echoes and other devices are passed over" {
+  expect last_entry([poll(), frame_line("<", 40, 1, 159, []), idle()]) is :status(_)
+  expect last_entry([poll(), frame_line("<", 1, 41, 0, [0; 11])]) == :nothing
+  expect last_entry([poll(), frame_line(">", 41, 1, 159, []), idle()]) == :nothing
+}
+
+test "a reply is used only if it's whole and its request is known" {
+  unpaired = Entry.unusable("it follows no readable request")
+  expect last_entry([idle()]) == unpaired
+  expect last_entry([poll(), idle(), idle()]) == unpaired
+  expect last_entry([request(157, [1]), "> 28 01 01", reply("US0020A")]) == unpaired
+  expect last_entry([poll(), "< 01 0B 2"]) == :unusable("it isn't a row of hex bytes")
+  expect last_entry([poll(), reply([1, 1, 0])]) == :unusable("it isn't a list of five events")
+  expect last_entry([request(1, []), idle()]) == :unusable("it doesn't fit a reset")
+}
