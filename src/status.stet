@@ -31,3 +31,59 @@ pub fn decode(payload: [u8]) -> Status? {
 
   Status { count: payload[0], events }
 }
+
+pub type Meaning =
+  | held(Channel)
+  | stacked(Channel)
+  | returned
+  | rejected
+  | notice(Notice)
+  | routine
+  | unknown
+
+// How a line of the report is labeled. All but a remark ask the clerk to check the bag.
+pub type Label = jam | fault | uncertain | remark
+
+pub table Notice    | label: Label | message: Str {
+  transport_jam     | :jam         | "a note jammed in the transport"
+  stacker_note_jam  | :jam         | "a note jammed in the stacker"
+  stacker_jam       | :jam         | "the stacker jammed"
+  pulled_back       | :fault       | "a note was pulled backwards"
+  tampering         | :fault       | "the device detected tampering"
+  stacker_fault     | :fault       | "the stacker is faulty"
+  anti_string_fault | :fault       | "the anti-string mechanism is faulty"
+  unknown_note      | :uncertain   | "a note of unknown value was stacked, and isn't credited"
+  stacker_removed   | :remark      | "the stacker was removed"
+  stacker_inserted  | :remark      | "the stacker was inserted"
+  stacker_full      | :remark      | "the stacker is full"
+  barcode           | :remark      | "the device saw a barcode"
+}
+
+// ccTalk's event codes for channel 0.
+table meaning_of_code(code: u8) -> Meaning {
+  0 or 10       => :routine
+  1             => :returned
+  2..=5         => :rejected
+  6 or 16       => :notice(:transport_jam)
+  7             => :notice(:stacker_note_jam)
+  8             => :notice(:pulled_back)
+  9 or 17 or 18 => :notice(:tampering)
+  11            => :notice(:stacker_removed)
+  12            => :notice(:stacker_inserted)
+  13            => :notice(:stacker_fault)
+  14            => :notice(:stacker_full)
+  15            => :notice(:stacker_jam)
+  19            => :notice(:anti_string_fault)
+  20            => :notice(:barcode)
+  21            => :notice(:unknown_note)
+  else          => :unknown
+}
+
+pub fn Event.meaning(self) -> Meaning {
+  channel = Channel.of(@channel) else return meaning_of_code(@code)
+  match @code {
+    0 => :stacked(channel)
+    1 => :held(channel)
+    else => :unknown
+  }
+}

@@ -1,0 +1,95 @@
+// Follows each note from being held to being stacked or returned, and keeps each bag's record.
+
+import ./status { Channel, Event, Notice }
+
+// A run of the log's lines.
+pub data Stretch { first: Int, last: Int }
+
+// Something that the report lists under a bag.
+pub type Finding = notice(Notice) | unknown_event(Event) | lost_note(Channel) | still_held(Channel)
+
+pub data Bag {
+  name: Text?,  // The first has none, and takes whatever comes before the first bag line.
+  line: Int,
+  returned: Size = 0,
+  rejected: Size = 0,
+  findings: List<(Stretch, Finding)> = [],
+}
+
+// One stacked note. `bag` is a position in the list of bags.
+pub data Credit { bag: Size, channel: Channel }
+
+type HeldNote { bag: Size, channel: Channel, line: Int }
+
+pub type Bags {
+  pub readonly all: List<Bag> where it.size > 0,
+  pub readonly credits: List<Credit> = [],
+  held: HeldNote? = none,  // The device holds one note at a time.
+}
+
+pub fn Bags.new() -> Bags { Bags { all: [Bag { name: none, line: 0 }] } }
+
+pub fn Bags.current(self) -> Size { @all.size - 1 }
+
+pub fn Bags.open(edit self, name: Str, line: Int) { @all.push(Bag { name, line }) }
+
+pub fn Bags.list(edit self, bag: Size, stretch: Stretch, finding: Finding) {
+  @all[bag].findings.push((stretch, finding))
+}
+
+pub fn Bags.list_here(edit self, line: Int, finding: Finding) {
+  @list(@current(), Stretch { first: line, last: line }, finding)
+}
+
+// Call this when the log can no longer show what became of a held note.
+pub fn Bags.lose_track(edit self, line: Int) {
+  note = @held.take() else return
+  @list(note.bag, Stretch { first: note.line, last: line }, :lost_note(note.channel))
+}
+
+// Ends the hold, if there is one, and returns the bag of the note that's leaving. A note belongs to
+// the bag that was open when it was fed in.
+fn Bags.release(edit self) -> Size { @held.take()?.bag else @current() }
+
+// Takes a new event, which the reply on this line showed.
+pub fn Bags.apply(edit self, event: Event, line: Int) {
+  // An event earns one credit if it says that a note was stacked, and otherwise none.
+  claim if event.channel > 0 and event.code == 0 {
+    @credits.size == (old @credits).size + 1
+      and @credits[..@credits.size - 1] == old @credits
+      and @credits[@credits.size - 1].channel == event.channel
+  } else {
+    @credits == old @credits
+  }
+
+  match event.meaning() {
+    :held(channel) => {
+      @lose_track(line)
+      @held = HeldNote { bag: @current(), channel, line }
+    }
+    :stacked(channel) => {
+      if @held is some(note) and note.channel != channel { @lose_track(line) }
+      bag = @release()
+      @credits.push(Credit { bag, channel })
+    }
+    :returned => {
+      bag = @release()
+      @all[bag].returned += 1
+    }
+    :rejected => {
+      bag = @current()
+      @all[bag].rejected += 1
+    }
+    :notice(notice) => {
+      if notice is :unknown_note { @lose_track(line) }
+      @list_here(line, :notice(notice))
+    }
+    :unknown => @list_here(line, :unknown_event(event))
+    :routine => {}
+  }
+}
+
+pub fn Bags.finish(edit self, line: Int) {
+  note = @held.take() else return
+  @list(note.bag, Stretch { first: note.line, last: line }, :still_held(note.channel))
+}
