@@ -6,7 +6,22 @@ import ./status { Channel, Event, Notice }
 pub data Stretch { first: Int, last: Int }
 
 // Something that the report lists under a bag.
-pub type Finding = notice(Notice) | unknown_event(Event) | lost_note(Channel) | still_held(Channel)
+pub type Finding =
+  | notice(Notice)
+  | unknown_event(Event)
+  | lost_note(Channel)
+  | still_held(Channel)
+  | missing(events: Size)
+  | restart
+  | restart_or_wrap(missing_if_restarted: Size, missing_if_wrapped: Size)
+  | unconfirmed_reset
+  // These three give the stacked notes that a reply showed, and that weren't credited.
+  | contradiction(List<Channel>)
+  | before_first_bag(List<Channel>)
+  | before_first_reply(List<Channel>)
+  | unclear_bag
+  | unclear_end
+  | unusable_frame(reason: Text)
 
 pub data Bag {
   name: Text?,  // The first has none, and takes whatever comes before the first bag line.
@@ -52,7 +67,7 @@ pub fn Bags.lose_track(edit self, line: Int) {
 fn Bags.release(edit self) -> Size { @held.take()?.bag else @current() }
 
 // Takes a new event, which the reply on this line showed.
-pub fn Bags.apply(edit self, event: Event, line: Int) {
+fn Bags.apply(edit self, event: Event, line: Int) {
   // An event earns one credit if it says that a note was stacked, and otherwise none.
   claim if event.channel > 0 and event.code == 0 {
     @credits.size == (old @credits).size + 1
@@ -87,6 +102,11 @@ pub fn Bags.apply(edit self, event: Event, line: Int) {
     :unknown => @list_here(line, :unknown_event(event))
     :routine => {}
   }
+}
+
+// Takes the new events of a reply, newest first as the reply lists them.
+pub fn Bags.apply_all(edit self, events: [Event], line: Int) {
+  for event in reverse events { @apply(event, line) }
 }
 
 pub fn Bags.finish(edit self, line: Int) {

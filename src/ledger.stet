@@ -1,0 +1,141 @@
+// Takes a log's entries in order, passes each new event on to the bags, and lists the stretches
+// where the log doesn't show what happened.
+
+import ./bags { Bags, Finding, Stretch }
+import ./channels { Channels }
+import ./exchange { Entry }
+import ./progress { Progress }
+import ./status { Channel, Status }
+
+// The last point at which the device's events were all accounted for. `bag` is the earliest bag
+// that a later event could belong to.
+type Checkpoint { line: Int, bag: Size }
+
+pub type Ledger {
+  pub readonly bags: Bags,
+  pub readonly channels: Channels,
+  pub readonly last_reply: Status? = none,
+  checkpoint: Checkpoint = Checkpoint { line: 1, bag: 0 },
+
+  // These say what has happened since the last reply.
+  was_reset: Bool = false,
+  is_reset_unconfirmed: Bool = false,
+
+  // Whether the open bag may have events that no reply has shown yet.
+  is_behind: Bool = false,
+}
+
+pub fn Ledger.new() -> Ledger { Ledger { bags: Bags.new(), channels: Channels.new() } }
+
+// Lists a finding under every bag that it could affect. Its stretch runs from the checkpoint.
+fn Ledger.list_since_checkpoint(edit self, line: Int, finding: Finding) {
+  stretch = Stretch { first: @checkpoint.line, last: line }
+  for bag in @checkpoint.bag..=@bags.current() { @bags.list(bag, stretch, finding) }
+}
+
+// The same, for a stretch in which a held note may have left unseen.
+fn Ledger.list_gap(edit self, line: Int, finding: Finding) {
+  @list_since_checkpoint(line, finding)
+  @bags.lose_track(line)
+}
+
+fn Ledger.catch_up(edit self, line: Int) {
+  @checkpoint = Checkpoint { line, bag: @bags.current() }
+  @is_behind = false
+  @is_reset_unconfirmed = false
+}
+
+// The channels of the notes that a reply shows as stacked, oldest first.
+fn stacked_in(reply: Status) -> List<Channel> {
+  reply.events.reversed().filter_map(event => {
+    if event.meaning() is :stacked(channel) { channel } else { none }
+  })
+}
+
+// Returns none if there's nothing to compare the reply with.
+fn Ledger.progress_to(self, reply: Status) -> Progress? {
+  if @was_reset { return progress.after_reset(@last_reply, reply) }
+  progress.between(try @last_reply, reply)
+}
+
+fn Ledger.list_doubts(edit self, reply: Status, progress: Progress, line: Int) {
+  match progress.link {
+    :advanced(missing) => {
+      if @is_reset_unconfirmed { @list_since_checkpoint(line, :unconfirmed_reset) }
+      if missing > 0 { @list_gap(line, :missing(missing)) }
+    }
+    :restarted(missing) => {
+      if not @was_reset { @list_gap(line, :restart) }
+      if missing > 0 { @list_gap(line, :missing(missing)) }
+    }
+    :restarted_or_wrapped(fewer, more) => @list_gap(line, :restart_or_wrap(fewer, more))
+    :contradicted => @list_gap(line, :contradiction(stacked_in(reply)))
+  }
+
+  spans_bags = @checkpoint.bag < @bags.current()
+  if spans_bags and reply.events[..progress.new_count].any(event => event.channel > 0) {
+    @list_since_checkpoint(line, :unclear_bag)
+  }
+}
+
+// The events in the log's first reply may have been counted in an earlier log.
+fn Ledger.list_earlier_events(edit self, reply: Status, line: Int) {
+  if reply.count == 0 { return }
+  notes = stacked_in(reply)
+  is_in_bag = @bags.current() > 0
+  finding: Finding = if is_in_bag { :before_first_reply(notes) } else { :before_first_bag(notes) }
+  @list_since_checkpoint(line, finding)
+}
+
+fn Ledger.add_reply(edit self, reply: Status, line: Int) {
+  if @progress_to(reply) is some(progress) {
+    @list_doubts(reply, progress, line)
+    @bags.apply_all(reply.events[..progress.new_count], line)
+  } else {
+    @list_earlier_events(reply, line)
+  }
+
+  @last_reply = reply
+  @was_reset = false
+  @catch_up(line)
+}
+
+fn Ledger.add_reset(edit self, line: Int) {
+  // A reset at the start of the log can't have erased anything that the log is about.
+  is_at_start = @last_reply is none and not @was_reset and @checkpoint.bag == @bags.current()
+  if not is_at_start { @list_gap(line, :restart) }
+  @was_reset = true
+  @catch_up(line)
+}
+
+fn Ledger.open_bag(edit self, name: Str, line: Int) {
+  @bags.open(name, line)
+  if not @is_behind { @checkpoint.bag = @bags.current() }
+  @is_behind = true
+}
+
+pub fn Ledger.add(edit self, entry: Entry, line: Int) {
+  match entry {
+    :bag(name) => @open_bag(name, line)
+    :poll => @is_behind = true
+    :status(reply) => @add_reply(reply, line)
+    :reset_requested => {
+      @is_reset_unconfirmed = true
+      @is_behind = true
+    }
+    :reset_confirmed => @add_reset(line)
+    :bill_id(channel, id) => @channels.learn_id(channel, id)
+    :scale(country, scale) => @channels.learn_scale(country, scale)
+    :unusable(reason) => {
+      @bags.list_here(line, :unusable_frame(reason))
+      @is_behind = true
+    }
+    :nothing => {}
+  }
+}
+
+// Call this after the log's last line.
+pub fn Ledger.finish(edit self, line: Int) {
+  if @is_behind { @list_since_checkpoint(line, :unclear_end) }
+  @bags.finish(line)
+}

@@ -1,0 +1,113 @@
+import ./status { Event, blank, shown }
+
+const held = Event { channel: 3, code: 1 }
+const stacked = Event { channel: 3, code: 0 }
+const other = Event { channel: 4, code: 0 }
+
+fn reply(count: u8, newest_first: [Event] = []) -> Entry {
+  var events = [blank; shown]
+  for i, event in newest_first { events[i] = event }
+  :status(Status { count, events })
+}
+
+// Each entry is on a line of its own.
+fn ledger_of(entries: [Entry]) -> Ledger {
+  var ledger = Ledger.new()
+  for i, entry in entries { ledger.add(entry, i + 1) }
+  ledger.finish(entries.size)
+  ledger
+}
+
+// The bag of each credited note.
+fn Ledger.credited(self) -> List<Size> { @bags.credits.map(credit => credit.bag) }
+
+// Each finding, after its bag and its first and last lines.
+fn Ledger.listed(self) -> List<(Int, Int, Int, Finding)> {
+  var rows = List<(Int, Int, Int, Finding)>()
+  for i, bag in @bags.all {
+    for (stretch, finding) in bag.findings { rows.push((i, stretch.first, stretch.last, finding)) }
+  }
+
+  rows
+}
+
+test "a note is credited once, however often it's shown" {
+  one = reply(2, [stacked, held])
+  ledger =
+    ledger_of([reply(0), :bag("a"), one, one, :bag("b"), one, reply(3, [other, stacked, held])])
+  expect ledger.credited() == [1, 2]
+  expect ledger.listed().is_empty()
+}
+
+test "the events in the log's first reply aren't credited" {
+  first = reply(3, [other, stacked, held])
+  expect ledger_of([first, first]).credited().is_empty()
+  expect ledger_of([first]).listed() == [(0, 1, 1, :before_first_bag([3, 4]))]
+  expect ledger_of([:bag("a"), first]).listed() == [(1, 1, 2, :before_first_reply([3, 4]))]
+}
+
+test "after a reset at the start, the first reply's events are new" {
+  ledger = ledger_of([:reset_requested, :reset_confirmed, :bag("a"), reply(1, [stacked])])
+  expect ledger.credited() == [1]
+  expect ledger.listed().is_empty()
+}
+
+test "missing events are counted, and only the shown ones are credited" {
+  ledger = ledger_of([reply(0), reply(1, [held]), reply(9, [other; 5])])
+  expect ledger.credited().size == 5
+  expect ledger.listed() == [(0, 2, 3, :missing(3)), (0, 2, 3, :lost_note(3))]
+}
+
+test "a restart is listed once, and ends a hold" {
+  restart = each(reply(0), Entry.reset_confirmed)
+  ledger = ledger_of([reply(0), reply(1, [held]), restart, reply(1, [other])])
+  expect ledger.credited() == [0]
+  expect ledger.listed() == [(0, 2, 3, :restart), (0, 2, 3, :lost_note(3))]
+}
+
+test "events can be missing after a reset" {
+  expect ledger_of([:reset_confirmed, reply(7, [other; 5])]).listed() == [(0, 1, 2, :missing(2))]
+}
+
+test "a second reset is listed, even if no poll was answered" {
+  expect ledger_of([:reset_confirmed, :reset_confirmed]).listed() == [(0, 1, 2, :restart)]
+}
+
+test "a reset with no answer is listed, unless the next reply shows that it happened" {
+  one = reply(1, [stacked])
+  expect ledger_of([reply(0), one, :reset_requested, one, one]).listed()
+    == [(0, 2, 4, :unconfirmed_reset)]
+  expect ledger_of([reply(0), one, :reset_requested, reply(0)]).listed() == [(0, 2, 4, :restart)]
+}
+
+test "a fall that may be a restart credits the shown notes, and gives both counts" {
+  ledger = ledger_of([reply(200, [other; 5]), reply(7, [stacked; 5])])
+  expect ledger.credited().size == 5
+  expect ledger.listed()[1..] == [(0, 1, 2, :restart_or_wrap(2, 57))]
+}
+
+test "a contradictory reply earns no credit, and counting goes on from it" {
+  ledger = ledger_of([reply(9, [held; 5]), reply(9, [other; 5]), reply(10, [other; 5])])
+  expect ledger.credited().size == 1
+  expect ledger.listed()[1..] == [(0, 1, 2, :contradiction([4, 4, 4, 4, 4]))]
+}
+
+test "if a bag's last poll goes unanswered, the next notes put both bags in doubt" {
+  start = [reply(0), :bag("a"), reply(0), :poll, :bag("b")]
+  ledger = ledger_of(start[..] + [reply(1, [stacked])])
+  expect ledger.credited() == [2]
+  expect ledger.listed() == [(1, 3, 6, :unclear_bag), (2, 3, 6, :unclear_bag)]
+  expect ledger_of(start[..] + [reply(0), reply(1, [stacked])]).listed().is_empty()
+}
+
+test "a gap doesn't touch a bag whose last poll was answered" {
+  ledger = ledger_of([reply(0), :bag("a"), reply(0), :bag("b"), reply(6, [other; 5])])
+  expect ledger.listed() == [(2, 3, 5, :missing(1))]
+}
+
+test "a log that ends without a good reply is in doubt" {
+  expect ledger_of([reply(0), :poll]).listed() == [(0, 1, 2, :unclear_end)]
+  expect ledger_of([reply(0), :bag("a")]).listed() == [(1, 1, 2, :unclear_end)]
+  expect ledger_of([reply(0), :unusable("cut")]).listed()
+    == [(0, 2, 2, :unusable_frame("cut")), (0, 1, 2, :unclear_end)]
+}
