@@ -1,0 +1,114 @@
+import ./channels { BillId, Scale }
+import ./exchange { Entry }
+import ./status { Event, Status, blank, shown }
+
+const us: Country = ['U', 'S']
+
+fn reply(count: u8, newest_first: [(u8, u8)] = []) -> Entry {
+  var events = [blank; shown]
+  for i, (channel, code) in newest_first { events[i] = Event { channel, code } }
+  :status(Status { count, events })
+}
+
+// Channel 1 is US 20, which the log says only at its end.
+fn report_of(entries: [Entry]) -> Report {
+  var ledger = Ledger.new()
+  for i, entry in entries { ledger.add(entry, i + 1) }
+  ledger.add(:bill_id(1, BillId { country: us, units: 20 }), entries.size)
+  ledger.add(:scale(us, Scale { factor: 100, places: 2 }), entries.size)
+  ledger.finish(entries.size)
+  write(ledger)
+}
+
+expect money(us, 5) == "US 0.05"
+expect money(us, 1_234_567_890_123_456_789_012) == "US 12,345,678,901,234,567,890.12"
+
+test "gives each bag's total, and the whole log's" {
+  report = report_of([
+    reply(0),
+    :bag("a"),
+    reply(3, [(1, 0), (0, 1), (1, 0)]),
+    :bag("b"),
+    reply(3, [(1, 0), (0, 1), (1, 0)]),
+  ])
+  expect not report.needs_check
+  expect report.text == """
+    Bag a (line 2): ok
+      US 20.00  x 2  US 40.00
+      Total     x 2  US 40.00
+      1 returned, 0 rejected
+
+    Bag b (line 4): ok
+      No notes credited
+
+    Whole log: ok
+      US 20.00  x 2  US 40.00
+      Total     x 2  US 40.00
+
+    """
+}
+
+test "a note with no known value is in no total, and calls for a check" {
+  report = report_of([reply(0), reply(1, [(2, 0)])])
+  expect report.needs_check
+  expect report.text.lines()[..2] == [
+    "Outside any bag: CHECK",
+    "  In no total: 1 stacked note of channel 2, as the device never said what this channel is",
+  ]
+}
+
+test "a bag's name can't control the terminal" {
+  expect report_of([:bag("a\u{1b}[2J"), reply(0)]).text.starts_with("Bag a\u{fffd}[2J (line 1)")
+}
+
+// Expects the report to have this line, and to ask for a check unless it's a remark.
+fn expect_listed(entries: [Entry], line: Str) {
+  report = report_of(entries)
+  expect report.text.contains("\n  {line}\n")
+  expect report.needs_check == not line.starts_with("remark")
+}
+
+test "words each finding" {
+  start = reply(0)
+  full = reply(200, [(1, 0); 5])
+  expect_listed([start, reply(1, [(0, 15)])], "jam  line 2  the stacker jammed")
+  expect_listed([start, reply(1, [(0, 9)])], "fault  line 2  the device detected tampering")
+  expect_listed([start, reply(1, [(0, 14)])], "remark  line 2  the stacker is full")
+  expect_listed([start, reply(1, [(0, 99)])], "uncertain  line 2  unknown event 0, 99")
+  expect_listed([start, reply(1, [(1, 1)])], "uncertain  line 2  a note is still held (US 20.00)")
+  expect_listed(
+    [start, reply(2, [(1, 0), (2, 1)])],
+    "uncertain  line 2  lost track of a held note (channel 2)",
+  )
+  expect_listed([start, full], "uncertain  lines 1-2  195 events missing, value unknown")
+  expect_listed(
+    [start, :reset_confirmed],
+    "uncertain  lines 1-2  the device restarted, which erases any events not yet polled",
+  )
+  expect_listed(
+    [start, :reset_requested, start],
+    "uncertain  lines 1-3  a reset went unanswered, so the device may have restarted",
+  )
+  expect_listed(
+    [full, reply(6, [(1, 0); 5])],
+    "uncertain  lines 1-2  the device restarted, with 1 event missing since, or its count wrapped, with 56 missing",
+  )
+  expect_listed(
+    [full, reply(200, [(1, 0)])],
+    "uncertain  lines 1-2  a reply contradicts the one before; stacked but not credited: US 20.00",
+  )
+  expect_listed([reply(1, [(0, 10)])], "remark  line 1  the first reply shows earlier events")
+  expect_listed(
+    [:bag("a"), reply(2, [(2, 0), (1, 0)])],
+    "uncertain  lines 1-2  the first reply shows earlier events; stacked but not credited: US 20.00, channel 2",
+  )
+  expect_listed(
+    [start, :poll, :bag("a"), reply(1, [(1, 0)])],
+    "uncertain  lines 1-4  the bag changed without a good reply, so notes may be in the wrong bag",
+  )
+  expect_listed(
+    [start, :poll],
+    "uncertain  lines 1-2  the log ends without a good reply, so events may be missing",
+  )
+  expect_listed([:unusable("it's cut"), start], "remark  line 1  a frame was skipped: it's cut")
+}
