@@ -1,0 +1,71 @@
+// These tests run the real main on a simulated machine.
+import server/scenarios { CommandResult, run_command }
+import ./wire { frame_line, reply, request, status_reply }
+
+const morning: [u8] = embed "../examples/morning.log"
+const morning_report: [u8] = embed "../examples/morning.txt"
+
+fn with_tool(scene: fn()) {
+  files: [(Str, [u8])] = [("morning.log", morning)]
+  scenarios.run(main, autostart: false, files: files, scene)
+}
+
+fn refusal(message: Str) -> CommandResult {
+  CommandResult { exit_code: 2, stderr: "notecount: {message}\n" }
+}
+
+const empty_bag = "Bag a (line 1): ok\n  No notes credited\n\nWhole log: ok\n  No notes credited\n"
+
+test "the example gives its report, from a file or from standard input" with scenarios {
+  with_tool(() => {
+    expected = CommandResult { exit_code: 1, stdout: morning_report.utf8_lossy() }
+    expect run_command("morning.log") == expected
+    expect run_command("-", input: morning.replace("\n", "\r\n")) == expected
+  })
+}
+
+test "a log with nothing to check exits with 0" with scenarios {
+  log = [
+    request(157, [1]),
+    reply("EU0050A"),
+    request(156, "EU"),
+    reply([100, 0, 2]),
+    request(159, []),
+    status_reply(0, []),
+    "bag a",
+    request(159, []),
+    status_reply(1, [(1, 0)]),
+  ].join("\n")
+  total = "  EU 50.00  x 1  EU 50.00\n  Total     x 1  EU 50.00\n"
+  with_tool(() => {
+    expect run_command("-", input: log)
+      == CommandResult { stdout: "Bag a (line 7): ok\n{total}\nWhole log: ok\n{total}" }
+  })
+}
+
+test "--address picks the device" with scenarios {
+  log = "bag a\n{frame_line(">", 41, 1, 159, [])}\n{frame_line("<", 1, 41, 0, [0; 11])}"
+  with_tool(() => {
+    expect run_command("--address 41 -", input: log) == CommandResult { stdout: empty_bag }
+    expect run_command("-", input: log)
+      == refusal("no poll of address 40 has a good reply; check --address and --crc")
+  })
+}
+
+test "--crc picks the checksum" with scenarios {
+  log = "bag a\n> 28 00 31 9F 5D\n< 01 0B 9E 00 00 00 00 00 00 00 00 00 00 00 00 BF"
+  with_tool(() => {
+    expect run_command("--crc -", input: log) == CommandResult { stdout: empty_bag }
+    expect run_command("-", input: log).exit_code == 2
+  })
+}
+
+test "input that can't be used gives no totals" with scenarios {
+  with_tool(() => {
+    expect run_command("-", input: "# a\nbga 2")
+      == refusal("line 2: expected a line that begins with >, <, # or bag")
+    expect run_command("-", input: "bag") == refusal("line 1: this bag has no name")
+    expect run_command("none") == refusal(`"none": no such file or folder`)
+    expect run_command(each("", "-", "--address 1 morning.log")).exit_code == 2
+  })
+}
