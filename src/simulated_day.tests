@@ -1,0 +1,181 @@
+// Runs generated days on a simulated note counter, reads the logs that they leave, and compares the
+// credits with what the counter really stacked. The counter shares no code with the program.
+
+import ./exchange
+import ./ledger { Ledger }
+import ./report
+import ./wire { reply, request, status_reply }
+
+type Note = u8 where 1 <= it <= 3
+
+type Step =
+  | stack(Note)
+  | hold_and_stack(Note, polls_while_held: Bool)
+  | hold_and_return(Note, polls_while_held: Bool)
+  | routine_events(u8)
+  | poll
+  | unanswered_poll
+  | damaged_poll(digit: u8)
+  | next_bag
+
+type Trouble = step(Step) | power_cut | reset
+
+type Counter {
+  count: u8 = 0,
+  recent: List<(u8, u8)> = [],    // newest first
+  unpolled: List<(u8, u8)> = [],  // oldest first
+  log: List<Text> = [],
+  bag: Int = 0,
+
+  // What really happened. Each note is a bag and a channel.
+  stacked: List<(Int, u8)> = [],
+  shown_stacked: List<u8> = [],
+  never_shown: Int = 0,
+}
+
+fn Counter.happen(edit self, channel: u8, code: u8) {
+  @count = if @count == 255 { 1 } else { @count + 1 }
+  @recent.insert(0, (channel, code))
+  @recent.truncate(5)
+  @unpolled.push((channel, code))
+  if channel > 0 and code == 0 { @stacked.push((@bag, channel)) }
+}
+
+fn Counter.poll(edit self) {
+  @log.append([request(159, []), status_reply(@count, @recent)])
+  for (channel, code) in @unpolled.last_items(5) {
+    if channel > 0 and code == 0 { @shown_stacked.push(channel) }
+  }
+
+  @never_shown += max(@unpolled.size - 5, 0)
+  @unpolled.clear()
+}
+
+fn Counter.restart(edit self) {
+  @count = 0
+  @recent.clear()
+  @unpolled.clear()
+}
+
+// Like any host, this one polls before the count can make a whole turn.
+fn Counter.make_room(edit self, events: Int) {
+  if @unpolled.size + events >= 255 { @poll() }
+}
+
+fn Counter.run(edit self, step: Step) {
+  @make_room(2)
+  match step {
+    :stack(note) => @happen(note, 0)
+    :hold_and_stack(note, polls) | :hold_and_return(note, polls) => {
+      @happen(note, 1)
+      if polls { @poll() }
+      if step is :hold_and_stack(_, _) { @happen(note, 0) } else { @happen(0, 1) }
+    }
+    :routine_events(count) => for _ in 0..count {
+      @make_room(1)
+      @happen(0, 10)
+    }
+    :poll => @poll()
+    :unanswered_poll => @log.push(request(159, []))
+    :damaged_poll(digit) => {
+      var line = status_reply(@count, @recent).into_bytes()
+      at = 2 + Int(digit) % (line.size - 2)
+      line[at] = if line[at] == '1' { '2' } else { '1' }
+      @log.append([request(159, []), line.utf8_lossy()])
+    }
+    :next_bag => {
+      // The clerk waits for a poll, though it may go unanswered.
+      if @log.last() != request(159, []) { @poll() }
+      @bag += 1
+      @log.push("bag {@bag}")
+    }
+  }
+}
+
+// A counter that has been polled once, with its count at `start`.
+fn counter_at(start: u8) -> Counter {
+  var counter = Counter {}
+  for _ in 0..start { counter.happen(0, 10) }
+  counter.unpolled.clear()
+  counter.log.append([request(156, "US"), reply([100, 0, 2])])
+  for note in 1..=3 {
+    counter.log.append([request(157, [u8(note)]), reply("US00{note}0A")])
+  }
+
+  counter.poll()
+  counter
+}
+
+fn read_back(counter: Counter) -> Ledger {
+  var reader = exchange.Reader.new(40, :sum), ledger = Ledger.new()
+  for i, line in counter.log { ledger.add(reader.read(line), i + 1) }
+  ledger.finish(counter.log.size)
+  ledger
+}
+
+fn missing_in(ledger: Ledger) -> Int {
+  var by_line = Map<Int, Int>()  // A gap may be listed under several bags.
+  for bag in ledger.bags.all {
+    for (stretch, finding) in bag.findings {
+      if finding is :missing(count) | :restart_or_wrap(_, count) { by_line[stretch.last] = count }
+    }
+  }
+
+  by_line.values().sum()
+}
+
+test "each shown note is credited once, and each other event is missing" (
+  start: u8,
+  steps: List<Step>,
+) {
+  var counter = counter_at(start)
+  for step in steps { counter.run(step) }
+  counter.poll()
+
+  ledger = read_back(counter)
+  expect ledger.bags.credits.map(credit => u8(credit.channel)) == counter.shown_stacked
+  expect missing_in(ledger) == counter.never_shown
+}
+
+test "a bag that's marked ok has exactly its own notes" (start: u8, steps: List<Step>) {
+  var counter = counter_at(start)
+  for step in steps { counter.run(step) }
+  counter.poll()
+
+  text = report.write(read_back(counter)).text
+  for section in text.split_text("\n\n") {
+    heading = section.cut('\n').0
+    if not heading.starts_with("Bag ") or not heading.ends_with(": ok") { continue }
+    bag = heading.words().get(1)?.to_int() else panic("bags are numbered")
+    notes = counter.stacked.filter(((owner, _)) => owner == bag)
+    total =
+      section.lines().first_where(line => line.starts_with("  Total"))?.words().list().join(" ")
+    if notes.is_empty() {
+      expect total is none
+    } else {
+      dollars = notes.sum(((_, channel)) => 10 * Int(channel))
+      expect total == "Total x {notes.size} US {dollars.with_commas()}.00"
+    }
+  }
+}
+
+test "restarts never earn a credit for a note that wasn't stacked" (start: u8, day: List<Trouble>) {
+  var counter = counter_at(start)
+  for trouble in day {
+    match trouble {
+      :step(step) => counter.run(step)
+      :power_cut => counter.restart()
+      :reset => {
+        counter.log.append([request(1, []), reply([])])
+        counter.restart()
+      }
+    }
+  }
+
+  counter.poll()
+  credits = read_back(counter).bags.credits
+  for note in 1..=3 {
+    expect credits.count(credit => credit.channel == note)
+      <= counter.shown_stacked.count(channel => channel == note)
+  }
+}
