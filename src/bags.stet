@@ -104,9 +104,25 @@ fn Bags.apply(edit self, event: Event, line: Int) {
   }
 }
 
+// Whether `after` is `before`, with one more credit for each note that these events say was
+// stacked.
+pub spec fn credits_exactly(before: [Credit], after: [Credit], events: [Event]) -> Bool {
+  after.size >= before.size and after[..before.size] == before and every channel in 1..=255 {
+    after.count(credit => credit.channel == channel)
+      == before.count(credit => credit.channel == channel)
+        + events.count(event => event.channel == channel and event.code == 0)
+  }
+}
+
 // Takes the new events of a reply, newest first as the reply lists them.
 pub fn Bags.apply_all(edit self, events: [Event], line: Int) {
-  for event in reverse events { @apply(event, line) }
+  claim credits_exactly(old @credits, @credits, events)
+
+  for at, event in reverse events {
+    invariant credits_exactly(old @credits, @credits, events[at..])
+
+    @apply(event, line)
+  }
 }
 
 pub fn Bags.finish(edit self, line: Int) {

@@ -114,7 +114,36 @@ fn Ledger.open_bag(edit self, name: Str, line: Int) {
   @is_behind = true
 }
 
+// How many of a reply's events are new to this ledger.
+spec fn new_count(ledger: Ledger, reply: Status) -> Int {
+  if ledger.was_reset {
+    return progress.after_reset(ledger.last_reply, reply).new_count
+  }
+
+  if ledger.last_reply is some(last) { progress.between(last, reply).new_count } else { 0 }
+}
+
 pub fn Ledger.add(edit self, entry: Entry, line: Int) {
+  // Only a reply's new events earn credits, and the next reply is compared with this one.
+  claim if entry is :status(reply) {
+    bags.credits_exactly(
+      old @bags.credits,
+      @bags.credits,
+      reply.events[..new_count(old self, reply)],
+    )
+      and @last_reply == reply
+      and not @was_reset
+  } else {
+    @bags.credits == old @bags.credits
+      and @last_reply == old @last_reply
+      and @was_reset == (old @was_reset or entry is :reset_confirmed)
+  }
+
+  // The same reply twice in a row never earns a second credit.
+  claim if entry is :status(reply) and old @last_reply == reply and not old @was_reset {
+    @bags.credits == old @bags.credits
+  }
+
   match entry {
     :bag(name) => @open_bag(name, line)
     :poll => @is_behind = true
@@ -136,6 +165,8 @@ pub fn Ledger.add(edit self, entry: Entry, line: Int) {
 
 // Call this after the log's last line.
 pub fn Ledger.finish(edit self, line: Int) {
+  claim @bags.credits == old @bags.credits
+
   if @is_behind { @list_since_checkpoint(line, :unclear_end) }
   @bags.finish(line)
 }
