@@ -9,6 +9,9 @@
   text with one frame on each line, and a `bag NAME` line begins a bag.
 - **Does the device empty its list of events when it restarts?** The program assumes so. That's how
   it finds a restart when no poll caught the count at 0.
+- **Does the device restart as soon as it confirms a reset?** The program assumes so, unless the next
+  reply carries on a list that a restart couldn't have left. It also assumes that the log is one
+  capture, in order. Two captures that overlap would credit the shared notes twice.
 
 ## Rules that must always hold
 
@@ -17,4 +20,27 @@
 3. A note is worth exactly what the device said, in whole cents. No value is guessed.
 4. If the count advances beyond the events shown, I'm told how many are missing.
 5. A restart never counts as a wraparound.
-6. A damaged frame never adds to a total.
+6. A frame that fails its checks never adds to a total.
+
+## Other rules
+
+- A note belongs to the bag that was open when a reply first showed it, held or stacked.
+- A stacked note is credited even if it wasn't seen held, as a device may be set not to hold notes.
+- Each `bag` line begins a new bag, even if its name was used before. Whatever comes before the first
+  is reported as "Outside any bag", and counts in the whole log's total.
+- Each country has its own total.
+- If the device gives one channel two values, or one country two scaling factors, the notes concerned
+  are counted but are in no total. The log doesn't show when the change happened.
+- Missing events are counted as events and not as notes. A held and stacked note is two.
+- If the count falls to 5 or more, the device may have restarted or wrapped. The five events shown are
+  new either way, so they're credited, and the stretch is uncertain.
+- A reply that contradicts the one before earns no credit. Its stacked notes are listed, and counting
+  goes on from it.
+- Every restart is uncertain, apart from a reset that comes before the first reply to a poll. So is a
+  reset that got no answer.
+- If a bag has no good reply, or none after its last poll or damaged frame, the next reply's notes and
+  gaps are uncertain for it too. So is the end of the log, if no reply follows.
+- A damaged frame is skipped with a remark, since the next reply repeats its events. A line that isn't
+  a frame, a comment or a bag stops the program, since it may have been meant to begin a bag.
+- A log in which no poll has a good reply is refused.
+- A jam, a fault, an uncertain stretch or a note of unknown value marks its bag CHECK. A remark doesn't.
