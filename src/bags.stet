@@ -118,11 +118,7 @@ pub spec fn credits_exactly(before: [Credit], after: [Credit], events: [Event]) 
 pub fn Bags.apply_all(edit self, events: [Event], line: Int) {
   claim credits_exactly(old @credits, @credits, events)
 
-  for at, event in reverse events {
-    invariant credits_exactly(old @credits, @credits, events[at..])
-
-    @apply(event, line)
-  }
+  for event in reverse events { @apply(event, line) }
 }
 
 pub fn Bags.finish(edit self, line: Int) {
