@@ -71,7 +71,8 @@ These are proved of any two replies from a device that empties its list when it 
   exception is a count that wraps to a list which a restart could have left. That's taken for a
   restart.
 - If a restart made the count fall, and at most 255 events followed, it's never taken for a plain
-  wraparound. Where the replies fit both, the answer says so, and has both numbers of missing events.
+  wraparound. With fewer than five events since, it's called a restart. Otherwise it's called a
+  restart or a wraparound, and has the number missing for each.
 
 ## What's only tested
 
@@ -81,7 +82,8 @@ million polls take under a second.
 
 ## What no reply can show
 
-These leave notes uncredited with no warning. Neither can credit a note twice.
+These can leave notes uncredited with no warning, or make the number missing too low. Neither can
+credit a note twice.
 
 - The count makes a whole turn of 255 events between two polls, and the lists happen to agree.
 - The device restarts by itself, and before the next poll it gets back to its old count or beyond,

@@ -46,11 +46,11 @@ pub proof fn restart_is_no_wraparound(history: [Event], last: Status, now: Statu
   claim match progress.link {
     :restarted(missing) | :restarted_or_wrapped(missing, _) =>
       progress.new_count == min(history.size, 5) and missing == history.size - progress.new_count
-    :contradicted => progress.new_count == 0
-    :advanced(_) => false
+    :advanced(_) | :contradicted => false
   }
 
-  claim if history.size < 5 { progress.link is :restarted(_) }
+  // Until the list fills up, there's no doubt.
+  claim (progress.link is :restarted(_)) == (history.size < 5)
 }
 
 // After any restart, the blanks in the list are never taken for events.
