@@ -1,3 +1,5 @@
+import ./wire
+
 test "reads a frame with a simple checksum" {
   poll = Frame { destination: 40, source: 1, header: 159, payload: [] }
   expect parse(each("28 00 01 9F 38", "2800019f38", " 28\t00 019F 38 "), :sum) == poll
@@ -30,4 +32,19 @@ test "no frame survives a change to one of its bytes" {
       expect decode(bytes, checksum) fails _
     }
   }
+}
+
+type Payload = List<u8> where it.size <= 255
+
+test "reads back any frame, and none with a digit changed" (
+  checksum: Checksum,
+  destination: u8,
+  header: u8,
+  payload: Payload,
+  digit: u8,
+) {
+  line = wire.frame_line("<", destination, 40, header, payload, checksum)
+  source: u8? = if checksum is :sum { 40 } else { none }
+  expect parse(line[1..], checksum) == Frame { destination, source, header, payload }
+  expect parse(wire.damaged(line, digit)[1..], checksum) fails _
 }

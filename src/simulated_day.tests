@@ -2,9 +2,13 @@
 // credits with what the counter really stacked. The counter shares no code with the program.
 
 import ./exchange
+import ./frame { Checksum }
 import ./ledger { Ledger }
 import ./report
-import ./wire { reply, request, status_reply }
+import ./wire { damaged }
+
+// The counter's count at the first poll, and how its frames are checked.
+data Setup { start: u8, checksum: Checksum }
 
 type Note = u8 where 1 <= it <= 3
 
@@ -16,16 +20,20 @@ type Step =
   | poll
   | unanswered_poll
   | damaged_poll(digit: u8)
+  | damaged_poll_request(digit: u8, is_answered: Bool)
+  | damaged_id_request(digit: u8)
   | next_bag
 
 type Trouble = step(Step) | power_cut | reset
 
 type Counter {
+  checksum: Checksum,
   count: u8 = 0,
   recent: List<(u8, u8)> = [],    // newest first
   unpolled: List<(u8, u8)> = [],  // oldest first
   log: List<Text> = [],
   bag: Int = 0,
+  is_asked: Bool = false,  // whether the host has tried to poll since the last event
 
   // What really happened. Each note is a bag and a channel.
   stacked: List<(Int, u8)> = [],
@@ -33,7 +41,21 @@ type Counter {
   never_shown: Int = 0,
 }
 
+fn Counter.request(self, header: u8, payload: [u8] = []) -> Text {
+  wire.request(header, payload, @checksum)
+}
+
+fn Counter.reply(self, payload: [u8] = []) -> Text { wire.reply(payload, @checksum) }
+
+fn Counter.status(self) -> Text { wire.status_reply(@count, @recent, @checksum) }
+
+fn Counter.ask(edit self, lines: [Text]) {
+  @log.extend(lines)
+  @is_asked = true
+}
+
 fn Counter.happen(edit self, channel: u8, code: u8) {
+  @is_asked = false
   @count = if @count == 255 { 1 } else { @count + 1 }
   @recent.insert(0, (channel, code))
   @recent.truncate(5)
@@ -42,7 +64,7 @@ fn Counter.happen(edit self, channel: u8, code: u8) {
 }
 
 fn Counter.poll(edit self) {
-  @log.append([request(159, []), status_reply(@count, @recent)])
+  @ask([@request(159), @status()])
   for (channel, code) in @unpolled.last_items(5) {
     if channel > 0 and code == 0 { @shown_stacked.push(channel) }
   }
@@ -76,30 +98,32 @@ fn Counter.run(edit self, step: Step) {
       @happen(0, 10)
     }
     :poll => @poll()
-    :unanswered_poll => @log.push(request(159, []))
-    :damaged_poll(digit) => {
-      var line = status_reply(@count, @recent).into_bytes()
-      at = 2 + Int(digit) % (line.size - 2)
-      line[at] = if line[at] == '1' { '2' } else { '1' }
-      @log.append([request(159, []), line.utf8_lossy()])
+    :unanswered_poll => @ask([@request(159)])
+    :damaged_poll(digit) => @ask([@request(159), damaged(@status(), digit)])
+    :damaged_poll_request(digit, is_answered) => {
+      @ask([damaged(@request(159), digit)])
+      if is_answered { @log.push(@status()) }
     }
+    // If this answer were paired with the request before the damaged one, channel 1 would be $20.
+    :damaged_id_request(digit) =>
+      @log.append([@request(157, [1]), damaged(@request(157, [2]), digit), @reply("US0020A")])
     :next_bag => {
-      // The clerk waits for a poll, though it may go unanswered.
-      if @log.last() != request(159, []) { @poll() }
+      // The clerk waits for a poll, though it may get no good reply.
+      if not @is_asked { @poll() }
       @bag += 1
       @log.push("bag {@bag}")
     }
   }
 }
 
-// A counter that has been polled once, with its count at `start`.
-fn counter_at(start: u8) -> Counter {
-  var counter = Counter {}
-  for _ in 0..start { counter.happen(0, 10) }
+// A counter that has been polled once.
+fn counter_at(setup: Setup) -> Counter {
+  var counter = Counter { checksum: setup.checksum }
+  for _ in 0..setup.start { counter.happen(0, 10) }
   counter.unpolled.clear()
-  counter.log.append([request(156, "US"), reply([100, 0, 2])])
+  counter.log.append([counter.request(156, "US"), counter.reply([100, 0, 2])])
   for note in 1..=3 {
-    counter.log.append([request(157, [u8(note)]), reply("US00{note}0A")])
+    counter.log.append([counter.request(157, [u8(note)]), counter.reply("US00{note}0A")])
   }
 
   counter.poll()
@@ -107,7 +131,7 @@ fn counter_at(start: u8) -> Counter {
 }
 
 fn read_back(counter: Counter) -> Ledger {
-  var reader = exchange.Reader.new(40, :sum), ledger = Ledger.new()
+  var reader = exchange.Reader.new(40, counter.checksum), ledger = Ledger.new()
   for i, line in counter.log { ledger.add(reader.read(line), i + 1) }
   ledger.finish(counter.log.size)
   ledger
@@ -125,10 +149,10 @@ fn missing_in(ledger: Ledger) -> Int {
 }
 
 test "each shown note is credited once, and each other event is missing" (
-  start: u8,
+  setup: Setup,
   steps: List<Step>,
 ) {
-  var counter = counter_at(start)
+  var counter = counter_at(setup)
   for step in steps { counter.run(step) }
   counter.poll()
 
@@ -137,8 +161,8 @@ test "each shown note is credited once, and each other event is missing" (
   expect missing_in(ledger) == counter.never_shown
 }
 
-test "a bag that's marked ok has exactly its own notes" (start: u8, steps: List<Step>) {
-  var counter = counter_at(start)
+test "a bag that's marked ok has exactly its own notes" (setup: Setup, steps: List<Step>) {
+  var counter = counter_at(setup)
   for step in steps { counter.run(step) }
   counter.poll()
 
@@ -159,14 +183,17 @@ test "a bag that's marked ok has exactly its own notes" (start: u8, steps: List<
   }
 }
 
-test "restarts never earn a credit for a note that wasn't stacked" (start: u8, day: List<Trouble>) {
-  var counter = counter_at(start)
+test "restarts never earn a credit for a note that wasn't stacked" (
+  setup: Setup,
+  day: List<Trouble>,
+) {
+  var counter = counter_at(setup)
   for trouble in day {
     match trouble {
       :step(step) => counter.run(step)
       :power_cut => counter.restart()
       :reset => {
-        counter.log.append([request(1, []), reply([])])
+        counter.log.append([counter.request(1), counter.reply()])
         counter.restart()
       }
     }

@@ -1,22 +1,68 @@
 // Writes the lines of an exchange for tests, without using the code that reads them.
 
 import codec
+import ./frame { Checksum }
 
-pub fn frame_line(marker: Str, destination: u8, source: u8, header: u8, payload: [u8]) -> Text {
-  var bytes: List<u8> = [destination, u8(payload.size), source, header]
+// CRC-16/XMODEM, a bit at a time.
+fn slow_crc(bytes: [u8]) -> u16 {
+  var register: u16 = 0
+  for byte in bytes {
+    register ^= u16(byte) << 8
+    for _ in 0..8 {
+      register = (register <<% 1) ^ (if register >= 0x8000 { 0x1021 } else { 0 })
+    }
+  }
+
+  register
+}
+
+expect slow_crc("123456789") == 0x31c3  // This is the published check value.
+
+pub fn frame_line(
+  marker: Str,
+  destination: u8,
+  source: u8,
+  header: u8,
+  payload: [u8],
+  checksum: Checksum = :sum,
+) -> Text {
+  var bytes: List<u8> = [destination, u8(payload.size), header]
   bytes.extend(payload)
-  bytes.push(u8((256 - bytes.sum(byte => Int(byte)) % 256) % 256))
+  match checksum {
+    :sum => {
+      bytes.insert(2, source)
+      bytes.push(u8((256 - bytes.sum(byte => Int(byte)) % 256) % 256))
+    }
+    :crc => {
+      [low, high] = slow_crc(bytes).le_bytes()
+      bytes.insert(2, low)
+      bytes.push(high)
+    }
+  }
+
   "{marker} {codec.hex(bytes)}"
 }
 
-pub fn request(header: u8, payload: [u8]) -> Text { frame_line(">", 40, 1, header, payload) }
+pub fn request(header: u8, payload: [u8], checksum: Checksum = :sum) -> Text {
+  frame_line(">", 40, 1, header, payload, checksum)
+}
 
-pub fn reply(payload: [u8]) -> Text { frame_line("<", 1, 40, 0, payload) }
+pub fn reply(payload: [u8], checksum: Checksum = :sum) -> Text {
+  frame_line("<", 1, 40, 0, payload, checksum)
+}
 
 // Takes the events as pairs of bytes, newest first, and fills the list with blanks.
-pub fn status_reply(count: u8, events: [(u8, u8)]) -> Text {
+pub fn status_reply(count: u8, events: [(u8, u8)], checksum: Checksum = :sum) -> Text {
   var payload: List<u8> = [count]
   for (channel, code) in events { payload.extend([channel, code]) }
   payload.grow_to(11, 0)
-  reply(payload)
+  reply(payload, checksum)
+}
+
+// Changes one of the hex digits in a frame's line.
+pub fn damaged(line: Str, digit: u8) -> Text {
+  var bytes = copy line.bytes
+  at = 2 + Int(digit) % (bytes.size - 2)
+  bytes[at] = if bytes[at] == '1' { '2' } else { '1' }
+  bytes.utf8_lossy()
 }
