@@ -38,8 +38,8 @@
   goes on from it.
 - Every restart is uncertain, apart from a reset that comes before the first reply to a poll. So is a
   reset that got no answer.
-- If a bag has no good reply, or none after its last poll or damaged frame, the next reply's notes and
-  gaps are uncertain for it too. So is the end of the log, if no reply follows.
+- If a bag has no good reply, or none after its last poll or damaged frame, the next reply's notes,
+  jams, faults and gaps are uncertain for it too. So is the end of the log, if no reply follows.
 - A damaged frame is skipped with a remark, since the next reply repeats its events. A line that isn't
   a frame, a comment or a bag stops the program, since it may have been meant to begin a bag.
 - A log in which no poll has a good reply is refused.

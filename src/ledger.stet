@@ -73,7 +73,7 @@ fn Ledger.list_doubts(edit self, reply: Status, progress: Progress, line: Int) {
   }
 
   spans_bags = @checkpoint.bag < @bags.current()
-  if spans_bags and reply.events[..progress.new_count].any(event => event.channel > 0) {
+  if spans_bags and reply.events[..progress.new_count].any(event => event.affects_bag()) {
     @list_since_checkpoint(line, :unclear_bag)
   }
 }

@@ -100,6 +100,14 @@ test "if a bag's last poll goes unanswered, the next notes put both bags in doub
   expect ledger_of(start[..] + [reply(0), reply(1, [stacked])]).listed().is_empty()
 }
 
+test "so does a jam, a fault or an unknown event, but not a remark or a routine one" {
+  (code, is_in_doubt) =
+    each((6, true), (9, true), (21, true), (99, true), (1, false), (10, false), (14, false))
+  event = Event { channel: 0, code: u8(code) }
+  ledger = ledger_of([reply(0), :bag("a"), reply(0), :poll, :bag("b"), reply(1, [event])])
+  expect ledger.listed().has((1, 3, 6, :unclear_bag)) == is_in_doubt
+}
+
 test "a gap doesn't touch a bag whose last poll was answered" {
   ledger = ledger_of([reply(0), :bag("a"), reply(0), :bag("b"), reply(6, [other; 5])])
   expect ledger.listed() == [(2, 3, 5, :missing(1))]

@@ -87,3 +87,12 @@ pub fn Event.meaning(self) -> Meaning {
     else => :unknown
   }
 }
+
+// Whether the event could change a bag's total, or mark it CHECK.
+pub fn Event.affects_bag(self) -> Bool {
+  match @meaning() {
+    :held(_) | :stacked(_) | :unknown => true
+    :notice(notice) => notice.label is not :remark
+    :returned | :rejected | :routine => false
+  }
+}
