@@ -66,6 +66,9 @@ fn Ledger.list_doubts(edit self, reply: Status, progress: Progress, line: Int) {
     }
     :restarted(missing) => {
       if not @was_reset { @list_gap(line, :restart) }
+
+      // A count that starts again may be the confirmed reset's doing, and can't show a second one.
+      if @was_reset and @is_reset_unconfirmed { @list_since_checkpoint(line, :unconfirmed_reset) }
       if missing > 0 { @list_gap(line, :missing(missing)) }
     }
     :restarted_or_wrapped(fewer, more) => @list_gap(line, :restart_or_wrap(fewer, more))
@@ -87,11 +90,20 @@ fn Ledger.list_earlier_events(edit self, reply: Status, line: Int) {
   @list_since_checkpoint(line, finding)
 }
 
+// A reset at the start of the log can't have erased anything that the log is about.
+fn Ledger.is_at_start(self) -> Bool {
+  @last_reply is none and not @was_reset and @checkpoint.bag == @bags.current()
+}
+
 fn Ledger.add_reply(edit self, reply: Status, line: Int) {
   if @progress_to(reply) is some(progress) {
     @list_doubts(reply, progress, line)
     @bags.apply_all(reply.events[..progress.new_count], line)
   } else {
+    if @is_reset_unconfirmed and not @is_at_start() {
+      @list_since_checkpoint(line, :unconfirmed_reset)
+    }
+
     @list_earlier_events(reply, line)
   }
 
@@ -101,9 +113,7 @@ fn Ledger.add_reply(edit self, reply: Status, line: Int) {
 }
 
 fn Ledger.add_reset(edit self, line: Int) {
-  // A reset at the start of the log can't have erased anything that the log is about.
-  is_at_start = @last_reply is none and not @was_reset and @checkpoint.bag == @bags.current()
-  if not is_at_start { @list_gap(line, :restart) }
+  if not @is_at_start() { @list_gap(line, :restart) }
   @was_reset = true
   @catch_up(line)
 }

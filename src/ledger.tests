@@ -80,6 +80,19 @@ test "a reset with no answer is listed, unless the next reply shows that it happ
   expect ledger_of([reply(0), one, :reset_requested, reply(0)]).listed() == [(0, 2, 4, :restart)]
 }
 
+test "a reset with no answer is listed, even if it follows one that was confirmed" {
+  expect ledger_of([:reset_confirmed, :bag("a"), :reset_requested, reply(0)]).listed()
+    == [(1, 1, 4, :unconfirmed_reset)]
+}
+
+test "before the first reply, a reset is listed only if an earlier bag is waiting for one" {
+  expect ledger_of([:bag("a"), :reset_requested, reply(0)]).listed().is_empty()
+  (reset, line, finding) =
+    each((Entry.reset_requested, 5, Finding.unconfirmed_reset), (:reset_confirmed, 4, :restart))
+  expect ledger_of([:bag("a"), :poll, :bag("b"), reset, reply(0)]).listed()
+    == [(1, 1, line, finding), (2, 1, line, finding)]
+}
+
 test "a fall that may be a restart credits the shown notes, and gives both counts" {
   ledger = ledger_of([reply(200, [other; 5]), reply(7, [stacked; 5])])
   expect ledger.credited().size == 5

@@ -36,9 +36,23 @@ type Step =
   | damaged_id_request(digit: u8)
   | next_bag
 
-type Trouble = step(Step) | power_cut | reset
+type Trouble =
+  | step(Step)
+  | power_cut
+  | reset
+  | unanswered_reset(is_heard: Bool)
+  | damaged_reset_request(digit: u8)
 
 data Happening { bag: Int, channel: u8, code: u8 }
+
+// What a good reply showed for the first time, and how many events it came too late for.
+data Poll {
+  line: Int,
+  notes: List<u8>,
+  missed: Int,
+  follows_restart: Bool,
+  may_pass_for_old: Bool,  // A restart has caught up with the old count.
+}
 
 type Counter {
   checksum: Checksum,
@@ -50,17 +64,23 @@ type Counter {
 
   // What the host knows.
   polled_count: u8 = 0,
-  is_asked: Bool = false,     // whether it has tried to poll since the last event
+  polled_events: List<(u8, u8)> = [],
+  was_reset: Bool = false,  // since the last good reply to a poll
+  is_reset_unanswered: Bool = false,
+  is_asked: Bool = false,     // whether it has asked the counter anything since the last event
   is_answered: Bool = false,  // whether the open bag has a good reply, with no trouble after it
   first_open_bag: Int = 0,    // the earliest bag that's still waiting for a good reply
 
   // What really happened. Each note is a bag and a channel.
   stacked: List<(Int, u8)> = [],
-  shown_stacked: List<u8> = [],
-  never_shown: Int = 0,
-  troubled_bags: Set<Int> = Set(),  // These have to be marked CHECK,
-  doubtful_bags: Set<Int> = Set(),  // and these may be.
+  polls: List<Poll> = [],
+  restarted_bags: Set<Int> = Set(),  // those hit by a restart that the host doesn't know of yet
+  troubled_bags: Set<Int> = Set(),   // These have to be marked CHECK,
+  doubtful_bags: Set<Int> = Set(),   // and these may be.
+  first_blind_bag: Int? = none,      // the first one hit by a restart that no reply can show
 }
+
+fn Counter.shown_stacked(self) -> List<u8> { @polls.flat_map(poll => poll.notes) }
 
 fn Counter.request(self, header: u8, payload: [u8] = []) -> Text {
   wire.request(header, payload, @checksum)
@@ -87,11 +107,6 @@ fn Counter.happen_for(edit self, bag: Int, channel: u8, code: u8) {
 
 fn Counter.happen(edit self, channel: u8, code: u8) { @happen_for(@bag, channel, code) }
 
-fn Counter.have_mishap(edit self, mishap: Mishap) {
-  @happen(0, mishap.code)
-  @troubled_bags.add(@bag)
-}
-
 fn Counter.doubt_open_bags(edit self) {
   for bag in @first_open_bag..=@bag { @doubtful_bags.add(bag) }
   for event in @unpolled { @doubtful_bags.add(event.bag) }
@@ -99,27 +114,72 @@ fn Counter.doubt_open_bags(edit self) {
 
 fn Counter.catch_up(edit self) {
   @unpolled.clear()
-  @polled_count = @count
+  @restarted_bags.clear()
+  @is_reset_unanswered = false
   @is_answered = true
   @first_open_bag = @bag
+}
+
+// Whether the counter could have got to this count and list without its latest restart.
+fn Counter.hides_restart(self) -> Bool {
+  if @restarted_bags.is_empty() { return false }
+  if @was_reset { return true }
+  advance = Int(@count) - Int(@polled_count)
+  advance >= 0 and every i in 0..5 {
+    i < advance or (@recent.get(i) else (0, 0)) == (@polled_events.get(i - advance) else (0, 0))
+  }
+}
+
+// After a hidden restart, a note that an earlier bag left held may pass for one held before it.
+fn Counter.can_trace(self, event: Happening) -> Bool {
+  event.bag >= @first_open_bag or @first_blind_bag is none
 }
 
 fn Counter.poll(edit self) {
   @ask([@request(159), @status()])
   missed = max(@unpolled.size - 5, 0)
-  @never_shown += missed
-  for event in @unpolled[..missed] { @troubled_bags.add(event.bag) }
-  for event in @unpolled[missed..] {
-    if event.channel > 0 and event.code == 0 { @shown_stacked.push(event.channel) }
+  notes = @unpolled[missed..].filter(event => event.channel > 0 and event.code == 0)
+  follows_restart = @was_reset or not @restarted_bags.is_empty()
+  may_pass_for_old = follows_restart and @count >= @polled_count and (@count >= 5 or not @was_reset)
+  @polls.push(Poll {
+    line: @log.size,
+    notes: notes.map(event => event.channel),
+    missed,
+    follows_restart,
+    may_pass_for_old,
+  })
+
+  if @hides_restart() {
+    first = @restarted_bags.keys().min() else panic("a restart hits the open bag")
+    @first_blind_bag = min(@first_blind_bag else first, first)
+  } else {
+    @troubled_bags.add_all(@restarted_bags)
+    for i, event in @unpolled {
+      is_mishap = event.channel == 0 and Mishap.all.any(mishap => mishap.code == event.code)
+      if (i < missed or is_mishap) and @can_trace(event) { @troubled_bags.add(event.bag) }
+    }
   }
 
-  may_have_restarted = 5 <= @count < @polled_count
+  may_have_restarted = not @restarted_bags.is_empty() or 5 <= @count < @polled_count
   spans_bags = @first_open_bag < @bag and not @unpolled.is_empty()
-  if missed > 0 or may_have_restarted or spans_bags { @doubt_open_bags() }
+  if missed > 0 or may_have_restarted or may_pass_for_old or spans_bags or @is_reset_unanswered {
+    @doubt_open_bags()
+  }
+
+  @polled_count = @count
+  @polled_events = @recent
+  @was_reset = false
   @catch_up()
 }
 
 fn Counter.restart(edit self) {
+  @restarted_bags.add(@bag)
+  for event in @unpolled {
+    if @can_trace(event) { @restarted_bags.add(event.bag) }
+  }
+
+  @doubt_open_bags()
+  @is_asked = false
   @count = 0
   @recent.clear()
   @unpolled.clear()
@@ -150,7 +210,7 @@ fn Counter.run(edit self, step: Step) {
     }
     :hold_jam_and_stack(note, polls) => {
       @happen(note, 1)
-      @have_mishap(:jam)
+      @happen(0, Mishap.jam.code)
       if polls { @poll() }
       @happen(note, 0)
     }
@@ -160,7 +220,7 @@ fn Counter.run(edit self, step: Step) {
       @happen_for(@bag - 1, note, 0)
     }
     :reject => @happen(0, 2)
-    :mishap(mishap) => @have_mishap(mishap)
+    :mishap(mishap) => @happen(0, mishap.code)
     :routine_events(count) => for _ in 0..count {
       @make_room(1)
       @happen(0, 10)
@@ -181,6 +241,30 @@ fn Counter.run(edit self, step: Step) {
   }
 }
 
+fn Counter.suffer(edit self, trouble: Trouble) {
+  match trouble {
+    :step(step) => @run(step)
+    :power_cut => @restart()
+    :reset => {
+      @restart()
+      @ask([@request(1), @reply()])
+      @troubled_bags.add_all(@restarted_bags)
+      @was_reset = true
+      @catch_up()
+    }
+    :unanswered_reset(is_heard) => {
+      if is_heard { @restart() }
+      @ask([@request(1)])
+      @is_reset_unanswered = true
+      for bag in @first_open_bag..=@bag { @troubled_bags.add(bag) }
+    }
+    :damaged_reset_request(digit) => {
+      @restart()
+      @ask([damaged(@request(1), digit), @reply()])
+    }
+  }
+}
+
 // A counter that has been polled once.
 fn counter_at(setup: Setup) -> Counter {
   var counter = Counter { checksum: setup.checksum }
@@ -195,12 +279,30 @@ fn counter_at(setup: Setup) -> Counter {
   counter
 }
 
-fn read_back(counter: Counter) -> Ledger {
+fn counter_after(setup: Setup, day: [Trouble]) -> Counter {
+  var counter = counter_at(setup)
+  for trouble in day { counter.suffer(trouble) }
+  counter.poll()
+  counter
+}
+
+// Calls `after_line` with each line's number, and the ledger so far.
+fn read_back_with(counter: Counter, after_line: fn(Int, Ledger)) -> Ledger {
   var reader = exchange.Reader.new(40, counter.checksum), ledger = Ledger.new()
-  for i, line in counter.log { ledger.add(reader.read(line), i + 1) }
+  for i, line in counter.log {
+    ledger.add(reader.read(line), i + 1)
+    after_line(i + 1, ledger)
+  }
+
   ledger.finish(counter.log.size)
   ledger
 }
+
+fn read_back(counter: Counter) -> Ledger {
+  read_back_with(counter, (_, _) => {})
+}
+
+fn credited_in(ledger: Ledger) -> List<u8> { ledger.bags.credits.map(credit => u8(credit.channel)) }
 
 fn missing_in(ledger: Ledger) -> Int {
   var by_line = Map<Int, Int>()  // A gap may be listed under several bags.
@@ -217,13 +319,10 @@ test "each shown note is credited once, and each other event is missing" (
   setup: Setup,
   steps: List<Step>,
 ) {
-  var counter = counter_at(setup)
-  for step in steps { counter.run(step) }
-  counter.poll()
-
+  counter = counter_after(setup, steps.map(step => Trouble.step(step)))
   ledger = read_back(counter)
-  expect ledger.bags.credits.map(credit => u8(credit.channel)) == counter.shown_stacked
-  expect missing_in(ledger) == counter.never_shown
+  expect credited_in(ledger) == counter.shown_stacked()
+  expect missing_in(ledger) == counter.polls.sum(poll => poll.missed)
 }
 
 // A section's last row, such as "Total x 2 US 40.00".
@@ -238,7 +337,8 @@ fn total_of(notes: [u8]) -> Text? {
 
 // Compares what the clerk reads with what really happened.
 fn expect_true_report(counter: Counter) {
-  written = report.write(read_back(counter))
+  ledger = read_back(counter)
+  written = report.write(ledger)
   sections = written.text.split_text("\n\n").list()
   for bag in 0..=counter.bag {
     title = if bag == 0 { "Outside any bag" } else { "Bag {bag} " }
@@ -250,43 +350,77 @@ fn expect_true_report(counter: Counter) {
     } else {
       notes = counter.stacked.filter(((owner, _)) => owner == bag).map(((_, channel)) => channel)
       expect not counter.troubled_bags.has(bag)
-      expect total_in(section) == total_of(notes)
+      is_blind = counter.first_blind_bag is some(first) and bag >= first
+      expect is_blind or total_in(section) == total_of(notes)
     }
   }
 
-  expect total_in(sections[sections.size - 1]) == total_of(counter.shown_stacked)
+  expect total_in(sections[sections.size - 1]) == total_of(credited_in(ledger))
 }
 
 test "a bag that's ok had no trouble, and has exactly its own notes" (
   setup: Setup,
   steps: List<Step>,
 ) {
-  var counter = counter_at(setup)
-  for step in steps { counter.run(step) }
-  counter.poll()
-  expect_true_report(counter)
+  expect_true_report(counter_after(setup, steps.map(step => Trouble.step(step))))
 }
 
-test "restarts never earn a credit for a note that wasn't stacked" (
+test "with restarts, a bag that's ok is right, unless no reply could show one" (
   setup: Setup,
   day: List<Trouble>,
 ) {
-  var counter = counter_at(setup)
-  for trouble in day {
-    match trouble {
-      :step(step) => counter.run(step)
-      :power_cut => counter.restart()
-      :reset => {
-        counter.log.append([counter.request(1), counter.reply()])
-        counter.restart()
-      }
+  expect_true_report(counter_after(setup, day))
+}
+
+test "the report is true of every day of four steps" {
+  troubles: [Trouble] = [
+    :step(:stack(1)),
+    :step(:mishap(:jam)),
+    :step(:poll),
+    :step(:unanswered_poll),
+    :step(:next_bag),
+    :power_cut,
+    :reset,
+    :unanswered_reset(true),
+  ]
+  setup = Setup { start: each(0, 254), checksum: :sum }
+  for number in 0..troubles.size.pow(4) {
+    day = List.filled_by(4, i => troubles[number / troubles.size.pow(i) % troubles.size])
+    expect_true_report(counter_after(setup, day))
+  }
+}
+
+// How many events the open bag lists as missing just before this poll.
+fn missing_before(poll: Poll, ledger: Ledger) -> Int {
+  for (stretch, finding) in ledger.bags.all[ledger.bags.current()].findings {
+    if stretch.last != poll.line { continue }
+    if finding is :missing(count) { return count }
+    if finding is :restart_or_wrap(if_restarted, if_wrapped) {
+      return if poll.follows_restart { if_restarted } else { if_wrapped }
     }
   }
 
-  counter.poll()
-  credits = read_back(counter).bags.credits
-  for note in 1..=3 {
-    expect credits.count(credit => credit.channel == note)
-      <= counter.shown_stacked.count(channel => channel == note)
-  }
+  0
+}
+
+test "with restarts, each reply credits its own new notes, and counts what it missed" (
+  setup: Setup,
+  day: List<Trouble>,
+) {
+  counter = counter_after(setup, day)
+  var credited = 0
+  _ = read_back_with(counter, (line, ledger) => {
+    earned = credited_in(ledger).split_off(credited)
+    credited += earned.size
+    if counter.polls.first_where(poll => poll.line == line) is some(poll) {
+      if poll.may_pass_for_old {
+        expect poll.notes.ends_with(earned)
+      } else {
+        expect earned == poll.notes
+        expect missing_before(poll, ledger) == poll.missed
+      }
+    } else {
+      expect earned.is_empty()
+    }
+  })
 }
