@@ -62,6 +62,11 @@ pub fn Bags.lose_track(edit self, line: Int) {
   @list(note.bag, Stretch { first: note.line, last: line }, :lost_note(note.channel))
 }
 
+fn Bags.hold(edit self, channel: Channel, line: Int) {
+  @lose_track(line)
+  @held = HeldNote { bag: @current(), channel, line }
+}
+
 // Ends the hold, if there is one, and returns the bag of the note that's leaving. A note belongs to
 // the bag that was open when it was fed in.
 fn Bags.release(edit self) -> Size { @held.take()?.bag else @current() }
@@ -78,10 +83,7 @@ fn Bags.apply(edit self, event: Event, line: Int) {
   }
 
   match event.meaning() {
-    :held(channel) => {
-      @lose_track(line)
-      @held = HeldNote { bag: @current(), channel, line }
-    }
+    :held(channel) => @hold(channel, line)
     :stacked(channel) => {
       if @held is some(note) and note.channel != channel { @lose_track(line) }
       bag = @release()
@@ -119,6 +121,16 @@ pub fn Bags.apply_all(edit self, events: [Event], line: Int) {
   claim credits_exactly(old @credits, @credits, events)
 
   for event in reverse events { @apply(event, line) }
+}
+
+// Takes a reply's events, newest first, when none of them is known to be new. They earn no credit,
+// but a note that they leave held still belongs to the open bag.
+pub fn Bags.follow_hold(edit self, events: [Event], line: Int) {
+  for event in events {
+    meaning = event.meaning()
+    if meaning is :stacked(_) | :returned | :notice(:unknown_note) { return }
+    if meaning is :held(channel) { return @hold(channel, line) }
+  }
 }
 
 pub fn Bags.finish(edit self, line: Int) {

@@ -72,7 +72,10 @@ fn Ledger.list_doubts(edit self, reply: Status, progress: Progress, line: Int) {
       if missing > 0 { @list_gap(line, :missing(missing)) }
     }
     :restarted_or_wrapped(fewer, more) => @list_gap(line, :restart_or_wrap(fewer, more))
-    :contradicted => @list_gap(line, :contradiction(stacked_in(reply)))
+    :contradicted => {
+      @list_gap(line, :contradiction(stacked_in(reply)))
+      @bags.follow_hold(reply.events, line)
+    }
   }
 
   spans_bags = @checkpoint.bag < @bags.current()
@@ -88,6 +91,7 @@ fn Ledger.list_earlier_events(edit self, reply: Status, line: Int) {
   is_in_bag = @bags.current() > 0
   finding: Finding = if is_in_bag { :before_first_reply(notes) } else { :before_first_bag(notes) }
   @list_since_checkpoint(line, finding)
+  @bags.follow_hold(reply.events, line)
 }
 
 // A reset at the start of the log can't have erased anything that the log is about.

@@ -102,7 +102,20 @@ test "a fall that may be a restart credits the shown notes, and gives both count
 test "a contradictory reply earns no credit, and counting goes on from it" {
   ledger = ledger_of([reply(9, [held; 5]), reply(9, [other; 5]), reply(10, [other; 5])])
   expect ledger.credited().size == 1
-  expect ledger.listed()[1..] == [(0, 1, 2, :contradiction([4, 4, 4, 4, 4]))]
+  expect ledger.listed()[1..]
+    == [(0, 1, 2, :contradiction([4, 4, 4, 4, 4])), (0, 1, 2, :lost_note(3))]
+}
+
+test "a note that's held in a first or a contradictory reply stays with its bag" {
+  before = each(Entry.nothing, reply(9, [other; 5]))
+  ledger = ledger_of([before, :bag("a"), reply(9, [held]), :bag("b"), reply(10, [stacked, held])])
+  expect ledger.credited() == [1]
+}
+
+test "a hold that has ended in such a reply isn't followed" {
+  end = each(stacked, Event { channel: 0, code: 1 }, Event { channel: 0, code: 21 })
+  ledger = ledger_of([reply(2, [end, held]), :bag("a"), reply(3, [stacked, end, held])])
+  expect ledger.credited() == [1]
 }
 
 test "if a bag's last poll goes unanswered, the next notes put both bags in doubt" {
