@@ -94,7 +94,75 @@ fn Reader.read_reply(edit self, received: Frame) -> Entry {
   if received.header == answer { answer_to(request, received.payload) } else { :nothing }
 }
 
+// The bytes of the line's frame, if it has this marker and passes its checks.
+spec fn Reader.frame_on(self, line: [u8], marker: u8) -> [u8]? {
+  text = line.trim()
+  if text.size > 0 and text[0] == marker { frame.checked_bytes(text[1..], @checksum) } else { none }
+}
+
+// The data in the line's frame, if that's a good answer from the counter to the host.
+spec fn Reader.answer_on(self, line: [u8]) -> [u8]? {
+  bytes = try @frame_on(line, '<')
+  is_from_counter = @checksum is :crc or bytes[2] == @address
+  if bytes[0] == 1 and is_from_counter and bytes[3] == 0 { bytes[4..bytes.size - 1] } else { none }
+}
+
+// Whether the line is a good frame that makes this request of the counter.
+spec fn Reader.asks(self, line: [u8], request: Request) -> Bool {
+  @frame_on(line, '>') is some(bytes) and bytes[0] == @address and match request {
+    :poll => bytes[3] == 159
+    :reset => bytes[3] == 1
+    :bill_id(channel) => bytes[3] == 157 and bytes[4..bytes.size - 1] == [channel]
+    :scale(country) =>
+      bytes[3] == 156 and channels.decode_country(bytes[4..bytes.size - 1]) == country
+    :other => false
+  }
+}
+
+// Whether the line is a good answer to the open request, and says what the entry says.
+spec fn Reader.is_told(self, line: [u8], entry: Entry) -> Bool {
+  @answer_on(line) is some(payload) and @unanswered is some(request) and match entry {
+    :status(reply) => request is :poll and status.decode(payload) == reply
+    :reset_confirmed => request is :reset and payload.size == 0
+    :bill_id(channel, id) => request == :bill_id(channel) and channels.decode_id(payload) == id
+    :scale(country, scale) => request == :scale(country) and channels.decode_scale(payload) == scale
+    else => false
+  }
+}
+
 pub fn Reader.read(edit self, line: [u8]) -> Entry {
+  // Only a good answer to the open request becomes a reply, a reset, a bill id or a scale.
+  claim if succeeds and result is :status(_) | :reset_confirmed | :bill_id(_, _) | :scale(_, _) {
+    (old self).is_told(line, result) and @unanswered is none
+  }
+
+  // And every such answer does.
+  claim every entry: Entry {
+    if (old self).is_told(line, entry) { succeeds and result == entry }
+  }
+
+  // The open request is the last one sent, and was in a good frame.
+  claim every request: Request {
+    if @asks(line, request) { succeeds and @unanswered == request }
+  }
+
+  claim if @unanswered is some(request) and request is not :other {
+    @asks(line, request) or (old @unanswered == request and not line.trim().starts_with(">"))
+  }
+
+  claim if succeeds {
+    (result is :poll) == @asks(line, :poll) and (result is :reset_requested) == @asks(line, :reset)
+  }
+
+  // A damaged frame is reported, and no later answer is paired with a request from before it.
+  claim if line.trim().first() is some(marker)
+      and marker is '>' | '<'
+      and @frame_on(line, marker) is none {
+    succeeds and result is :unusable(_) and @unanswered is none
+  }
+
+  claim @address == old @address and @checksum == old @checksum
+
   text = line.trim()
   marker = text.first() else return :nothing
   if marker == '#' { return :nothing }

@@ -47,18 +47,25 @@ fn has_valid_crc(bytes: [u8]) -> Bool {
   actual == u32(bytes[last]) * 256 + u32(bytes[2])
 }
 
-pub fn decode(bytes: [u8], checksum: Checksum) -> Frame {
-  spec is_whole = bytes.size >= 5 and bytes.size == Int(bytes[1]) + 5
-  claim if checksum is :sum {
-    succeeds == (is_whole and bytes.sum(byte => Int(byte)) % 256 == 0)
+// Whether the bytes have the right length and checksum.
+pub spec fn is_intact(bytes: [u8], checksum: Checksum) -> Bool {
+  bytes.size >= 5 and bytes.size == Int(bytes[1]) + 5 and match checksum {
+    :sum => bytes.sum(byte => Int(byte)) % 256 == 0
+    :crc => has_valid_crc(bytes)
   }
+}
 
-  claim if checksum is :crc { succeeds == (is_whole and has_valid_crc(bytes)) }
-  claim if succeeds {
-    result.destination == bytes[0]
-      and result.header == bytes[3]
-      and result.payload == bytes[4..bytes.size - 1]
-  }
+pub spec fn Frame.is_read_from(self, bytes: [u8], checksum: Checksum) -> Bool {
+  bytes.size >= 5
+    and @destination == bytes[0]
+    and (if checksum is :sum { @source == bytes[2] } else { @source is none })
+    and @header == bytes[3]
+    and @payload == bytes[4..bytes.size - 1]
+}
+
+pub fn decode(bytes: [u8], checksum: Checksum) -> Frame {
+  claim succeeds == is_intact(bytes, checksum)
+  claim if succeeds { result.is_read_from(bytes, checksum) }
 
   if bytes.size < overhead or bytes.size - overhead != bytes[1] { fail Damage.wrong_size }
   is_intact = match checksum {
@@ -75,8 +82,23 @@ pub fn decode(bytes: [u8], checksum: Checksum) -> Frame {
   }
 }
 
+// The bytes that the text spells in hex, if they pass a frame's checks.
+pub spec fn checked_bytes(text: [u8], checksum: Checksum) -> [u8]? {
+  claim if result is some(bytes) { 5 <= bytes.size <= 260 }
+
+  words = text.word_list()
+  bytes = words.flat_map(word => codec.hex_decoded(word) else [])
+  if words.all(word => codec.is_hex(word)) and is_intact(bytes, checksum) { bytes } else { none }
+}
+
 // Reads a frame that's written as in "28 00 01 9F 38". The spaces are optional.
 pub fn parse(text: [u8], checksum: Checksum) -> Frame {
+  claim if checked_bytes(text, checksum) is some(bytes) {
+    succeeds and result.is_read_from(bytes, checksum)
+  } else {
+    fails
+  }
+
   var bytes = List<u8>()
   for word in text.words() { bytes.append(codec.from_hex(word) else fail Damage.not_hex) }
   decode(bytes, checksum)
