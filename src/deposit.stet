@@ -1,6 +1,8 @@
 // Adds up credited notes. This is done once the whole log is read, since a host may ask what a
 // channel is only after its first note.
 
+part deposit_proofs
+
 import ./bags { Credit }
 import ./channels { Channels, Country, Price, Unpriced }
 import ./status { Channel }
@@ -13,19 +15,117 @@ pub data Deposit { piles: List<Pile>, unpriced: List<UnpricedPile> }
 
 pub fn Pile.cents(self) -> i128 { i128(@price.cents) * i128(@notes) }
 
-pub fn add_up(credits: [Credit], channels: Channels) -> Deposit {
-  var by_channel = Map<Channel, Int>()
-  for credit in credits { by_channel.increment(credit.channel) }
+// What one of the channel's notes adds to this country's total.
+pub spec fn worth(channel: Channel, country: Country, channels: Channels) -> Int {
+  if channels.value(channel) is :priced(price) and price.country == country {
+    price.cents
+  } else {
+    0
+  }
+}
 
+pub spec fn Deposit.total(self, country: Country) -> Int {
+  @piles.sum(pile => if pile.price.country == country { pile.price.cents * pile.notes } else { 0 })
+}
+
+fn count_by_channel(credits: [Credit]) -> Map<Channel, Int> {
+  claim every channel: Channel {
+    (result.get(channel) else 0) == credits.count(credit => credit.channel == channel)
+  }
+
+  claim every _, notes in result { notes > 0 }
+
+  var counts = Map<Channel, Int>()
+  for credit in credits { counts.increment(credit.channel) }
+  counts
+}
+
+pub fn add_up(credits: [Credit], channels: Channels) -> Deposit {
+  // Each country's total is the sum of its notes' prices.
+  claim every country: Country {
+    result.total(country) == credits.sum(credit => worth(credit.channel, country, channels))
+  }
+
+  // Each note is counted once, under its price or else under its channel.
+  claim every price: Price {
+    result.piles.sum(pile => if pile.price == price { pile.notes } else { 0 })
+      == credits.count(credit => channels.value(credit.channel) == :priced(price))
+  }
+
+  claim every channel: Channel {
+    result.unpriced.sum(pile => if pile.channel == channel { pile.notes } else { 0 })
+      == if channels.value(channel) is :unpriced(_) {
+        credits.count(credit => credit.channel == channel)
+      } else {
+        0
+      }
+  }
+
+  claim result.unpriced.is_empty()
+    == credits.all(credit => channels.value(credit.channel) is :priced(_))
+
+  by_channel = count_by_channel(credits)
+  counts = by_channel.entry_list()
   var by_price = Map<Price, Int>(), unpriced = List<UnpricedPile>()
-  for channel, notes in by_channel {
-    match channels.value(channel) {
-      :priced(price) => by_price.get_or_insert(price, 0) += notes
-      :unpriced(reason) => unpriced.push(UnpricedPile { channel, reason, notes })
+  for at, count in counts {
+    invariant every country: Country {
+      by_price.entry_list().sum(entry => if entry.key.country == country {
+        entry.key.cents * entry.value
+      } else {
+        0
+      }) == counts[..at].sum(done => worth(done.key, country, channels) * done.value)
+    }
+
+    invariant every price: Price {
+      (by_price.get(price) else 0)
+        == counts[..at].sum(done => Int(channels.value(done.key) == :priced(price)) * done.value)
+    }
+
+    invariant every channel: Channel {
+      unpriced.sum(pile => if pile.channel == channel { pile.notes } else { 0 })
+        == if channels.value(channel) is :unpriced(_) {
+          counts[..at].sum(done => if done.key == channel { done.value } else { 0 })
+        } else {
+          0
+        }
+    }
+
+    invariant unpriced.is_empty()
+      == counts[..at].all(done => channels.value(done.key) is :priced(_))
+
+    match channels.value(count.key) {
+      :priced(price) => by_price.get_or_insert(price, 0) += count.value
+      :unpriced(reason) =>
+        unpriced.push(UnpricedPile { channel: count.key, reason, notes: count.value })
     }
   }
 
   piles = by_price.map((price, notes) => Pile { price, notes })
+  prove every country: Country {
+    piles.sum(pile => if pile.price.country == country { pile.price.cents * pile.notes } else { 0 })
+      == credits.sum(credit => worth(credit.channel, country, channels))
+  } by {
+    sum_by_channel(credits, by_channel, channel => worth(channel, country, channels))
+  }
+
+  prove every price: Price {
+    piles.sum(pile => if pile.price == price { pile.notes } else { 0 })
+      == credits.count(credit => channels.value(credit.channel) == :priced(price))
+  } by {
+    sum_by_channel(credits, by_channel, channel => Int(channels.value(channel) == :priced(price)))
+    sum_of_one_key(by_price, price, notes => notes)
+  }
+
+  prove every channel: Channel {
+    counts.sum(done => if done.key == channel { done.value } else { 0 })
+      == credits.count(credit => credit.channel == channel)
+  } by {
+    sum_of_one_key(by_channel, channel, notes => notes)
+  }
+
+  prove every credit in credits { by_channel.has(credit.channel) }
+  prove every count in counts { credits.any(credit => credit.channel == count.key) }
+
   Deposit {
     piles: piles.sorted_by(pile => (pile.price.country, pile.price.cents)),
     unpriced: unpriced.sorted_by(pile => pile.channel),
@@ -34,6 +134,8 @@ pub fn add_up(credits: [Credit], channels: Channels) -> Deposit {
 
 // Different countries' notes are never added together.
 pub fn Deposit.cents_by_country(self) -> Map<Country, i128> {
+  claim every country: Country { (result.get(country) else 0) == @total(country) }
+
   var totals = Map<Country, i128>()
   for pile in @piles { totals.get_or_insert(pile.price.country, 0) += pile.cents() }
   totals
