@@ -1,6 +1,6 @@
 // Follows each note from being held to being stacked or returned, and keeps each bag's record.
 
-import ./status { Channel, Event, Notice }
+import ./status { Channel, Event, Label, Notice }
 
 // A run of the log's lines.
 pub data Stretch { first: Int, last: Int }
@@ -23,12 +23,27 @@ pub type Finding =
   | unclear_end
   | unusable_frame(reason: Text)
 
+pub fn Finding.label(self) -> Label {
+  match self {
+    :notice(notice) => notice.label
+    :before_first_bag(_) | :unusable_frame(_) => :remark
+    :unknown_event(_) | :lost_note(_) | :still_held(_) => :uncertain
+    :missing(_) | :restart | :restart_or_wrap(_, _) | :unconfirmed_reset => :uncertain
+    :contradiction(_) | :before_first_reply(_) | :unclear_bag | :unclear_end => :uncertain
+  }
+}
+
 pub data Bag {
   name: Text?,  // The first has none, and takes whatever comes before the first bag line.
   line: Int,
   returned: Size = 0,
   rejected: Size = 0,
   findings: List<(Stretch, Finding)> = [],
+}
+
+// Whether a jam, a fault or an uncertain stretch is listed under the bag.
+pub fn Bag.has_warning(self) -> Bool {
+  @findings.any(((_, finding)) => finding.label() is not :remark)
 }
 
 // One stacked note. `bag` is a position in the list of bags.
@@ -41,6 +56,9 @@ pub type Bags {
   pub readonly credits: List<Credit> = [],
   held: HeldNote? = none,  // The device holds one note at a time.
 }
+  // Every note is in a bag that exists.
+  claim every credit in @credits { credit.bag < @all.size }
+  claim if @held is some(note) { note.bag < @all.size }
 
 pub fn Bags.new() -> Bags { Bags { all: [Bag { name: none, line: 0 }] } }
 

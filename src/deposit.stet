@@ -13,6 +13,8 @@ pub data UnpricedPile { channel: Channel, reason: Unpriced, notes: Int }
 // Both lists are sorted. Channels that have the same price share a pile.
 pub data Deposit { piles: List<Pile>, unpriced: List<UnpricedPile> }
 
+pub fn Deposit.is_empty(self) -> Bool { @piles.is_empty() and @unpriced.is_empty() }
+
 pub fn Pile.cents(self) -> i128 { i128(@price.cents) * i128(@notes) }
 
 // What one of the channel's notes adds to this country's total.
@@ -40,20 +42,20 @@ fn count_by_channel(credits: [Credit]) -> Map<Channel, Int> {
   counts
 }
 
-pub fn add_up(credits: [Credit], channels: Channels) -> Deposit {
+pub spec fn Deposit.is_sum_of(self, credits: [Credit], channels: Channels) -> Bool {
   // Each country's total is the sum of its notes' prices.
-  claim every country: Country {
-    result.total(country) == credits.sum(credit => worth(credit.channel, country, channels))
+  has_right_totals = every country: Country {
+    @total(country) == credits.sum(credit => worth(credit.channel, country, channels))
   }
 
   // Each note is counted once, under its price or else under its channel.
-  claim every price: Price {
-    result.piles.sum(pile => if pile.price == price { pile.notes } else { 0 })
+  has_right_piles = every price: Price {
+    @piles.sum(pile => if pile.price == price { pile.notes } else { 0 })
       == credits.count(credit => channels.value(credit.channel) == :priced(price))
   }
 
-  claim every channel: Channel {
-    result.unpriced.sum(pile => if pile.channel == channel { pile.notes } else { 0 })
+  has_right_unpriced = every channel: Channel {
+    @unpriced.sum(pile => if pile.channel == channel { pile.notes } else { 0 })
       == if channels.value(channel) is :unpriced(_) {
         credits.count(credit => credit.channel == channel)
       } else {
@@ -61,6 +63,11 @@ pub fn add_up(credits: [Credit], channels: Channels) -> Deposit {
       }
   }
 
+  has_right_totals and has_right_piles and has_right_unpriced
+}
+
+pub fn add_up(credits: [Credit], channels: Channels) -> Deposit {
+  claim result.is_sum_of(credits, channels)
   claim result.unpriced.is_empty()
     == credits.all(credit => channels.value(credit.channel) is :priced(_))
 

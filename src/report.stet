@@ -2,15 +2,22 @@
 
 import printf
 import unicode
-import ./bags { Bag, Credit, Finding, Stretch }
+import ./bags { Bag, Finding, Stretch }
 import ./channels { Channels, Country }
 import ./deposit { Deposit }
 import ./ledger { Ledger }
-import ./status { Channel, Label }
+import ./statement { Section }
+import ./status { Channel }
 
 pub data Report { text: Text, needs_check: Bool }
 
 fn money(country: Country, cents: i128) -> Text {
+  claim if cents >= 0 {
+    result.bytes.ends_with(
+      " ".bytes + decimal_with_commas(cents / 100) + ".".bytes + zero_padded(cents % 100, 2)
+    )
+  }
+
   whole = "{cents / 100}"
   "{country.utf8_lossy()} {whole.with_commas()}.{Int(cents % 100).zero_pad(2)}"
 }
@@ -26,16 +33,6 @@ fn not_credited(notes: [Channel], channels: Channels) -> Text {
   if notes.is_empty() { return "" }
   names = notes.map(channel => note_name(channel, channels)).join(", ")
   "; stacked but not credited: {names}"
-}
-
-fn label(finding: Finding) -> Label {
-  match finding {
-    :notice(notice) => notice.label
-    :before_first_bag(_) | :unusable_frame(_) => :remark
-    :unknown_event(_) | :lost_note(_) | :still_held(_) => :uncertain
-    :missing(_) | :restart | :restart_or_wrap(_, _) | :unconfirmed_reset => :uncertain
-    :contradiction(_) | :before_first_reply(_) | :unclear_bag | :unclear_end => :uncertain
-  }
 }
 
 fn describe(finding: Finding, channels: Channels) -> Text {
@@ -85,48 +82,45 @@ fn add_deposit(edit text: Text, counted: Deposit) {
     text.add("  In no total: {notes} of channel {pile.channel}, as {pile.reason.message}\n")
   }
 
-  if rows.is_empty() and counted.unpriced.is_empty() { text.add("  No notes credited\n") }
+  if counted.is_empty() { text.add("  No notes credited\n") }
 }
 
-// Returns whether the clerk should check the bag.
-fn add_bag(edit text: Text, bag: Bag, credits: [Credit], channels: Channels) -> Bool {
-  counted = deposit.add_up(credits, channels)
-  needs_check = not counted.unpriced.is_empty()
-    or bag.findings.any(((_, finding)) => label(finding) is not :remark)
+fn add_section(edit text: Text, title: Str, section: Section) {
+  text.add("{title}: {if section.needs_check { "CHECK" } else { "ok" }}\n")
+  add_deposit(edit text, section.deposit)
+}
 
-  text.add(match bag.name {
+fn add_bag(edit text: Text, bag: Bag, section: Section, channels: Channels) {
+  title = match bag.name {
     some(name) => "Bag {printf.replace_control_chars(name)} (line {bag.line})"
     none => "Outside any bag"
-  })
+  }
 
-  text.add(if needs_check { ": CHECK\n" } else { ": ok\n" })
-  add_deposit(edit text, counted)
+  add_section(edit text, title, section)
   if bag.returned > 0 or bag.rejected > 0 {
     text.add("  {bag.returned} returned, {bag.rejected} rejected\n")
   }
 
   rows = bag.findings.map(((stretch, finding)) => {
-    row: List<Text> = [label(finding).name, place(stretch), describe(finding, channels)]
+    row: List<Text> = [finding.label().name, place(stretch), describe(finding, channels)]
     row
   })
 
   add_table(edit text, rows, [])
   text.add("\n")
-  needs_check
 }
 
 pub fn write(ledger: Ledger) -> Report {
-  var credits_by_bag = List.filled(ledger.bags.all.size, List<Credit>())
-  for credit in ledger.bags.credits { credits_by_bag[credit.bag].push(credit) }
+  claim result.needs_check == statement.is_check_due(ledger.bags, ledger.channels)
 
-  var text = "", needs_check = false
+  figures = statement.draw_up(ledger.bags, ledger.channels)
+  var text = ""
   for i, bag in ledger.bags.all {
-    credits = credits_by_bag[i]
-    if bag == Bag { name: none, line: 0 } and credits.is_empty() { continue }
-    if add_bag(edit text, bag, credits, ledger.channels) { needs_check = true }
+    section = figures.bags[i]
+    if bag == Bag { name: none, line: 0 } and section.deposit.is_empty() { continue }
+    add_bag(edit text, bag, section, ledger.channels)
   }
 
-  text.add(if needs_check { "Whole log: CHECK\n" } else { "Whole log: ok\n" })
-  add_deposit(edit text, deposit.add_up(ledger.bags.credits, ledger.channels))
-  Report { text, needs_check }
+  add_section(edit text, "Whole log", figures.whole_log)
+  Report { text, needs_check: figures.whole_log.needs_check }
 }
