@@ -24,6 +24,11 @@ pub type Finding =
   | unusable_frame(reason: Text)
 
 pub fn Finding.label(self) -> Label {
+  // All but these ask the clerk to check the bag.
+  claim (result is :remark)
+    == (self is :before_first_bag(_) | :unusable_frame(_)
+      or self is :notice(:stacker_removed | :stacker_inserted | :stacker_full | :barcode))
+
   match self {
     :notice(notice) => notice.label
     :before_first_bag(_) | :unusable_frame(_) => :remark
@@ -64,9 +69,39 @@ pub fn Bags.new() -> Bags { Bags { all: [Bag { name: none, line: 0 }] } }
 
 pub fn Bags.current(self) -> Size { @all.size - 1 }
 
-pub fn Bags.open(edit self, name: Str, line: Int) { @all.push(Bag { name, line }) }
+// Whether the finding is listed under the bag, for a stretch that ends at this line.
+pub spec fn Bags.lists(self, bag: Int, line: Int, finding: Finding) -> Bool {
+  opaque
+
+  0 <= bag < @all.size
+    and @all[bag].findings.any(((stretch, listed)) => stretch.last == line and listed == finding)
+}
+
+// Whether all that was listed before is listed still.
+pub spec fn Bags.keeps_findings(self, before: Bags) -> Bool {
+  every bag: Int {
+    every line: Int {
+      every finding: Finding {
+        if before.lists(bag, line, finding) { @lists(bag, line, finding) }
+      }
+    }
+  }
+}
+
+// The same, with no bag opened since.
+pub spec fn Bags.keeps_bags(self, before: Bags) -> Bool {
+  @keeps_findings(before) and @all.size == before.all.size
+}
+
+pub fn Bags.open(edit self, name: Str, line: Int) {
+  claim @keeps_findings(old self)
+
+  @all.push(Bag { name, line })
+}
 
 pub fn Bags.list(edit self, bag: Size, stretch: Stretch, finding: Finding) {
+  claim @lists(bag, stretch.last, finding) and @keeps_findings(old self)
+
   @all[bag].findings.push((stretch, finding))
 }
 
@@ -76,6 +111,8 @@ pub fn Bags.list_here(edit self, line: Int, finding: Finding) {
 
 // Call this when the log can no longer show what became of a held note.
 pub fn Bags.lose_track(edit self, line: Int) {
+  claim @keeps_bags(old self)
+
   note = @held.take() else return
   @list(note.bag, Stretch { first: note.line, last: line }, :lost_note(note.channel))
 }
@@ -89,6 +126,16 @@ fn Bags.hold(edit self, channel: Channel, line: Int) {
 // the bag that was open when it was fed in.
 fn Bags.release(edit self) -> Size { @held.take()?.bag else @current() }
 
+// Whether the open bag lists a jam on this line, if the event has one of ccTalk's codes for one.
+pub spec fn Bags.lists_jam(self, event: Event, line: Int) -> Bool {
+  event.channel > 0 or match event.code {
+    6 | 16 => @lists(@all.size - 1, line, :notice(:transport_jam))
+    7 => @lists(@all.size - 1, line, :notice(:stacker_note_jam))
+    15 => @lists(@all.size - 1, line, :notice(:stacker_jam))
+    else => true
+  }
+}
+
 // Takes a new event, which the reply on this line showed.
 fn Bags.apply(edit self, event: Event, line: Int) {
   // An event earns one credit if it says that a note was stacked, and otherwise none.
@@ -99,6 +146,8 @@ fn Bags.apply(edit self, event: Event, line: Int) {
   } else {
     @credits == old @credits
   }
+
+  claim @keeps_bags(old self) and @lists_jam(event, line)
 
   match event.meaning() {
     :held(channel) => @hold(channel, line)
@@ -137,13 +186,23 @@ pub spec fn credits_exactly(before: [Credit], after: [Credit], events: [Event]) 
 // Takes the new events of a reply, newest first as the reply lists them.
 pub fn Bags.apply_all(edit self, events: [Event], line: Int) {
   claim credits_exactly(old @credits, @credits, events)
+  claim @keeps_bags(old self)
+  claim every event in events { @lists_jam(event, line) }
 
-  for event in reverse events { @apply(event, line) }
+  for at, event in reverse events {
+    invariant credits_exactly(old @credits, @credits, events[at..])
+    invariant @keeps_bags(old self)
+    invariant every done in events[at..] { @lists_jam(done, line) }
+
+    @apply(event, line)
+  }
 }
 
 // Takes a reply's events, newest first, when none of them is known to be new. They earn no credit,
 // but a note that they leave held still belongs to the open bag.
 pub fn Bags.follow_hold(edit self, events: [Event], line: Int) {
+  claim @keeps_bags(old self) and @credits == old @credits
+
   for event in events {
     meaning = event.meaning()
     if meaning is :stacked(_) | :returned | :notice(:unknown_note) { return }

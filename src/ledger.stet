@@ -2,9 +2,9 @@
 // where the log doesn't show what happened.
 
 import ./bags { Bags, Finding, Stretch }
-import ./channels { Channels }
+import ./channels { BillId, Channels, Country, Scale }
 import ./exchange { Entry }
-import ./progress { Progress }
+import ./progress { Link, Progress }
 import ./status { Channel, Status }
 
 // The last point at which the device's events were all accounted for. `bag` is the earliest bag
@@ -24,17 +24,34 @@ pub type Ledger {
   // Whether the open bag may have events that no reply has shown yet.
   is_behind: Bool = false,
 }
+  claim @checkpoint.bag < @bags.all.size
 
 pub fn Ledger.new() -> Ledger { Ledger { bags: Bags.new(), channels: Channels.new() } }
 
+// Whether the finding is listed under this bag and each one after it.
+spec fn lists_from(bags: Bags, first: Int, line: Int, finding: Finding) -> Bool {
+  every bag in first..bags.all.size { bags.lists(bag, line, finding) }
+}
+
 // Lists a finding under every bag that it could affect. Its stretch runs from the checkpoint.
 fn Ledger.list_since_checkpoint(edit self, line: Int, finding: Finding) {
+  claim lists_from(@bags, @checkpoint.bag, line, finding)
+  claim @bags.keeps_bags(old @bags)
+
   stretch = Stretch { first: @checkpoint.line, last: line }
-  for bag in @checkpoint.bag..=@bags.current() { @bags.list(bag, stretch, finding) }
+  for bag in @checkpoint.bag..@bags.all.size {
+    invariant @bags.keeps_bags(old @bags)
+    invariant every done in @checkpoint.bag..bag { @bags.lists(done, line, finding) }
+
+    @bags.list(bag, stretch, finding)
+  }
 }
 
 // The same, for a stretch in which a held note may have left unseen.
 fn Ledger.list_gap(edit self, line: Int, finding: Finding) {
+  claim lists_from(@bags, @checkpoint.bag, line, finding)
+  claim @bags.keeps_bags(old @bags)
+
   @list_since_checkpoint(line, finding)
   @bags.lose_track(line)
 }
@@ -58,7 +75,27 @@ fn Ledger.progress_to(self, reply: Status) -> Progress? {
   progress.between(try @last_reply, reply)
 }
 
+// Whether each bag that was waiting for a reply now lists what this one left in doubt.
+spec fn lists_doubts(bags: Bags, before: Ledger, link: Link, line: Int) -> Bool {
+  first = before.checkpoint.bag
+  lists_reset = not before.is_reset_unconfirmed or lists_from(bags, first, line, :unconfirmed_reset)
+  match link {
+    :advanced(missing) =>
+      (missing == 0 or lists_from(bags, first, line, :missing(missing))) and lists_reset
+    :restarted(missing) => (missing == 0 or lists_from(bags, first, line, :missing(missing)))
+      and if before.was_reset { lists_reset } else { lists_from(bags, first, line, :restart) }
+    :restarted_or_wrapped(fewer, more) =>
+      lists_from(bags, first, line, :restart_or_wrap(fewer, more))
+    :contradicted => any notes: List<Channel> {
+      lists_from(bags, first, line, :contradiction(notes))
+    }
+  }
+}
+
 fn Ledger.list_doubts(edit self, reply: Status, progress: Progress, line: Int) {
+  claim lists_doubts(@bags, old self, progress.link, line)
+  claim @bags.keeps_bags(old @bags)
+
   match progress.link {
     :advanced(missing) => {
       if @is_reset_unconfirmed { @list_since_checkpoint(line, :unconfirmed_reset) }
@@ -158,6 +195,36 @@ pub fn Ledger.add(edit self, entry: Entry, line: Int) {
     @bags.credits == old @bags.credits
   }
 
+  // A reply's gap, restart or contradiction is listed under every bag that was waiting for it, and
+  // its new jams under the open one.
+  claim if entry is :status(reply) and (old self).progress_to(reply) is some(progress) {
+    lists_doubts(@bags, old self, progress.link, line)
+      and every event in reply.events[..progress.new_count] { @bags.lists_jam(event, line) }
+  }
+
+  // So is a reset, once the log has a reply or a reset before it.
+  claim if entry is :reset_confirmed and (old @last_reply is not none or old @was_reset) {
+    lists_from(@bags, old @checkpoint.bag, line, :restart)
+  }
+
+  claim @bags.keeps_findings(old @bags)
+  claim @bags.all.size == (old @bags.all).size + Int(entry is :bag(_))
+
+  // Prices come from the device's answers, and from nothing else.
+  claim every channel: Channel {
+    every id: BillId {
+      @channels.has_id(channel, id)
+        == ((old @channels).has_id(channel, id) or entry == :bill_id(channel, id))
+    }
+  }
+
+  claim every country: Country {
+    every scale: Scale {
+      @channels.has_scale(country, scale)
+        == ((old @channels).has_scale(country, scale) or entry == :scale(country, scale))
+    }
+  }
+
   match entry {
     :bag(name) => @open_bag(name, line)
     :poll => @is_behind = true
@@ -179,7 +246,9 @@ pub fn Ledger.add(edit self, entry: Entry, line: Int) {
 
 // Call this after the log's last line.
 pub fn Ledger.finish(edit self, line: Int) {
-  claim @bags.credits == old @bags.credits
+  claim @bags.credits == old @bags.credits and identical(@channels, old @channels)
+  claim @bags.keeps_bags(old @bags)
+  claim if old @is_behind { lists_from(@bags, old @checkpoint.bag, line, :unclear_end) }
 
   if @is_behind { @list_since_checkpoint(line, :unclear_end) }
   @bags.finish(line)
