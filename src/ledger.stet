@@ -1,11 +1,14 @@
 // Takes a log's entries in order, passes each new event on to the bags, and lists the stretches
 // where the log doesn't show what happened.
 
+part ledger_proofs
+
 import ./bags { Bags, Finding, Stretch }
 import ./channels { BillId, Channels, Country, Scale }
+import ./day_model { Day, Step, Upset, day_after, notes_in }
 import ./exchange { Entry }
-import ./progress { Link, Progress }
-import ./status { Channel, Status }
+import ./progress { Link, Progress, shows }
+import ./status { Channel, Event, Status }
 
 // The last point at which the device's events were all accounted for. `bag` is the earliest bag
 // that a later event could belong to.
