@@ -34,6 +34,9 @@ test "other requests, unused channels and refusals tell us nothing" {
   expect last_entry([request(244, []), reply("NoteCount11")]) == :nothing
   expect last_entry([request(157, [9]), reply(".......")]) == :nothing
   expect last_entry([request(157, [0]), reply("US0020A")]) == :nothing
+  expect last_entry([request(157, [1, 2]), reply("US0020A")]) == :nothing
+  expect last_entry([request(156, "XX"), reply([0, 0, 0])]) == :nothing
+  expect last_entry([request(156, each("U", "USA", "us")), reply([100, 0, 2])]) == :nothing
   expect last_entry([request(1, []), frame_line("<", 1, 40, each(5, 6), [])]) == :nothing
 }
 

@@ -22,6 +22,14 @@ type LineError { line: Int, problem: BadLine }
 type NoReplies {}
 
 fn read_log(options: Options) -> Ledger {
+  // The ledger gets each entry that the reader gives, once, and nothing else.
+  claim before Ledger.add(_, entry, _) {
+    last exchange.Reader.read returned read_entry and read_entry == entry
+  }
+
+  claim if succeeds { Ledger.add.calls.size == exchange.Reader.read.calls.size }
+  claim if succeeds { Ledger.finish called }
+
   var reader = exchange.Reader.new(options.address, if options.crc { :crc } else { :sum })
   var ledger = Ledger.new(), line = 0
   io.reader_or_stdin(options.log.path()).each_line(text => {
@@ -37,6 +45,19 @@ fn read_log(options: Options) -> Ledger {
 }
 
 fn main() -> u8 {
+  // What's printed is the report on the log, and the exit code agrees with it.
+  claim before report.write(ledger) {
+    any read_log returned found { identical(found, ledger) }
+  }
+
+  claim before io.write_stdout(text) {
+    any report.write returned written { written.text == text }
+  }
+
+  claim every report.write returned written {
+    if written.needs_check { result != 0 }
+  }
+
   options = cli.read<Options>("notecount") catch e { return cli.report(e) }
   ledger = read_log(options) catch e {
     message: LogLine = match e {
