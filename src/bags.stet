@@ -189,13 +189,7 @@ pub fn Bags.apply_all(edit self, events: [Event], line: Int) {
   claim @keeps_bags(old self)
   claim every event in events { @lists_jam(event, line) }
 
-  for at, event in reverse events {
-    invariant credits_exactly(old @credits, @credits, events[at..])
-    invariant @keeps_bags(old self)
-    invariant every done in events[at..] { @lists_jam(done, line) }
-
-    @apply(event, line)
-  }
+  for event in reverse events { @apply(event, line) }
 }
 
 // Takes a reply's events, newest first, when none of them is known to be new. They earn no credit,

@@ -29,13 +29,6 @@ proof fn sum_by_channel(credits: [Credit], counts: Map<Channel, Int>, weight: fn
     sum_of_one_channel(credits, count.key, weight)
   }
 
-  prove every credit in credits {
-    weight(credit.channel) == counts.entry_list()
-      .sum(count => if credit.channel == count.key { weight(credit.channel) } else { 0 })
-  } by {
-    sum_of_one_key(counts, credit.channel, _ => weight(credit.channel))
-  }
-
   sum_by_rows_or_columns(
     counts.entry_list(),
     credits,

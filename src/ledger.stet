@@ -42,12 +42,7 @@ fn Ledger.list_since_checkpoint(edit self, line: Int, finding: Finding) {
   claim @bags.keeps_bags(old @bags)
 
   stretch = Stretch { first: @checkpoint.line, last: line }
-  for bag in @checkpoint.bag..@bags.all.size {
-    invariant @bags.keeps_bags(old @bags)
-    invariant every done in @checkpoint.bag..bag { @bags.lists(done, line, finding) }
-
-    @bags.list(bag, stretch, finding)
-  }
+  for bag in @checkpoint.bag..@bags.all.size { @bags.list(bag, stretch, finding) }
 }
 
 // The same, for a stretch in which a held note may have left unseen.

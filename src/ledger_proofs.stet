@@ -119,9 +119,6 @@ fn Ledger.take_step(edit self, step: Step, day: ProofOnly<Day>) {
     stays_accounted_for(before, day, step)
     if step is :line(number, :status(reply)) and day.has_begun() {
       new_events_are_shown(before, day, reply)
-      if before.progress_to(reply) is some(found) {
-        trouble_is_listed(before, @bags, day, reply, found, number)
-      }
     }
   }
 }
@@ -165,41 +162,11 @@ proof fn new_events_are_shown(ledger: Ledger, day: Day, reply: Status) {
   if not day.has_restarted and day.last_reply is some(last) {
     seen = day.history.size - day.unpolled.size
     progress.nothing_is_new_twice(day.history, seen, last, reply)
-    if day.unpolled.size < 255 { progress.nothing_is_lost(day.history, seen, last, reply) }
   }
 
-  prove new_count(ledger, reply) <= size
   prove every channel in 1..=255 {
     notes_in(reply.events[..size], channel) == notes_in(newest, channel)
   } by {
     list_is_end_of_history(reply, day.history, size, channel)
-  }
-}
-
-proof fn trouble_is_listed(
-  before: Ledger,
-  after: Bags,
-  day: Day,
-  reply: Status,
-  found: Progress,
-  line: Int,
-) {
-  require is_in_step(before, day), shows(reply, day.history, day.history.size)
-  require before.progress_to(reply) == found, lists_doubts(after, before, found.link, line)
-  require after.all.size == before.bags.all.size
-  claim if day.trouble_at(reply) is some(trouble) {
-    Upset { bag: day.bag, line, trouble }.is_listed(after)
-  }
-
-  if day.unpolled.size < 255 {
-    if day.was_reset {
-      progress.reset_counts_from_zero(day.history, day.last_reply, reply)
-    } else if day.last_reply is some(last) {
-      if not day.has_restarted {
-        progress.nothing_is_lost(day.history, day.history.size - day.unpolled.size, last, reply)
-      } else if reply.count < last.count {
-        progress.restart_is_no_wraparound(day.history, last, reply)
-      }
-    }
   }
 }

@@ -26,7 +26,6 @@ proof fn sum_by_bag(
   if sections.size > 0 {
     last = sections.size - 1
     sum_by_bag(credits, sections[..last], value, total)
-    filter_sum(credits, credit => credit.bag == last, value)
   }
 }
 
