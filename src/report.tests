@@ -57,6 +57,28 @@ test "a note with no known value is in no total, and calls for a check" {
   ]
 }
 
+test "each country has its own rows and total" {
+  eu: Country = ['E', 'U']
+  report = report_of([
+    :bill_id(2, BillId { country: eu, units: 20 }),
+    :bill_id(3, BillId { country: eu, units: 125 }),
+    :scale(eu, Scale { factor: 1, places: 2 }),
+    reply(0),
+    :bag("a"),
+    reply(5, [(1, 0), (3, 0), (9, 0), (2, 0), (3, 0)]),
+  ])
+  rows = """
+      EU 0.20   x 1   EU 0.20
+      EU 1.25   x 2   EU 2.50
+      Total     x 3   EU 2.70
+      US 20.00  x 1  US 20.00
+      Total     x 1  US 20.00
+      In no total: 1 stacked note of channel 9, as the device never said what this channel is
+
+    """
+  expect report.text == "Bag a (line 5): CHECK\n{rows}\nWhole log: CHECK\n{rows}"
+}
+
 test "a bag's name can't control the terminal" {
   expect report_of([:bag("a\u{1b}[2J"), reply(0)]).text.starts_with("Bag a\u{fffd}[2J (line 1)")
 }
