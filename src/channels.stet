@@ -130,7 +130,11 @@ pub spec fn Channels.has_scale(self, country: Country, scale: Scale) -> Bool {
   @scales.get(country) is some(scales) and scales.has(scale)
 }
 
-pub fn Channels.new() -> Channels { Channels {} }
+pub fn Channels.new() -> Channels {
+  claim result.ids.is_empty() and result.scales.is_empty()
+
+  Channels {}
+}
 
 pub fn Channels.learn_id(edit self, channel: Channel, id: BillId) {
   claim every each: Channel {

@@ -108,6 +108,8 @@ pub fn add_up(credits: [Credit], channels: Channels) -> Deposit {
   }
 
   piles = by_price.map((price, notes) => Pile { price, notes })
+
+  // The loop went channel by channel, and these steps restate its sums note by note.
   prove every country: Country {
     piles.sum(pile => if pile.price.country == country { pile.price.cents * pile.notes } else { 0 })
       == credits.sum(credit => worth(credit.channel, country, channels))

@@ -102,6 +102,7 @@ spec fn follows(ledger: Ledger, day: Day) -> Bool {
     and every upset in day.upsets { upset.is_listed(ledger.bags) }
 }
 
+// One step of the induction: a ledger that has followed the day so far follows it a step further.
 fn Ledger.take_step(edit self, step: Step, day: ProofOnly<Day>) {
   proved require if day.is_truthful { follows(self, day) }
   spec next = day.after(step)

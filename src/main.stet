@@ -27,6 +27,7 @@ fn read_log(options: Options) -> Ledger {
     last exchange.Reader.read returned read_entry and read_entry == entry
   }
 
+  claim before Ledger.add(_, _, _) { Ledger.add.calls.size + 1 == exchange.Reader.read.calls.size }
   claim if succeeds { Ledger.add.calls.size == exchange.Reader.read.calls.size }
   claim if succeeds { Ledger.finish called }
 
@@ -45,7 +46,7 @@ fn read_log(options: Options) -> Ledger {
 }
 
 fn main() -> u8 {
-  // What's printed is the report on the log, and the exit code agrees with it.
+  // What's printed is the report on the log, and one that says CHECK never exits with 0.
   claim before report.write(ledger) {
     any read_log returned found { identical(found, ledger) }
   }

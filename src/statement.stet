@@ -88,6 +88,7 @@ pub fn draw_up(bags: Bags, channels: Channels) -> Statement {
     )
   }
 
+  // A note with no price marks its own bag, and so the whole log.
   prove every credit in bags.credits {
     if channels.value(credit.channel) is :unpriced(_) { sections[credit.bag].needs_check }
   } by {
