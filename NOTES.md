@@ -12,6 +12,8 @@
 - **Does the device restart as soon as it confirms a reset?** The program assumes so, unless the next
   reply carries on a list that a restart couldn't have left. It also assumes that the log is one
   capture, in order. Two captures that overlap would credit the shared notes twice.
+- **Can an answer arrive after the host's next request?** The program assumes not. An answer doesn't
+  say what it answers, so a late bill id would be taken for the next channel's, and misprice its notes.
 
 ## Rules that must always hold
 
@@ -24,13 +26,15 @@
 
 ## Other rules
 
-- A note belongs to the bag that was open when a reply first showed it, held or stacked.
+- A note belongs to the bag that was open when a reply first showed it, held or stacked. That
+  goes for a note that's held in the log's first reply, or in one that contradicts the last.
 - A stacked note is credited even if it wasn't seen held, as a device may be set not to hold notes.
 - Each `bag` line begins a new bag, even if its name was used before. Whatever comes before the first
   is reported as "Outside any bag", and counts in the whole log's total.
 - Each country has its own total.
 - If the device gives one channel two values, or one country two scaling factors, the notes concerned
   are counted but are in no total. The log doesn't show when the change happened.
+- An answer that a channel or a country isn't in use is ignored, and doesn't undo an earlier value.
 - Missing events are counted as events and not as notes. A held and stacked note is two.
 - If the count falls to 5 or more, the device may have restarted or wrapped. The five events shown are
   new either way, so they're credited, and the stretch is uncertain.

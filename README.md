@@ -56,35 +56,74 @@ few lines above have neither, so they report one stacked note of channel 3, in n
 
 ## What's proved
 
-- A frame is accepted exactly when its length and checksum are right. The CRC's arithmetic is only
-  tested.
+**Lines**
+
+- A frame is accepted exactly when it's in hex, and its length and checksum are right. The CRC's
+  arithmetic is only tested.
+- A line becomes a poll's reply, a confirmed reset, a bill id or a scale exactly when it's a good
+  frame from the counter, and its data fits the request before it. That request was a good frame too,
+  with no damaged one since, and it's answered only once.
+
+**Notes**
+
 - A reply earns one credit for each of its new events that says a note was stacked. Nothing else earns
   one, no credit is taken back, and a reply that repeats the last earns none, unless a reset came
   between them.
-- A channel's price is exactly what every answer about it says, in whole cents with no rounding.
-  Reading those answers, and that a price is found when it should be, are only tested.
+- When a reply is found to follow a gap or a restart, or to contradict the last, that's listed under
+  the open bag. A new jam is too, and nothing that's listed is ever dropped.
 
-These are proved of any two replies from a device that empties its list when it restarts:
+**Money**
 
-- If it didn't restart, no event is new twice, however long the wait.
-- If it didn't restart, and fewer than 255 events went by, each one is new or counted as missing. The
-  exception is a count that wraps to a list which a restart could have left. That's taken for a
-  restart.
-- If a restart made the count fall, and at most 255 events followed, it's never taken for a plain
-  wraparound. With fewer than five events since, it's called a restart. Otherwise it's called a
-  restart or a wraparound, and has the number missing for each.
+- A channel has a price exactly when the device gave one value for it and one scale for its country,
+  and those come to whole cents. The price is that amount, with no rounding.
+- Each credited note is in exactly one bag. A bag's total for a country is the sum of its notes'
+  prices, its number of notes at each price is right, and the bags add up to the whole log.
+- A bag's verdict is CHECK exactly when it lists a jam, a fault or an uncertain stretch, or has a note
+  with no price. If any bag's is, the command doesn't exit with 0.
+
+**A whole log**
+
+These are proved for any run of events, restarts and log entries, on the device that
+src/day_model.stet describes. It answers truthfully, empties its list when it restarts, and restarts as
+it confirms a reset. Counting begins at the first reply or confirmed reset.
+
+- No channel is credited with more notes than the replies showed stacked, counting each note once.
+- If the device never restarts after counting begins, and fewer than 255 events go by between replies,
+  every one of those notes is credited. If also no bag lists a jam, a fault or an uncertain stretch,
+  that's every note that was stacked up to the last reply.
+- If 6 to 254 events go by between two replies with no restart, the bag that's open at the second lists
+  the exact number missing, and its verdict is CHECK. The exception is a count that wraps to a list
+  which a restart could have left. That's listed as a restart.
+- The same goes for the events between a confirmed reset and the next reply, unless that reply is
+  listed as a contradiction.
+- Each confirmed reset after counting begins is listed as a restart, with the verdict CHECK. So is any
+  other restart that makes the count fall, if the next reply comes within 254 events and no confirmed
+  reset has come since the last. After five events or more it's listed as a restart or a wraparound,
+  with the number missing since the restart, and never as a plain wraparound.
+
+The proof runs the real ledger in a loop of its own (src/ledger_proofs.stet). The command's loop is
+proved to pass on each line's entry once and in order, and to print only the report that it made.
 
 ## What's only tested
 
-Reading the log's lines, pairing replies with requests, which bag a note goes to, adding up, and all
-that the report lists and prints. Generated days on a simulated counter check these together. A
-million polls take under a second.
+- Splitting the input into lines, numbering them, and reading `bag` lines and options.
+- Which bag a note goes to, and which earlier bags share a doubt when a poll had no good reply.
+- That a bag with no trouble lists nothing, and that notes are still credited after a restart.
+- Listing faults, lost or held notes, unanswered resets and a log that ends without a reply, and
+  counting returned and rejected notes.
+- Turning the proved figures and verdicts into the report's rows and words.
+
+Generated days on a simulated counter check most of these together, against what really happened. They
+have jams, faults, gaps, power cuts, confirmed and unanswered resets, damaged requests and replies, and
+both kinds of checksum. A script runs a million polls, which take under a second.
+
+Arithmetic and indexes that the compiler can't prove safe are checked as the program runs.
 
 ## What no reply can show
 
-These can leave notes uncredited with no warning, or make the number missing too low. Neither can
-credit a note twice.
+These can leave notes uncredited with no warning, make the number missing too low, or put a held note
+in the wrong bag. Neither can credit a note twice.
 
 - The count makes a whole turn of 255 events between two polls, and the lists happen to agree.
 - The device restarts by itself, and before the next poll it gets back to its old count or beyond,
-  with a list that fits the old one.
+  with a list that fits the old one. Any restart fits if the count was 0, or a reset was just confirmed.
