@@ -69,8 +69,9 @@ few lines above have neither, so they report one stacked note of channel 3, in n
 - A reply earns one credit for each of its new events that says a note was stacked. Nothing else earns
   one, no credit is taken back, and a reply that repeats the last earns none, unless a reset came
   between them.
-- When a reply is found to follow a gap or a restart, or to contradict the last, that's listed under
-  the open bag. A new jam is too, and nothing that's listed is ever dropped.
+- When a reply is found to follow a gap, or a restart that no confirmed reset explains, or to
+  contradict the last, that's listed under the open bag. A new jam is too, and nothing that's listed is
+  ever dropped.
 
 **Money**
 
