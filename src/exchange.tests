@@ -55,3 +55,14 @@ test "a reply is used only if it's whole and its request is known" {
   expect last_entry([poll(), reply([1, 1, 0])]) == :unusable("it isn't a list of five events")
   expect last_entry([request(1, []), idle()]) == :unusable("it doesn't fit a reset")
 }
+
+test "a late id or scale isn't taken for the next request's" {
+  late = Entry.unusable("it may be a late answer to an earlier request")
+  (first, second, third) = (request(157, [1]), request(157, [2]), request(157, [3]))
+  (five, ten) = (reply("US0005A"), reply("US0010A"))
+  expect last_entry([first, second, five]) == late
+  expect last_entry([first, second, five, third, ten]) == late
+  expect last_entry([first, first, five, second, five]) == late
+  expect last_entry([poll(), first, idle(), second, five]) == late
+  expect last_entry([request(156, "JP"), request(156, "US"), reply([100, 0, 0])]) == late
+}
