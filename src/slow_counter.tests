@@ -1,0 +1,84 @@
+// Asks a counter what its channels are worth, and loses or delays its answers. The counter shares
+// no code with the program.
+
+import ./exchange
+import ./ledger { Ledger }
+import ./wire { damaged, frame_line, reply, request, status_reply }
+
+table Question | header: u8 | asked: [u8] | answer: [u8] {
+  five         | 157        | [1]         | "US0005A"
+  ten          | 157        | [2]         | "US0010A"
+  unused       | 157        | [3]         | "......."
+  yen          | 157        | [4]         | "JP0010A"
+  us_scale     | 156        | "US"        | [100, 0, 2]
+  jp_scale     | 156        | "JP"        | [100, 0, 0]
+  poll         | 159        | []          | [0, 0, 0, 0, 0, 0, 0, 0, 0, 0, 0]
+  simple_poll  | 254        | []          | []
+}
+
+// What each channel's notes are really worth.
+const true_cents: [(u8, Int)] = [(1, 500), (2, 1000), (4, 100_000)]
+
+type Outcome = answered | damaged | refused | lost
+
+// A late answer arrives after the host's next request.
+data Attempt { question: Question, outcome: Outcome, is_late: Bool = false }
+
+fn answer_line(attempt: Attempt) -> Text {
+  match attempt.outcome {
+    :answered => reply(attempt.question.answer)
+    :damaged => damaged(reply(attempt.question.answer), 0)
+    :refused => frame_line("<", 1, 40, 5, [])
+    :lost => ""
+  }
+}
+
+// The price that the program finds for each channel of `true_cents`.
+fn cents_after(attempts: [Attempt]) -> List<Int?> {
+  var log = List<Text>(), owed = ""
+  for attempt in attempts {
+    log.append([request(attempt.question.header, attempt.question.asked), replace(edit owed, "")])
+    if attempt.is_late { owed = answer_line(attempt) } else { log.push(answer_line(attempt)) }
+  }
+
+  var reader = exchange.Reader.new(40, :sum), ledger = Ledger.new()
+  for i, line in log { ledger.add(reader.read(line), i + 1) }
+  true_cents.map(((channel, _)) => {
+    if ledger.channels.value(channel) is :priced(price) { price.cents } else { none }
+  })
+}
+
+fn answered(question: Question) -> Attempt { Attempt { question, outcome: :answered } }
+
+test "no late or lost answer gives a note the wrong price, or spoils a good answer" (
+  attempts: List<Attempt>,
+) {
+  for i, found in cents_after(attempts) { expect found is none or found == true_cents[i].1 }
+
+  // A wrong answer that was kept would conflict with these.
+  fresh_start = [answered(:poll)][..] + Question.all.map(question => answered(question))
+  expect cents_after(attempts + fresh_start) == true_cents.map(((_, cents)) => some(cents))
+}
+
+test "a host that repeats a request which failed learns every price" {
+  failed = each(Question.all)
+  var attempts = List<Attempt>()
+  for question in Question.all {
+    if question == failed {
+      attempts.push(Attempt { question, outcome: each(Outcome.all) })
+    }
+
+    attempts.push(answered(question))
+  }
+
+  expect cents_after(attempts) == true_cents.map(((_, cents)) => some(cents))
+}
+
+test "a damaged or refused answer leaves the other prices known" {
+  outcome = each(Outcome.damaged, :refused)
+  attempts = Question.all.map(question => {
+    if question is :five { Attempt { question, outcome } } else { answered(question) }
+  })
+
+  expect cents_after(attempts) == [none, 1000, 100_000]
+}
