@@ -12,8 +12,11 @@
 - **Does the device restart as soon as it confirms a reset?** The program assumes so, unless the next
   reply carries on a list that a restart couldn't have left. It also assumes that the log is one
   capture, in order. Two captures that overlap would credit the shared notes twice.
-- **Can an answer arrive after the host's next request?** The program assumes not. An answer doesn't
-  say what it answers, so a late bill id would be taken for the next channel's, and misprice its notes.
+- **Can an answer arrive after the host's next request?** The program assumes that a bill id or a scale
+  can, and drops one that may be late. So if the host gets no answer about a channel and goes on to
+  the next without asking again, the rest of that run of ids is dropped, and their notes are in no
+  total. If the device is never late, they could be trusted. A late answer to some other request, such
+  as a serial number, still passes for an id or a scale if it has the same size.
 
 ## Rules that must always hold
 
@@ -34,6 +37,9 @@
 - Each country has its own total.
 - If the device gives one channel two values, or one country two scaling factors, the notes concerned
   are counted but are in no total. The log doesn't show when the change happened.
+- A bill id or a scale that may be a late answer about another channel or country is skipped with a
+  remark. The doubt ends at an answer that can't be late, such as a poll's, or one that differs from
+  what a repeated request has already got.
 - An answer that a channel or a country isn't in use is ignored, and doesn't undo an earlier value.
 - Missing events are counted as events and not as notes. A held and stacked note is two.
 - If the count falls to 5 or more, the device may have restarted or wrapped. The five events shown are

@@ -60,9 +60,11 @@ few lines above have neither, so they report one stacked note of channel 3, in n
 
 - A frame is accepted exactly when it's in hex, and its length and checksum are right. The CRC's
   arithmetic is only tested.
-- A line becomes a poll's reply, a confirmed reset, a bill id or a scale exactly when it's a good
-  frame from the counter, and its data fits the request before it. That request was a good frame too,
-  with no damaged one since, and it's answered only once.
+- A line becomes a poll's reply, a confirmed reset, a bill id or a scale only when it's a good frame
+  from the counter, and its data fits the request before it. That request was a good frame too, with no
+  damaged one since, and it's answered only once.
+- Every such line does become one, except for an id or a scale after the host has gone on without an
+  answer. Which of those are dropped as late is only tested.
 
 **Notes**
 
@@ -116,7 +118,9 @@ proved to pass on each line's entry once and in order, and to print only the rep
 
 Generated days on a simulated counter check most of these together, against what really happened. They
 have jams, faults, gaps, power cuts, confirmed and unanswered resets, damaged requests and replies, and
-both kinds of checksum. A script runs a million polls, which take under a second.
+both kinds of checksum. Another simulated counter loses, damages or refuses its answers, or gives them
+one request late, and no note may get the wrong price. A script runs a million polls, which take under
+a second.
 
 Arithmetic and indexes that the compiler can't prove safe are checked as the program runs.
 

@@ -1,5 +1,5 @@
 // Reads the lines of a saved exchange. A reply doesn't say what it answers, so each is paired with
-// the request before it.
+// the request before it. An id or a scale is dropped if it may be a late answer to another.
 
 import ./channels { BillId, Country, Scale }
 import ./frame { Checksum, Frame }
@@ -37,7 +37,22 @@ pub table BadLine | message: LogLine {
 
 type Request = poll | reset | bill_id(Channel) | scale(Country) | other
 
-pub type Reader { address: Address, checksum: Checksum, unanswered: Request? = none }
+table answer_size(request: Request) -> Int? {
+  :poll            => 11
+  :bill_id(_)      => 7
+  :scale(_)        => 3
+  :reset or :other => none
+}
+
+pub type Reader {
+  address: Address,
+  checksum: Checksum,
+  unanswered: Request? = none,
+
+  // Earlier requests whose answers may still come. If one was repeated and has been answered once,
+  // this has the data that a second answer would hold.
+  overdue: Map<Request, List<u8>?> = Map(),
+}
 
 pub fn Reader.new(address: Address, checksum: Checksum) -> Reader { Reader { address, checksum } }
 
@@ -54,6 +69,36 @@ fn request_in(sent: Frame) -> Request? {
   }
 }
 
+// Call this when the host may have gone on without an answer.
+fn Reader.give_up(edit self) {
+  request = @unanswered.take() else return
+  @overdue[request] = none
+}
+
+// Closes the open request, and returns whether the frame is surely its answer. The payload is none
+// for a refusal or a damaged frame.
+fn Reader.settle(edit self, payload: [u8]?) -> Bool {
+  request = @unanswered.take() else return false
+  if @overdue.is_empty() { return true }
+  if payload is some(answered) and not @may_be_late(request, answered) {
+    was_repeated = @overdue.has(request)
+    @overdue.clear()  // Answers come in order.
+    if was_repeated { @overdue[request] = copy answered }
+    return true
+  }
+
+  @overdue[request] = none
+  false
+}
+
+fn Reader.may_be_late(self, request: Request, payload: [u8]) -> Bool {
+  answer_size(request) != payload.size or @overdue.any((earlier, expected) => {
+    earlier != request
+      and answer_size(earlier) == payload.size
+      and (expected is none or expected is some(known) and known == payload)
+  })
+}
+
 fn Reader.read_request(edit self, sent: Frame) -> Entry {
   request: Request = if sent.destination == @address {
     request_in(sent) else :other
@@ -61,6 +106,7 @@ fn Reader.read_request(edit self, sent: Frame) -> Entry {
     :other
   }
 
+  @give_up()
   @unanswered = request
   match request {
     :poll => :poll
@@ -88,10 +134,22 @@ fn Reader.read_reply(edit self, received: Frame) -> Entry {
   if received.destination != host_address { return :nothing }
   if received.source is some(source) and source != @address { return :nothing }
 
-  request = @unanswered.take() else return :unusable("it follows no readable request")
+  request = @unanswered else return :unusable("it follows no readable request")
 
   // Any other header says that the device is busy, or refuses.
-  if received.header == answer { answer_to(request, received.payload) } else { :nothing }
+  if received.header != answer {
+    _ = @settle(none)
+    return :nothing
+  }
+
+  // A late list of events is still true, and the next reply carries on from it.
+  is_sure = @settle(received.payload[..])
+  entry = answer_to(request, received.payload)
+  if entry is :bill_id(_, _) | :scale(_, _) and not is_sure {
+    return :unusable("it may be a late answer to an earlier request")
+  }
+
+  entry
 }
 
 // The bytes of the line's frame, if it has this marker and passes its checks.
@@ -136,9 +194,18 @@ pub fn Reader.read(edit self, line: [u8]) -> Entry {
     (old self).is_told(line, result) and @unanswered is none
   }
 
-  // And every such answer does.
+  // And every such answer does, except for an id or a scale while an earlier answer is overdue.
   claim every entry: Entry {
-    if (old self).is_told(line, entry) { succeeds and result == entry }
+    if (old self).is_told(line, entry)
+        and (entry is :status(_) | :reset_confirmed or (old @overdue).is_empty()) {
+      succeeds and result == entry
+    }
+  }
+
+  // No answer is overdue until the host goes on without one.
+  claim if (old @overdue).is_empty()
+      and (old @unanswered is none or not line.trim().starts_with(">")) {
+    @overdue.is_empty()
   }
 
   // The open request is the last one sent, and was in a good frame.
@@ -170,7 +237,7 @@ pub fn Reader.read(edit self, line: [u8]) -> Entry {
 
   checked = frame.parse(text[1..], @checksum) catch damage {
     // This may have been a new request, so the next reply can't be paired with an older one.
-    @unanswered = none
+    if marker == '>' { @give_up() } else { _ = @settle(none) }
     return :unusable(damage.message)
   }
 

@@ -55,8 +55,9 @@ test "no late or lost answer gives a note the wrong price, or spoils a good answ
 ) {
   for i, found in cents_after(attempts) { expect found is none or found == true_cents[i].1 }
 
-  // A wrong answer that was kept would conflict with these.
-  fresh_start = [answered(:poll)][..] + Question.all.map(question => answered(question))
+  // A wrong answer that was kept would conflict with these. A late one may use up the first poll.
+  fresh_start =
+    [answered(:poll), answered(:poll)][..] + Question.all.map(question => answered(question))
   expect cents_after(attempts + fresh_start) == true_cents.map(((_, cents)) => some(cents))
 }
 
