@@ -145,3 +145,9 @@ test "a log that ends without a good reply is in doubt" {
   expect ledger_of([reply(0), :unusable("cut")]).listed()
     == [(0, 2, 2, :unusable_frame("cut")), (0, 1, 2, :unclear_end)]
 }
+
+test "a reset inside a bag is listed, even before the log's first reply" {
+  (reset, line, finding) =
+    each((Entry.reset_requested, 4, Finding.unconfirmed_reset), (:reset_confirmed, 3, :restart))
+  expect ledger_of([:bag("a"), :poll, reset, reply(0)]).listed() == [(1, 1, line, finding)]
+}
