@@ -127,7 +127,7 @@ pub spec fn Day.after(self, step: Step) -> Day {
     :line(number, :reset_confirmed) => Day {
       ..@after_restart(),
       was_reset: true,
-      upsets: @upset_by(if @has_begun() { :restart } else { none }, number),
+      upsets: @upset_by(if @has_begun() or @bag > 0 { :restart } else { none }, number),
     }
     :line(_, :bag(_)) => Day { ..self, bag: @bag + 1 }
     :line(_, _) => self

@@ -200,8 +200,9 @@ pub fn Ledger.add(edit self, entry: Entry, line: Int) {
       and every event in reply.events[..progress.new_count] { @bags.lists_jam(event, line) }
   }
 
-  // So is a reset, once the log has a reply or a reset before it.
-  claim if entry is :reset_confirmed and (old @last_reply is not none or old @was_reset) {
+  // So is a reset, once the log has a bag, a reply or a reset before it.
+  claim if entry is :reset_confirmed
+      and (@bags.all.size > 1 or old @last_reply is not none or old @was_reset) {
     lists_from(@bags, old @checkpoint.bag, line, :restart)
   }
 

@@ -151,3 +151,12 @@ test "a reset inside a bag is listed, even before the log's first reply" {
     each((Entry.reset_requested, 4, Finding.unconfirmed_reset), (:reset_confirmed, 3, :restart))
   expect ledger_of([:bag("a"), :poll, reset, reply(0)]).listed() == [(1, 1, line, finding)]
 }
+
+test "a bag is never ok if the counter was told to reset while it was open" (
+  earlier: List<Entry>,
+  later: List<Entry>,
+) {
+  before = [Entry.bag("a")][..] + earlier
+  ledger = ledger_of(before + [each(Entry.reset_requested, :reset_confirmed)] + later)
+  expect ledger.bags.all[before.count(entry => entry is :bag(_))].has_warning()
+}
