@@ -46,8 +46,8 @@
   new either way, so they're credited, and the stretch is uncertain.
 - A reply that contradicts the one before earns no credit. Its stacked notes are listed, and counting
   goes on from it.
-- Every restart is uncertain, and so is a reset that got no answer. The exception is a reset that
-  comes before any good reply to a poll or a reset, while no earlier bag is waiting for one.
+- Every restart is uncertain, and so is a reset that got no answer. The exception is a reset at
+  the log's start, if it's confirmed, or a poll is answered, before the first bag.
 - If a bag has no good reply, or none after its last poll or damaged frame, the next reply's notes,
   jams, faults and gaps are uncertain for it too. So is the end of the log, if no reply follows.
 - A damaged frame is skipped with a remark, since the next reply repeats its events. A line that isn't

@@ -48,7 +48,7 @@ be used, and 3 if the report couldn't be written.
     < 01 0B 28 00 02 03 00 03 01 00 00 00 00 00 00 C3
 
 A `bag` line begins a bag, which lasts until the next. Poll once before the first, since events that
-are already in the log's first reply aren't credited.
+are already in the log's first reply aren't credited. A reset at startup belongs before it too.
 
 Notes come from the polls (header 159), and restarts from those and from resets (1). A channel's
 value comes from its bill id (157) and its country's scaling factor (156), anywhere in the log. The
@@ -99,10 +99,10 @@ it confirms a reset. Counting begins at the first reply or confirmed reset.
   which a restart could have left. That's listed as a restart.
 - The same goes for the events between a confirmed reset and the next reply, unless that reply is
   listed as a contradiction.
-- Each confirmed reset after counting begins is listed as a restart, with the verdict CHECK. So is any
-  other restart that makes the count fall, if the next reply comes within 254 events and no confirmed
-  reset has come since the last. After five events or more it's listed as a restart or a wraparound,
-  with the number missing since the restart, and never as a plain wraparound.
+- Each confirmed reset in a bag, or after counting begins, is listed as a restart, with the verdict
+  CHECK. So is any other restart that makes the count fall, if the next reply comes within 254 events
+  and no confirmed reset has come since the last. After five events or more it's listed as a restart or
+  a wraparound, with the number missing since the restart, and never as a plain wraparound.
 
 The proof runs the real ledger in a loop of its own (src/ledger_proofs.stet). The command's loop is
 proved to pass on each line's entry once and in order, and to print only the report that it made.

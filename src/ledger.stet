@@ -131,7 +131,7 @@ fn Ledger.list_earlier_events(edit self, reply: Status, line: Int) {
 
 // A reset at the start of the log can't have erased anything that the log is about.
 fn Ledger.is_at_start(self) -> Bool {
-  @last_reply is none and not @was_reset and @checkpoint.bag == @bags.current()
+  @last_reply is none and not @was_reset and @bags.current() == 0
 }
 
 fn Ledger.add_reply(edit self, reply: Status, line: Int) {

@@ -85,8 +85,8 @@ test "a reset with no answer is listed, even if it follows one that was confirme
     == [(1, 1, 4, :unconfirmed_reset)]
 }
 
-test "before the first reply, a reset is listed only if an earlier bag is waiting for one" {
-  expect ledger_of([:bag("a"), :reset_requested, reply(0)]).listed().is_empty()
+test "before the first reply, a reset is listed under each bag that's waiting for one" {
+  expect ledger_of([:reset_requested, reply(0)]).listed().is_empty()
   (reset, line, finding) =
     each((Entry.reset_requested, 5, Finding.unconfirmed_reset), (:reset_confirmed, 4, :restart))
   expect ledger_of([:bag("a"), :poll, :bag("b"), reset, reply(0)]).listed()
