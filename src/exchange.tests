@@ -66,3 +66,12 @@ test "a late id or scale isn't taken for the next request's" {
   expect last_entry([poll(), first, idle(), second, five]) == late
   expect last_entry([request(156, "JP"), request(156, "US"), reply([100, 0, 0])]) == late
 }
+
+test "a broadcast resets the counter, and only an answer that names it confirms that" {
+  expect last_entry([frame_line(">", 0, 1, 1, [])]) == :reset_requested
+  expect last_entry([frame_line(">", 0, 1, 1, []), reply([])]) == :reset_confirmed
+  expect last_entry([frame_line(">", 0, 1, 1, []), frame_line("<", 1, 2, 0, [])]) == :nothing
+  expect last_entry([frame_line(">", 0, 1, 1, [], :crc)], :crc) == :reset_requested
+  expect last_entry([frame_line(">", 0, 1, 1, [], :crc), reply([], :crc)], :crc) == :nothing
+  expect last_entry([frame_line(">", 2, 1, 1, [])]) == :nothing
+}
