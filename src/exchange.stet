@@ -165,8 +165,15 @@ spec fn Reader.answer_on(self, line: [u8]) -> [u8]? {
   if bytes[0] == 1 and is_from_counter and bytes[3] == 0 { bytes[4..bytes.size - 1] } else { none }
 }
 
-// Whether the line is a good frame that makes this request of the counter.
+// Whether the line is a good frame that resets the counter, alone or with every other device.
+spec fn Reader.resets(self, line: [u8]) -> Bool {
+  @frame_on(line, '>') is some(bytes) and bytes[3] == 1 and (bytes[0] == @address or bytes[0] == 0)
+}
+
+// Whether the line is a good frame that makes this request, and the counter's answer to it can be
+// told from another device's.
 spec fn Reader.asks(self, line: [u8], request: Request) -> Bool {
+  if request is :reset and @checksum is :sum { return @resets(line) }
   @frame_on(line, '>') is some(bytes) and bytes[0] == @address and match request {
     :poll => bytes[3] == 159
     :reset => bytes[3] == 1
@@ -218,7 +225,7 @@ pub fn Reader.read(edit self, line: [u8]) -> Entry {
   }
 
   claim if succeeds {
-    (result is :poll) == @asks(line, :poll) and (result is :reset_requested) == @asks(line, :reset)
+    (result is :poll) == @asks(line, :poll) and (result is :reset_requested) == @resets(line)
   }
 
   // A damaged frame is reported, and no later answer is paired with a request from before it.
