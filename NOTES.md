@@ -48,6 +48,8 @@
   goes on from it.
 - Every restart is uncertain, and so is a reset that got no answer. The exception is a reset at
   the log's start, if it's confirmed, or a poll is answered, before the first bag.
+- A reset that's broadcast to address 0 is a reset of the counter. With `--crc` it always counts as
+  unanswered, since the answer doesn't say who sent it. Other broadcasts are ignored.
 - If a bag has no good reply, or none after its last poll or damaged frame, the next reply's notes,
   jams, faults and gaps are uncertain for it too. So is the end of the log, if no reply follows.
 - A damaged frame is skipped with a remark, since the next reply repeats its events. A line that isn't

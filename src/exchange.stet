@@ -5,10 +5,10 @@ import ./channels { BillId, Country, Scale }
 import ./frame { Checksum, Frame }
 import ./status { Channel, Status }
 
-// Address 0 is for broadcasts, and 1 is the host's.
-pub type Address = u8 where it >= 2
-
+const broadcast_address = 0
 const host_address = 1
+
+pub type Address = u8 where it >= 2  // any other
 
 // The ccTalk headers that matter here.
 const answer = 0
@@ -100,13 +100,19 @@ fn Reader.may_be_late(self, request: Request, payload: [u8]) -> Bool {
 }
 
 fn Reader.read_request(edit self, sent: Frame) -> Entry {
+  @give_up()
+  if sent.destination == broadcast_address and sent.header == reset_device {
+    // Any device may answer, and a frame with a CRC doesn't say which.
+    @unanswered = if @checksum is :sum { Request.reset } else { Request.other }
+    return :reset_requested
+  }
+
   request: Request = if sent.destination == @address {
     request_in(sent) else :other
   } else {
     :other
   }
 
-  @give_up()
   @unanswered = request
   match request {
     :poll => :poll
