@@ -160,3 +160,9 @@ test "a bag is never ok if the counter was told to reset while it was open" (
   ledger = ledger_of(before + [each(Entry.reset_requested, :reset_confirmed)] + later)
   expect ledger.bags.all[before.count(entry => entry is :bag(_))].has_warning()
 }
+
+test "a reset with no answer may have ended an earlier bag's hold" {
+  start = [reply(0), :bag("a"), reply(1, [held]), :bag("b"), :reset_requested]
+  expect ledger_of(start[..] + [reply(2, [stacked, held])]).listed()
+    == [(1, 3, 6, :lost_note(3)), (2, 3, 6, :unconfirmed_reset)]
+}
