@@ -120,9 +120,10 @@ fn Counter.catch_up(edit self) {
   @first_open_bag = @bag
 }
 
-// Whether the counter could have got to this count and list without its latest restart.
+// Whether the log gives no hint of the latest restart: no reset is waiting for an answer, and the
+// counter could have got to this count and list without one.
 fn Counter.hides_restart(self) -> Bool {
-  if @restarted_bags.is_empty() { return false }
+  if @restarted_bags.is_empty() or @is_reset_unanswered { return false }
   if @was_reset { return true }
   advance = Int(@count) - Int(@polled_count)
   advance >= 0 and every i in 0..5 {
@@ -375,6 +376,8 @@ test "with restarts, a bag that's ok is right, unless no reply could show one" (
 test "the report is true of every day of four steps" {
   troubles: [Trouble] = [
     :step(:stack(1)),
+    :step(:hold_and_stack(1, polls_while_held: false)),
+    :step(:hold_into_next_bag(1)),
     :step(:mishap(:jam)),
     :step(:poll),
     :step(:unanswered_poll),
