@@ -31,6 +31,9 @@
 
 - A note belongs to the bag that was open when a reply first showed it, held or stacked. That
   goes for a note that's held in the log's first reply, or in one that contradicts the last.
+- After a gap or a restart, a held note is listed as lost under its bag. If it's then stacked, it goes
+  to the bag that's open. After an unanswered reset it stays with its bag, which lists the reset.
+- A jam or a fault is listed under the open bag, even while an earlier bag's note is held.
 - A stacked note is credited even if it wasn't seen held, as a device may be set not to hold notes.
 - Each `bag` line begins a new bag, even if its name was used before. Whatever comes before the first
   is reported as "Outside any bag", and counts in the whole log's total.

@@ -69,6 +69,9 @@ pub fn Bags.new() -> Bags { Bags { all: [Bag { name: none, line: 0 }] } }
 
 pub fn Bags.current(self) -> Size { @all.size - 1 }
 
+// The bag whose note the device is holding.
+pub fn Bags.holding_bag(self) -> Size? { @held?.bag }
+
 // Whether the finding is listed under the bag, for a stretch that ends at this line.
 pub spec fn Bags.lists(self, bag: Int, line: Int, finding: Finding) -> Bool {
   opaque

@@ -54,6 +54,14 @@ fn Ledger.list_gap(edit self, line: Int, finding: Finding) {
   @bags.lose_track(line)
 }
 
+// A held note may have left in the reset, or be there still, so it's followed and its bag is told.
+fn Ledger.list_unconfirmed_reset(edit self, line: Int) {
+  @list_since_checkpoint(line, :unconfirmed_reset)
+  if @bags.holding_bag() is some(bag) and bag < @checkpoint.bag {
+    @bags.list(bag, Stretch { first: @checkpoint.line, last: line }, :unconfirmed_reset)
+  }
+}
+
 fn Ledger.catch_up(edit self, line: Int) {
   @checkpoint = Checkpoint { line, bag: @bags.current() }
   @is_behind = false
@@ -96,7 +104,7 @@ fn Ledger.list_doubts(edit self, reply: Status, progress: Progress, line: Int) {
 
   match progress.link {
     :advanced(missing) => {
-      if @is_reset_unconfirmed { @list_since_checkpoint(line, :unconfirmed_reset) }
+      if @is_reset_unconfirmed { @list_unconfirmed_reset(line) }
       if missing > 0 { @list_gap(line, :missing(missing)) }
     }
     :restarted(missing) => {

@@ -164,5 +164,10 @@ test "a bag is never ok if the counter was told to reset while it was open" (
 test "a reset with no answer may have ended an earlier bag's hold" {
   start = [reply(0), :bag("a"), reply(1, [held]), :bag("b"), :reset_requested]
   expect ledger_of(start[..] + [reply(2, [stacked, held])]).listed()
-    == [(1, 3, 6, :lost_note(3)), (2, 3, 6, :unconfirmed_reset)]
+    == [(1, 3, 6, :unconfirmed_reset), (2, 3, 6, :unconfirmed_reset)]
+}
+
+test "a note that's still held after a reset with no answer stays with its bag" {
+  start = [reply(0), :bag("a"), reply(1, [held]), :reset_requested, reply(1, [held])]
+  expect ledger_of(start[..] + [:bag("b"), reply(2, [stacked, held])]).credited() == [1]
 }
