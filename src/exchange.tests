@@ -75,3 +75,7 @@ test "a broadcast resets the counter, and only an answer that names it confirms 
   expect last_entry([frame_line(">", 0, 1, 1, [], :crc), reply([], :crc)], :crc) == :nothing
   expect last_entry([frame_line(">", 2, 1, 1, [])]) == :nothing
 }
+
+test "a bag line that was joined to a cut-off frame isn't skipped" {
+  expect last_entry([poll(), each("< 01 0B 28bag Till 2", "> bag Till 2")]) fails
+}
