@@ -79,3 +79,13 @@ test "a broadcast resets the counter, and only an answer that names it confirms 
 test "a bag line that was joined to a cut-off frame isn't skipped" {
   expect last_entry([poll(), each("< 01 0B 28bag Till 2", "> bag Till 2")]) fails
 }
+
+test "wherever a frame's line is cut off, a bag line after it begins a bag or stops the program" (
+  payload: [u8; 11],
+) {
+  line = each(poll(), reply(payload))
+  for size in 0..=line.size {
+    entry = last_entry(["{line[..size]}bag Till 2"]) catch _ { continue }
+    expect entry == :bag("Till 2")
+  }
+}
