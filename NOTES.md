@@ -56,6 +56,7 @@
 - If a bag has no good reply, or none after its last poll or damaged frame, the next reply's notes,
   jams, faults and gaps are uncertain for it too. So is the end of the log, if no reply follows.
 - A damaged frame is skipped with a remark, since the next reply repeats its events. A line that isn't
-  a frame, a comment or a bag stops the program, since it may have been meant to begin a bag.
+  a frame, a comment or a bag stops the program, since it may have been meant to begin a bag. So does
+  a damaged frame with "bag" in it.
 - A log in which no poll has a good reply is refused.
 - A jam, a fault, an uncertain stretch or a note of unknown value marks its bag CHECK. A remark doesn't.

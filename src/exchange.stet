@@ -32,6 +32,7 @@ pub type Entry =
 // A line that can't be skipped, since it may have been meant to begin a bag.
 pub table BadLine | message: LogLine {
   unknown         | "expected a line that begins with >, <, # or bag"
+  bag_in_frame    | "a bag line seems to be joined to this frame"
   unnamed_bag     | "this bag has no name"
 }
 
@@ -234,11 +235,16 @@ pub fn Reader.read(edit self, line: [u8]) -> Entry {
     (result is :poll) == @asks(line, :poll) and (result is :reset_requested) == @resets(line)
   }
 
-  // A damaged frame is reported, and no later answer is paired with a request from before it.
+  // A damaged frame is reported, and no later answer is paired with a request from before it. It's
+  // never skipped if it may hide a bag line.
   claim if line.trim().first() is some(marker)
       and marker is '>' | '<'
       and @frame_on(line, marker) is none {
-    succeeds and result is :unusable(_) and @unanswered is none
+    if line.trim().contains("bag") {
+      fails
+    } else {
+      succeeds and result is :unusable(_) and @unanswered is none
+    }
   }
 
   claim @address == old @address and @checksum == old @checksum
@@ -249,6 +255,8 @@ pub fn Reader.read(edit self, line: [u8]) -> Entry {
   if marker is not '>' | '<' { return :bag(bag_name(text)) }
 
   checked = frame.parse(text[1..], @checksum) catch damage {
+    if text.contains("bag") { fail BadLine.bag_in_frame }
+
     // This may have been a new request, so the next reply can't be paired with an older one.
     if marker == '>' { @give_up() } else { _ = @settle(none) }
     return :unusable(damage.message)

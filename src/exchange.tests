@@ -77,7 +77,10 @@ test "a broadcast resets the counter, and only an answer that names it confirms 
 }
 
 test "a bag line that was joined to a cut-off frame isn't skipped" {
-  expect last_entry([poll(), each("< 01 0B 28bag Till 2", "> bag Till 2")]) fails
+  expect last_entry([
+    poll(),
+    each("< 01 0B 28bag Till 2", "> bag Till 2"),
+  ]) fails BadLine.bag_in_frame
 }
 
 test "wherever a frame's line is cut off, a bag line after it begins a bag or stops the program" (
