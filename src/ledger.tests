@@ -171,3 +171,9 @@ test "a note that's still held after a reset with no answer stays with its bag" 
   start = [reply(0), :bag("a"), reply(1, [held]), :reset_requested, reply(1, [held])]
   expect ledger_of(start[..] + [:bag("b"), reply(2, [stacked, held])]).credited() == [1]
 }
+
+test "a note that's shown with a count of 0 isn't passed over" {
+  odd = reply(0, [stacked, held])
+  expect ledger_of([reply(0), odd]).listed() == [(0, 1, 2, :contradiction([3]))]
+  expect ledger_of([:bag("a"), odd]).listed() == [(1, 1, 2, :before_first_reply([3]))]
+}
