@@ -255,10 +255,9 @@ pub fn Reader.read(edit self, line: [u8]) -> Entry {
   if marker is not '>' | '<' { return :bag(bag_name(text)) }
 
   checked = frame.parse(text[1..], @checksum) catch damage {
-    if text.contains("bag") { fail BadLine.bag_in_frame }
-
     // This may have been a new request, so the next reply can't be paired with an older one.
     if marker == '>' { @give_up() } else { _ = @settle(none) }
+    if text.contains("bag") { fail BadLine.bag_in_frame }
     return :unusable(damage.message)
   }
 
