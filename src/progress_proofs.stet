@@ -59,6 +59,15 @@ pub proof fn restart_invents_nothing(history: [Event], last: Status, now: Status
   claim between(last, now).new_count <= history.size
 }
 
+// Whatever a device sends, a reply that's taken to carry on from the last shows only new events and
+// ones that the last showed.
+pub proof fn nothing_is_passed_over(last: Status, now: Status) {
+  spec progress = between(last, now)
+  claim if progress.link is :advanced(_) {
+    every i in progress.new_count..5 { now.events[i] == last.events[i - progress.new_count] }
+  }
+}
+
 // After a reset, each event is new or counted as missing, or else none is trusted.
 pub proof fn reset_counts_from_zero(history: [Event], last: Status?, now: Status) {
   require shows(now, history, history.size), history.size <= 255
