@@ -71,6 +71,7 @@ few lines above have neither, so they report one stacked note of channel 3, in n
 - A reply earns one credit for each of its new events that says a note was stacked. Nothing else earns
   one, no credit is taken back, and a reply that repeats the last earns none, unless a reset came
   between them.
+- A reply is taken to carry on from the last only if each of its events is new or was in the last.
 - When a reply is found to follow a gap, or a restart that no confirmed reset explains, or to
   contradict the last, that's listed under the open bag. A new jam is too, and nothing that's listed is
   ever dropped.

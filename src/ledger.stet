@@ -129,7 +129,7 @@ fn Ledger.list_doubts(edit self, reply: Status, progress: Progress, line: Int) {
 
 // The events in the log's first reply may have been counted in an earlier log.
 fn Ledger.list_earlier_events(edit self, reply: Status, line: Int) {
-  if reply.count == 0 { return }
+  if reply.count == 0 and reply.events.all(event => event == status.blank) { return }
   notes = stacked_in(reply)
   is_in_bag = @bags.current() > 0
   finding: Finding = if is_in_bag { :before_first_reply(notes) } else { :before_first_bag(notes) }

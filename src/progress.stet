@@ -44,10 +44,7 @@ fn since_restart(now: Status) -> Progress {
 }
 
 pub fn between(last: Status, now: Status) -> Progress {
-  if now.count == 0 {
-    if last.count > 0 { return since_restart(now) }
-    return Progress { link: :advanced(0), new_count: 0 }
-  }
+  if now.count == 0 and last.count > 0 { return since_restart(now) }
 
   has_fallen = now.count < last.count
   is_agreed = agree(last, now)
