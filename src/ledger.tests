@@ -177,3 +177,11 @@ test "a note that's shown with a count of 0 isn't passed over" {
   expect ledger_of([reply(0), odd]).listed() == [(0, 1, 2, :contradiction([3]))]
   expect ledger_of([:bag("a"), odd]).listed() == [(1, 1, 2, :before_first_reply([3]))]
 }
+
+test "a jam or a fault is listed, even in a bag's reply that earns no credit" {
+  before = each(Entry.nothing, reply(9, [other; 5]))
+  mishaps = [Event { channel: 0, code: 9 }, Event { channel: 0, code: 6 }]
+  ledger = ledger_of([before, :bag("a"), reply(10, mishaps[..] + [stacked; 3])])
+  expect ledger.listed().last_items(2)
+    == [(1, 3, 3, :notice(:transport_jam)), (1, 3, 3, :notice(:tampering))]
+}
