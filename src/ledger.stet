@@ -208,7 +208,18 @@ pub fn Ledger.add(edit self, entry: Entry, line: Int) {
       and every event in reply.events[..progress.new_count] { @bags.lists_jam(event, line) }
   }
 
-  // So is a reset, once the log has a bag, a reply or a reset before it.
+  // If a reply doesn't show which of its jams are new, all are listed. The exception is the log's
+  // first reply, if it comes before any bag.
+  claim if entry is :status(reply)
+      and (if (old self).progress_to(reply) is some(progress) {
+        progress.link is :contradicted
+      } else {
+        @bags.all.size > 1
+      }) {
+    every event in reply.events { @bags.lists_jam(event, line) }
+  }
+
+  // A confirmed reset is listed, once the log has a bag, a reply or a reset before it.
   claim if entry is :reset_confirmed
       and (@bags.all.size > 1 or old @last_reply is not none or old @was_reset) {
     lists_from(@bags, old @checkpoint.bag, line, :restart)
