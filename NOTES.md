@@ -47,8 +47,9 @@
 - Missing events are counted as events and not as notes. A held and stacked note is two.
 - If the count falls to 5 or more, the device may have restarted or wrapped. The five events shown are
   new either way, so they're credited, and the stretch is uncertain.
-- A reply that contradicts the one before earns no credit. Its stacked notes are listed, and counting
-  goes on from it.
+- A reply that contradicts the one before earns no credit. Its stacked notes, jams and faults are
+  listed, even if they were before, and counting goes on from it. So are those of the log's first
+  reply, if it's inside a bag.
 - Every restart is uncertain, and so is a reset that got no answer. The exception is a reset at
   the log's start, if it's confirmed, or a poll is answered, before the first bag.
 - A reset that's broadcast to address 0 is a reset of the counter. With `--crc` it always counts as

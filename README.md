@@ -73,8 +73,8 @@ few lines above have neither, so they report one stacked note of channel 3, in n
   between them.
 - A reply is taken to carry on from the last only if each of its events is new or was in the last.
 - When a reply is found to follow a gap, or a restart that no confirmed reset explains, or to
-  contradict the last, that's listed under the open bag. A new jam is too, and nothing that's listed is
-  ever dropped.
+  contradict the last, that's listed under the open bag. So is a new jam, and any jam in a contradictory
+  reply or in a first reply inside a bag. Nothing that's listed is ever dropped.
 
 **Money**
 

@@ -207,6 +207,18 @@ pub fn Bags.follow_hold(edit self, events: [Event], line: Int) {
   }
 }
 
+// Takes the same events, and lists their jams and faults, which may be new.
+pub fn Bags.list_jams_and_faults(edit self, events: [Event], line: Int) {
+  claim @keeps_bags(old self) and @credits == old @credits
+  claim every event in events { @lists_jam(event, line) }
+
+  for event in reverse events {
+    if event.meaning() is :notice(notice) and notice.label is :jam | :fault {
+      @list_here(line, :notice(notice))
+    }
+  }
+}
+
 pub fn Bags.finish(edit self, line: Int) {
   note = @held.take() else return
   @list(note.bag, Stretch { first: note.line, last: line }, :still_held(note.channel))

@@ -100,6 +100,10 @@ spec fn lists_doubts(bags: Bags, before: Ledger, link: Link, line: Int) -> Bool 
 
 fn Ledger.list_doubts(edit self, reply: Status, progress: Progress, line: Int) {
   claim lists_doubts(@bags, old self, progress.link, line)
+  claim if progress.link is :contradicted {
+    every event in reply.events { @bags.lists_jam(event, line) }
+  }
+
   claim @bags.keeps_bags(old @bags)
 
   match progress.link {
@@ -118,6 +122,7 @@ fn Ledger.list_doubts(edit self, reply: Status, progress: Progress, line: Int) {
     :contradicted => {
       @list_gap(line, :contradiction(stacked_in(reply)))
       @bags.follow_hold(reply.events, line)
+      @bags.list_jams_and_faults(reply.events, line)
     }
   }
 
@@ -135,6 +140,7 @@ fn Ledger.list_earlier_events(edit self, reply: Status, line: Int) {
   finding: Finding = if is_in_bag { :before_first_reply(notes) } else { :before_first_bag(notes) }
   @list_since_checkpoint(line, finding)
   @bags.follow_hold(reply.events, line)
+  if is_in_bag { @bags.list_jams_and_faults(reply.events, line) }
 }
 
 // A reset at the start of the log can't have erased anything that the log is about.
