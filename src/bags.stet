@@ -48,6 +48,8 @@ pub data Bag {
 
 // Whether a jam, a fault or an uncertain stretch is listed under the bag.
 pub fn Bag.has_warning(self) -> Bool {
+  claim result == @findings.any(((_, finding)) => finding.label() is :jam | :fault | :uncertain)
+
   @findings.any(((_, finding)) => finding.label() is not :remark)
 }
 
