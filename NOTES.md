@@ -8,10 +8,18 @@
 - **How is the exchange saved, and where does a bag begin?** SPEC.md doesn't say. The program reads
   text with one frame on each line, and a `bag NAME` line begins a bag.
 - **Does the device empty its list of events when it restarts?** The program assumes so. That's how
-  it finds a restart when no poll caught the count at 0.
+  it finds a restart when no poll caught the count at 0. If the device keeps its list, a restart near a
+  count of 255, in a run of like notes, passes for a wraparound, and credits up to four notes twice in a
+  bag that's ok. The alternative is to mark every wraparound CHECK.
 - **Does the device restart as soon as it confirms a reset?** The program assumes so, unless the next
-  reply carries on a list that a restart couldn't have left. It also assumes that the log is one
-  capture, in order. Two captures that overlap would credit the shared notes twice.
+  reply carries on a list that a restart couldn't have left. If it's slower, and its count was under 5,
+  those notes are credited twice. The bag with the reset is CHECK.
+- **Is the log one capture, in order?** The program assumes so. Two captures that overlap credit the
+  shared notes twice, and only the bag at the join is CHECK. The alternative is to refuse a log whose
+  count steps back, which a real restart also does.
+- **How long can the device go unheard?** The log has no times, so a run of unanswered polls isn't
+  listed if the next reply fits. If 255 to 260 events go by in it, about 128 notes can be lost from a bag
+  that's ok. The alternative is to mark the bag CHECK after some number of unanswered polls.
 - **Can an answer arrive after the host's next request?** The program assumes that a bill id or a scale
   can, and drops one that may be late. So if the host gets no answer about a channel and goes on to
   the next without asking again, the rest of that run of ids is dropped, and their notes are in no

@@ -48,7 +48,8 @@ be used, and 3 if the report couldn't be written.
     < 01 0B 28 00 02 03 00 03 01 00 00 00 00 00 00 C3
 
 A `bag` line begins a bag, which lasts until the next. Poll once before the first, since events that
-are already in the log's first reply aren't credited. A reset at startup belongs before it too.
+are already in the log's first reply aren't credited. A reset at startup belongs before it too. Poll
+at the end of each bag as well, or its last notes go to the next bag with no warning.
 
 Notes come from the polls (header 159), and restarts from those and from resets (1). A channel's
 value comes from its bill id (157) and its country's scaling factor (156), anywhere in the log. The
@@ -63,8 +64,8 @@ few lines above have neither, so they report one stacked note of channel 3, in n
 - A line becomes a poll's reply, a confirmed reset, a bill id or a scale only when it's a good frame
   from the counter, and its data fits the request before it. That request was a good frame too, with no
   damaged one since, and it's answered only once.
-- Every such line does become one, except for an id or a scale after the host has gone on without an
-  answer. Which of those are dropped as late is only tested.
+- Every such line does become one, except for an id or a scale while an earlier answer is overdue.
+  Which answers are overdue, and which ids and scales are dropped as late, is only tested.
 
 **Notes**
 
@@ -78,8 +79,8 @@ few lines above have neither, so they report one stacked note of channel 3, in n
 
 **Money**
 
-- A channel has a price exactly when the device gave one value for it and one scale for its country,
-  and those come to whole cents. The price is that amount, with no rounding.
+- A channel has a price exactly when the answers that were kept give one value for it and one scale for
+  its country, and those come to whole cents. The price is that amount, with no rounding.
 - Each credited note is in exactly one bag. A bag's total for a country is the sum of its notes'
   prices, its number of notes at each price is right, and the bags add up to the whole log.
 - A bag's verdict is CHECK exactly when it lists a jam, a fault or an uncertain stretch, or has a note
@@ -106,7 +107,8 @@ it confirms a reset. Counting begins at the first reply or confirmed reset.
   a wraparound, with the number missing since the restart, and never as a plain wraparound.
 
 The proof runs the real ledger in a loop of its own (src/ledger_proofs.stet). The command's loop is
-proved to pass on each line's entry once and in order, and to print only the report that it made.
+proved to pass on each entry that it reads, once and in order, and to print only the report that it
+made.
 
 ## What's only tested
 
@@ -131,5 +133,6 @@ These can leave notes uncredited with no warning, make the number missing too lo
 in the wrong bag. Neither can credit a note twice.
 
 - The count makes a whole turn of 255 events between two polls, and the lists happen to agree.
-- The device restarts by itself, and before the next poll it gets back to its old count or beyond,
-  with a list that fits the old one. Any restart fits if the count was 0, or a reset was just confirmed.
+- The device restarts by itself, or by a request that's damaged in the log, and before the next poll it
+  gets back to its old count or beyond, with a list that fits the old one. Any restart fits if the count
+  was 0, or a reset was just confirmed.
