@@ -69,3 +69,72 @@ test "input that can't be used gives no totals" with scenarios {
     expect run_command(each("", "-", "--address 1 morning.log")).exit_code == 2
   })
 }
+
+// Each of these is a request and its answer.
+fn bill_id(channel: u8, id: Str) -> Text { "{request(157, [channel])}\n{reply(id)}" }
+
+fn us_scale() -> Text { "{request(156, "US")}\n{reply([100, 0, 2])}" }
+
+fn polled(count: u8, newest_first: [(u8, u8)] = []) -> Text {
+  "{request(159, [])}\n{status_reply(count, newest_first)}"
+}
+
+fn expect_report(log: [Text], exit_code: u8, report: Str) {
+  with_tool(() => {
+    expect run_command("-", input: log.join("\n")) == CommandResult { exit_code, stdout: report }
+  })
+}
+
+test "a late serial number isn't taken for a scale" with scenarios {
+  log = [
+    bill_id(2, "US0020A"),
+    request(242, []),
+    request(156, "US"),
+    reply([232, 3, 0]),
+    request(159, []),
+    reply([100, 0, 2]),
+    polled(0),
+    "bag Till 1",
+    polled(2, [(2, 0), (2, 1)]),
+  ]
+  expect_report(log, 1, """
+    Outside any bag: ok
+      No notes credited
+      remark  line 5  a frame was skipped: it may be a late answer to an earlier request
+      remark  line 7  a frame was skipped: it isn't a list of five events
+
+    Bag Till 1 (line 10): CHECK
+      In no total: 1 stacked note of channel 2, as the device never gave its country's scaling factor
+
+    Whole log: CHECK
+      In no total: 1 stacked note of channel 2, as the device never gave its country's scaling factor
+
+    """)
+}
+
+test "a repeated comms revision and an ignored request cost no price" with scenarios {
+  log = [
+    request(4, []),
+    request(4, []),
+    reply([1, 4, 4]),
+    us_scale(),
+    request(170, []),
+    bill_id(1, "US0005A"),
+    bill_id(2, "US0020A"),
+    polled(0),
+    "bag Till 1",
+    polled(4, [(1, 0), (1, 1), (2, 0), (2, 1)]),
+  ]
+  expect_report(log, 0, """
+    Bag Till 1 (line 13): ok
+      US 5.00   x 1   US 5.00
+      US 20.00  x 1  US 20.00
+      Total     x 2  US 25.00
+
+    Whole log: ok
+      US 5.00   x 1   US 5.00
+      US 20.00  x 1  US 20.00
+      Total     x 2  US 25.00
+
+    """)
+}
