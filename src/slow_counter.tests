@@ -10,6 +10,8 @@ table Question | header: u8 | asked: [u8] | answer: [u8] {
   ten          | 157        | [2]         | "US0010A"
   unused       | 157        | [3]         | "......."
   yen          | 157        | [4]         | "JP0010A"
+  serial       | 242        | []          | [232, 3, 0]
+  revision     | 4          | []          | [1, 4, 4]
   us_scale     | 156        | "US"        | [100, 0, 2]
   jp_scale     | 156        | "JP"        | [100, 0, 0]
   poll         | 159        | []          | [0, 0, 0, 0, 0, 0, 0, 0, 0, 0, 0]
@@ -82,4 +84,16 @@ test "a damaged or refused answer leaves the other prices known" {
   })
 
   expect cents_after(attempts) == [none, 1000, 100_000]
+}
+
+test "an unanswered request costs only the prices whose answers could be its own" {
+  (lost, expected) = each(
+    (Question.serial, [some(500), 1000, none]),
+    (:revision, [some(500), 1000, none]),
+    (:simple_poll, [some(500), 1000, 100_000]),
+  )
+  unanswered = Attempt { question: lost, outcome: :lost }
+  ids = [answered(:five), answered(:ten), answered(:yen)]
+  attempts = [unanswered][..] + ids + [answered(:us_scale), unanswered, answered(:jp_scale)]
+  expect cents_after(attempts) == expected
 }
