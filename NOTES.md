@@ -23,8 +23,8 @@
 - **Can an answer arrive after the host's next request?** The program assumes that a bill id or a scale
   can, and drops one that may be late. So if the host gets no answer about a channel and goes on to
   the next without asking again, the rest of that run of ids is dropped, and their notes are in no
-  total. If the device is never late, they could be trusted. A late answer to some other request, such
-  as a serial number, still passes for an id or a scale if it has the same size.
+  total. If the device is never late, they could be trusted. A late answer to some other request
+  still passes for an id or a scale if it has the same size.
 
 ## Rules that must always hold
 
@@ -49,8 +49,10 @@
 - If the device gives one channel two values, or one country two scaling factors, the notes concerned
   are counted but are in no total. The log doesn't show when the change happened.
 - A bill id or a scale that may be a late answer about another channel or country is skipped with a
-  remark. The doubt ends at an answer that can't be late, such as a poll's, or one that differs from
-  what a repeated request has already got.
+  remark. So is a scale that may be a late serial number (header 242) or comms revision (4). No other
+  request casts doubt, since a counter ignores those that it doesn't support.
+- That doubt ends at an answer that can't be late, such as a poll's, or one that differs from what a
+  repeated request has already got. A serial number or a comms revision ends it just as a scale would.
 - An answer that a channel or a country isn't in use is ignored, and doesn't undo an earlier value.
 - Missing events are counted as events and not as notes. A held and stacked note is two.
 - If the count falls to 5 or more, the device may have restarted or wrapped. The five events shown are

@@ -13,9 +13,11 @@ pub type Address = u8 where it >= 2  // any other
 // The ccTalk headers that matter here.
 const answer = 0
 const reset_device = 1
+const request_comms_revision = 4
 const request_country_scaling_factor = 156
 const request_bill_id = 157
 const read_buffered_bill_events = 159
+const request_serial_number = 242
 
 // What a line tells us.
 pub type Entry =
@@ -36,12 +38,20 @@ pub table BadLine | message: LogLine {
   unnamed_bag     | "this bag has no name"
 }
 
-type Request = poll | reset | bill_id(Channel) | scale(Country) | other
+type Request =
+  | poll
+  | reset
+  | bill_id(Channel)
+  | scale(Country)
+  // These two matter only because their answers can pass for a scale.
+  | serial_number
+  | comms_revision
+  | other
 
 table answer_size(request: Request) -> Int? {
   :poll            => 11
   :bill_id(_)      => 7
-  :scale(_)        => 3
+  :scale(_) or :serial_number or :comms_revision => 3
   :reset or :other => none
 }
 
@@ -66,6 +76,8 @@ fn request_in(sent: Frame) -> Request? {
       :bill_id(try Channel.of(channel))
     }
     exchange.request_country_scaling_factor => :scale(try channels.decode_country(sent.payload))
+    exchange.request_serial_number => :serial_number
+    exchange.request_comms_revision => :comms_revision
     else => none
   }
 }
@@ -118,7 +130,7 @@ fn Reader.read_request(edit self, sent: Frame) -> Entry {
   match request {
     :poll => :poll
     :reset => :reset_requested
-    :bill_id(_) | :scale(_) | :other => :nothing
+    :bill_id(_) | :scale(_) | :serial_number | :comms_revision | :other => :nothing
   }
 }
 
@@ -132,7 +144,7 @@ fn answer_to(request: Request, payload: [u8]) -> Entry {
     }
     :bill_id(channel) => :bill_id(channel, channels.decode_id(payload) else return :nothing)
     :scale(country) => :scale(country, channels.decode_scale(payload) else return :nothing)
-    :other => :nothing
+    :serial_number | :comms_revision | :other => :nothing
   }
 }
 
@@ -187,6 +199,8 @@ spec fn Reader.asks(self, line: [u8], request: Request) -> Bool {
     :bill_id(channel) => bytes[3] == 157 and bytes[4..bytes.size - 1] == [channel]
     :scale(country) =>
       bytes[3] == 156 and channels.decode_country(bytes[4..bytes.size - 1]) == country
+    :serial_number => bytes[3] == 242
+    :comms_revision => bytes[3] == 4
     :other => false
   }
 }

@@ -97,3 +97,9 @@ test "an unanswered request costs only the prices whose answers could be its own
   attempts = [unanswered][..] + ids + [answered(:us_scale), unanswered, answered(:jp_scale)]
   expect cents_after(attempts) == expected
 }
+
+test "an answer that can't be late ends the doubt about an earlier id" {
+  lost = Attempt { question: :five, outcome: :lost }
+  between = answered(each(Question.poll, :jp_scale, :serial, :revision))
+  expect cents_after([answered(:us_scale), lost, between, answered(:ten)]) == [none, 1000, none]
+}
