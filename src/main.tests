@@ -138,3 +138,53 @@ test "a repeated comms revision and an ignored request cost no price" with scena
 
     """)
 }
+
+fn unanswered_polls(count: Int) -> Text { List.filled(count, request(159, [])).join("\n") }
+
+test "a silence that could hide a whole turn of the count is listed" with scenarios {
+  log = [
+    bill_id(1, "US0005A"),
+    bill_id(2, "US0020A"),
+    us_scale(),
+    polled(0),
+    "bag Till 1",
+    polled(5, [(2, 0); 5]),
+    unanswered_polls(50),
+    polled(5, [(2, 0); 5]),
+    "bag Till 2",
+    polled(6, [(1, 0), (2, 0), (2, 0), (2, 0), (2, 0)]),
+  ]
+  expect_report(log, 1, """
+    Bag Till 1 (line 9): CHECK
+      US 20.00  x 5  US 100.00
+      Total     x 5  US 100.00
+      uncertain  lines 11-63  50 polls had no good reply, so events may be missing
+
+    Bag Till 2 (line 64): ok
+      US 5.00  x 1  US 5.00
+      Total    x 1  US 5.00
+
+    Whole log: CHECK
+      US 5.00   x 1    US 5.00
+      US 20.00  x 5  US 100.00
+      Total     x 6  US 105.00
+
+    """)
+}
+
+test "a shorter silence isn't listed, and nor is one before the first reply" with scenarios {
+  log = [
+    bill_id(1, "US0005A"),
+    us_scale(),
+    request(1, []),
+    reply([]),
+    unanswered_polls(50),
+    polled(0),
+    "bag Till 1",
+    polled(0),
+    unanswered_polls(49),
+    polled(2, [(1, 0), (1, 1)]),
+  ]
+  total = "  US 5.00  x 1  US 5.00\n  Total    x 1  US 5.00\n"
+  expect_report(log, 0, "Bag Till 1 (line 59): ok\n{total}\nWhole log: ok\n{total}")
+}
