@@ -1,7 +1,7 @@
 // Describes what really happens in a day, for the proofs about a whole log. It calls none of the
 // program's code.
 
-import ./bags { Bags }
+import ./bags { Bags, Finding }
 import ./exchange { Entry }
 import ./progress { shows }
 import ./status { Channel, Event, Status }
@@ -15,6 +15,7 @@ pub type Trouble =
   | gap_after_reset(missing: Size)
   | restart
   | restart_and_full_list(missing: Size)
+  | whole_turn
 
 pub spec data Upset { bag: Int, line: Int, trouble: Trouble }
 
@@ -28,6 +29,9 @@ pub spec fn Upset.is_listed(self, bags: Bags) -> Bool {
     :restart_and_full_list(missing) => any other: Size {
       bags.lists(@bag, @line, :restart_or_wrap(missing, other))
     }
+    :whole_turn => any finding: Finding {
+      bags.lists(@bag, @line, finding) and finding.label() is :uncertain
+    }
   }
 }
 
@@ -40,6 +44,11 @@ pub spec data Day {
   has_restarted: Bool = false,  // since that reply
   was_reset: Bool = false,      // the same, with a confirmation in the log
   bag: Int = 0,
+
+  // The host keeps up if the log shows a poll at least every five events, and a reply shows the
+  // device as its poll found it.
+  events_since_poll: Int = 0,
+  has_kept_up: Bool = true,  // since the last reply
 
   // These start once counting has begun. Each event is in `shown` at most once.
   happened: List<Event> = [],
@@ -58,11 +67,16 @@ pub spec fn notes_in(events: [Event], channel: Int) -> Int {
   events.count(event => event.channel == channel and event.code == 0)
 }
 
-// What the clerk has to be told at this reply. No reply can show a whole turn of the count, and a
-// restart that catches up with the old count may not show either.
+// What the clerk has to be told at this reply. Only the polls can show a whole turn of the count,
+// and a restart that catches up with the old count may not show at all.
 pub spec fn Day.trouble_at(self, reply: Status) -> Trouble? {
   events = @unpolled.size
-  if not @has_begun() or events >= 255 { return none }
+  if not @has_begun() { return none }
+  if events >= 255 {
+    // A confirmed reset in this stretch is an upset already.
+    return if @has_kept_up and @events_since_poll == 0 and not @was_reset { :whole_turn } else { none }
+  }
+
   if @was_reset {
     return if events > 5 { :gap_after_reset(events - 5) } else { none }
   }
@@ -107,6 +121,8 @@ pub spec fn Day.after_reply(self, reply: Status, line: Int) -> Day {
     last_reply: reply,
     has_restarted: false,
     was_reset: false,
+    events_since_poll: 0,
+    has_kept_up: true,
     shown: if @has_begun() { @shown + newest } else { @shown },
     upsets: @upset_by(@trouble_at(reply), line),
     is_truthful: @is_truthful and shows(reply, @history, @history.size),
@@ -120,9 +136,15 @@ pub spec fn Day.after(self, step: Step) -> Day {
       ..self,
       history: @history + [event],
       unpolled: @unpolled + [event],
+      events_since_poll: @events_since_poll + 1,
       happened: if @has_begun() { @happened + [event] } else { @happened },
     }
     :restart => @after_restart()
+    :line(_, :poll) => Day {
+      ..self,
+      events_since_poll: 0,
+      has_kept_up: @has_kept_up and @events_since_poll <= 5,
+    }
     :line(number, :status(reply)) => @after_reply(reply, number)
     :line(number, :reset_confirmed) => Day {
       ..@after_restart(),

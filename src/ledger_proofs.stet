@@ -32,7 +32,7 @@ pub fn ledger_after(steps: [Step], last_line: Int) -> Ledger {
     }
   }
 
-  // Each gap and each restart is listed under the bag that was open, which then has a warning.
+  // Each gap, restart and whole turn is listed under the bag that was open, which then has a warning.
   claim if day.is_truthful {
     every upset in day.upsets {
       upset.is_listed(result.bags) and result.bags.all[upset.bag].has_warning()

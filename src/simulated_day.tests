@@ -31,6 +31,7 @@ type Step =
   | routine_events(u8)
   | poll
   | unanswered_poll
+  | silence(polls: u8)
   | damaged_poll(digit: u8)
   | damaged_poll_request(digit: u8, is_answered: Bool)
   | damaged_id_request(digit: u8)
@@ -67,6 +68,7 @@ type Counter {
   polled_events: List<(u8, u8)> = [],
   was_reset: Bool = false,  // since the last good reply to a poll
   is_reset_unanswered: Bool = false,
+  failed_polls: Int = 0,      // since the last good reply or confirmed reset
   is_asked: Bool = false,     // whether it has asked the counter anything since the last event
   is_answered: Bool = false,  // whether the open bag has a good reply, with no trouble after it
   first_open_bag: Int = 0,    // the earliest bag that's still waiting for a good reply
@@ -96,6 +98,11 @@ fn Counter.ask(edit self, lines: [Text]) {
   @is_answered = false
 }
 
+fn Counter.poll_in_vain(edit self) {
+  @ask([@request(159)])
+  @failed_polls += 1
+}
+
 fn Counter.happen_for(edit self, bag: Int, channel: u8, code: u8) {
   @is_asked = false
   @count = if @count == 255 { 1 } else { @count + 1 }
@@ -116,6 +123,7 @@ fn Counter.catch_up(edit self) {
   @unpolled.clear()
   @restarted_bags.clear()
   @is_reset_unanswered = false
+  @failed_polls = 0
   @is_answered = true
   @first_open_bag = @bag
 }
@@ -161,6 +169,10 @@ fn Counter.poll(edit self) {
     }
   }
 
+  if @failed_polls >= 50 {
+    for bag in @first_open_bag..=@bag { @troubled_bags.add(bag) }
+  }
+
   may_have_restarted = not @restarted_bags.is_empty() or 5 <= @count < @polled_count
   spans_bags = @first_open_bag < @bag and not @unpolled.is_empty()
   if missed > 0 or may_have_restarted or may_pass_for_old or spans_bags or @is_reset_unanswered {
@@ -186,7 +198,7 @@ fn Counter.restart(edit self) {
   @unpolled.clear()
 }
 
-// Like any host, this one polls before the count can make a whole turn.
+// In a generated day, the host gets a reply before the count can make a whole turn.
 fn Counter.make_room(edit self, events: Int) {
   if @unpolled.size + events >= 255 { @poll() }
 }
@@ -227,8 +239,12 @@ fn Counter.run(edit self, step: Step) {
       @happen(0, 10)
     }
     :poll => @poll()
-    :unanswered_poll => @ask([@request(159)])
-    :damaged_poll(digit) => @ask([@request(159), damaged(@status(), digit)])
+    :unanswered_poll => @poll_in_vain()
+    :silence(polls) => for _ in 0..polls { @poll_in_vain() }
+    :damaged_poll(digit) => {
+      @poll_in_vain()
+      @log.push(damaged(@status(), digit))
+    }
     :damaged_poll_request(digit, is_answered) => {
       @ask([damaged(@request(159), digit)])
       if is_answered { @log.push(@status()) }
@@ -391,6 +407,25 @@ test "the report is true of every day of four steps" {
     day = List.filled_by(4, i => troubles[number / troubles.size.pow(i) % troubles.size])
     expect_true_report(counter_after(setup, day))
   }
+}
+
+test "if the host keeps up, a whole turn of like notes never leaves an ok bag short" (
+  setup: Setup,
+  steps: List<Step>,
+) {
+  var counter = counter_after(setup, steps.map(step => Trouble.step(step)))
+  counter.next_bag()
+  for _ in 0..5 { counter.happen(2, 0) }
+  counter.poll()
+
+  (events, per_poll) = (each(255, 256, 260, 510), each(1, 5))
+  for done in 0..events {
+    if done > 0 and done % per_poll == 0 { counter.poll_in_vain() }
+    counter.happen(2, 0)
+  }
+
+  counter.poll()
+  expect read_back(counter).bags.all[counter.bag].has_warning()
 }
 
 // How many events the open bag lists as missing just before this poll.
