@@ -17,9 +17,6 @@
 - **Is the log one capture, in order?** The program assumes so. Two captures that overlap credit the
   shared notes twice, and only the bag at the join is CHECK. The alternative is to refuse a log whose
   count steps back, which a real restart also does.
-- **How long can the device go unheard?** The log has no times, so a run of unanswered polls isn't
-  listed if the next reply fits. If 255 to 260 events go by in it, about 128 notes can be lost from a bag
-  that's ok. The alternative is to mark the bag CHECK after some number of unanswered polls.
 - **Can an answer arrive after the host's next request?** The program assumes that a bill id or a scale
   can, and drops one that may be late. So if the host gets no answer about a channel and goes on to
   the next without asking again, the rest of that run of ids is dropped, and their notes are in no
@@ -34,6 +31,8 @@
 4. If the count advances beyond the events shown, I'm told how many are missing.
 5. A restart never counts as a wraparound.
 6. A frame that fails its checks never adds to a total.
+7. If the log shows every poll, with at most five events between them, no whole turn between two good
+   replies goes unlisted.
 
 ## Other rules
 
@@ -55,6 +54,10 @@
   repeated request has already got. A serial number or a comms revision ends it just as a scale would.
 - An answer that a channel or a country isn't in use is ignored, and doesn't undo an earlier value.
 - Missing events are counted as events and not as notes. A held and stacked note is two.
+- A good reply that follows 50 or more polls with none lists that silence as uncertain, ahead of its
+  other findings, and under the bags that missing events would have. It changes no credit, and a held
+  note is still followed. Only polls of the counter in good frames count, since the last good reply or
+  confirmed reset, and none before the log's first good reply.
 - If the count falls to 5 or more, the device may have restarted or wrapped. The five events shown are
   new either way, so they're credited, and the stretch is uncertain.
 - A reply that contradicts the one before earns no credit. Its stacked notes, jams and faults are

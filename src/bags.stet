@@ -12,6 +12,7 @@ pub type Finding =
   | lost_note(Channel)
   | still_held(Channel)
   | missing(events: Size)
+  | silence(polls: Int)
   | restart
   | restart_or_wrap(missing_if_restarted: Size, missing_if_wrapped: Size)
   | unconfirmed_reset
@@ -33,7 +34,8 @@ pub fn Finding.label(self) -> Label {
     :notice(notice) => notice.label
     :before_first_bag(_) | :unusable_frame(_) => :remark
     :unknown_event(_) | :lost_note(_) | :still_held(_) => :uncertain
-    :missing(_) | :restart | :restart_or_wrap(_, _) | :unconfirmed_reset => :uncertain
+    :missing(_) | :silence(_) => :uncertain
+    :restart | :restart_or_wrap(_, _) | :unconfirmed_reset => :uncertain
     :contradiction(_) | :before_first_reply(_) | :unclear_bag | :unclear_end => :uncertain
   }
 }

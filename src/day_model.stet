@@ -74,7 +74,11 @@ pub spec fn Day.trouble_at(self, reply: Status) -> Trouble? {
   if not @has_begun() { return none }
   if events >= 255 {
     // A confirmed reset in this stretch is an upset already.
-    return if @has_kept_up and @events_since_poll == 0 and not @was_reset { :whole_turn } else { none }
+    return if @has_kept_up and @events_since_poll == 0 and not @was_reset {
+      :whole_turn
+    } else {
+      none
+    }
   }
 
   if @was_reset {

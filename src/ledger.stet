@@ -10,6 +10,10 @@ import ./exchange { Entry }
 import ./progress { Link, Progress, shows }
 import ./status { Channel, Event, Status }
 
+// A host that keeps up sees at most five events a poll, so a whole turn of the count takes 51
+// polls, of which this many get no good reply.
+const long_silence = 50
+
 // The last point at which the device's events were all accounted for. `bag` is the earliest bag
 // that a later event could belong to.
 type Checkpoint { line: Int, bag: Size }
@@ -23,6 +27,8 @@ pub type Ledger {
   // These say what has happened since the last reply.
   was_reset: Bool = false,
   is_reset_unconfirmed: Bool = false,
+
+  polls: Int = 0,  // since the last reply or confirmed reset
 
   // Whether the open bag may have events that no reply has shown yet.
   is_behind: Bool = false,
@@ -62,10 +68,19 @@ fn Ledger.list_unconfirmed_reset(edit self, line: Int) {
   }
 }
 
+// Call this at a reply. Before the log's first one, the counter may only have been starting up.
+fn Ledger.list_silence(edit self, line: Int) {
+  unanswered = @polls - 1  // This reply answers the last.
+  if @last_reply is not none and unanswered >= long_silence {
+    @list_since_checkpoint(line, :silence(unanswered))
+  }
+}
+
 fn Ledger.catch_up(edit self, line: Int) {
   @checkpoint = Checkpoint { line, bag: @bags.current() }
   @is_behind = false
   @is_reset_unconfirmed = false
+  @polls = 0
 }
 
 // The channels of the notes that a reply shows as stacked, oldest first.
@@ -149,6 +164,7 @@ fn Ledger.is_at_start(self) -> Bool {
 }
 
 fn Ledger.add_reply(edit self, reply: Status, line: Int) {
+  @list_silence(line)
   if @progress_to(reply) is some(progress) {
     @list_doubts(reply, progress, line)
     @bags.apply_all(reply.events[..progress.new_count], line)
@@ -214,6 +230,14 @@ pub fn Ledger.add(edit self, entry: Entry, line: Int) {
       and every event in reply.events[..progress.new_count] { @bags.lists_jam(event, line) }
   }
 
+  // So are the polls that got no good reply, if there were 50 or more and this isn't the first.
+  claim if entry is :status(_) and old @last_reply is not none and old @polls > 50 {
+    lists_from(@bags, old @checkpoint.bag, line, :silence(old @polls - 1))
+  }
+
+  claim @polls
+    == if entry is :status(_) | :reset_confirmed { 0 } else { old @polls + Int(entry is :poll) }
+
   // If a reply doesn't show which of its jams are new, all are listed. The exception is the log's
   // first reply, if it comes before any bag.
   claim if entry is :status(reply)
@@ -251,7 +275,10 @@ pub fn Ledger.add(edit self, entry: Entry, line: Int) {
 
   match entry {
     :bag(name) => @open_bag(name, line)
-    :poll => @is_behind = true
+    :poll => {
+      @polls += 1
+      @is_behind = true
+    }
     :status(reply) => @add_reply(reply, line)
     :reset_requested => {
       @is_reset_unconfirmed = true

@@ -185,3 +185,33 @@ test "a jam or a fault is listed, even in a bag's reply that earns no credit" {
   expect ledger.listed().last_items(2)
     == [(1, 3, 3, :notice(:transport_jam)), (1, 3, 3, :notice(:tampering))]
 }
+
+fn polls(count: Int) -> List<Entry> { List.filled(count, Entry.poll) }
+
+test "a silence is listed first, under each bag that was waiting, and costs no credit" {
+  start = [reply(0), :bag("a"), reply(0), :bag("b")][..] + polls(30) + [:bag("c"), :reset_requested]
+  ledger = ledger_of(start + polls(31) + [reply(6, [other; 5])])
+  expect ledger.credited() == [3; 5]
+  findings: List<Finding> = [Finding.silence(60), :unconfirmed_reset, :missing(1), :unclear_bag]
+  expect ledger.listed() == [2, 3].flat_map(bag => findings.map(finding => (bag, 3, 68, finding)))
+}
+
+test "a held note is followed through a silence" {
+  start = [reply(0), :bag("a"), reply(1, [held]), :bag("b")]
+  ledger = ledger_of(start[..] + polls(51) + [reply(2, [stacked, held])])
+  expect ledger.credited() == [1]
+  expect ledger.listed() == [(2, 3, 56, :silence(50))]
+}
+
+test "a silence starts again at a reply or a confirmed reset, and at nothing else" {
+  (middle, expected) = each(
+    (reply(0), 50),
+    (:reset_confirmed, 50),
+    (:reset_requested, 60),
+    (:unusable("cut"), 60),
+    (:nothing, 60),
+  )
+  ledger = ledger_of([reply(0)][..] + polls(10) + [middle] + polls(51) + [reply(0)])
+  expect ledger.listed().filter(row => row.3 is :silence(_)).map(row => row.3)
+    == [Finding.silence(expected)]
+}

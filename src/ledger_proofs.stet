@@ -32,7 +32,8 @@ pub fn ledger_after(steps: [Step], last_line: Int) -> Ledger {
     }
   }
 
-  // Each gap, restart and whole turn is listed under the bag that was open, which then has a warning.
+  // Each gap, restart and whole turn is listed under the bag that was open, which then has a
+  // warning.
   claim if day.is_truthful {
     every upset in day.upsets {
       upset.is_listed(result.bags) and result.bags.all[upset.bag].has_warning()
@@ -78,6 +79,13 @@ spec fn is_in_step(ledger: Ledger, day: Day) -> Bool {
     }
 }
 
+// Whether the ledger has counted a poll for every five events that are waiting for a reply.
+spec fn has_counted_polls(ledger: Ledger, day: Day) -> Bool {
+  ledger.polls >= 0
+    and day.events_since_poll >= 0
+    and (not day.has_kept_up or day.unpolled.size <= 5 * ledger.polls + day.events_since_poll)
+}
+
 spec fn has_right_credits(ledger: Ledger, day: Day) -> Bool {
   every channel in 1..=255 {
     credited(ledger, channel) <= notes_in(day.shown, channel)
@@ -97,6 +105,7 @@ spec fn is_accounted_for(day: Day) -> Bool {
 
 spec fn follows(ledger: Ledger, day: Day) -> Bool {
   is_in_step(ledger, day)
+    and has_counted_polls(ledger, day)
     and has_right_credits(ledger, day)
     and is_accounted_for(day)
     and every upset in day.upsets { upset.is_listed(ledger.bags) }
@@ -107,6 +116,7 @@ fn Ledger.take_step(edit self, step: Step, day: ProofOnly<Day>) {
   proved require if day.is_truthful { follows(self, day) }
   spec next = day.after(step)
   claim if next.is_truthful { is_in_step(self, next) }
+  claim if next.is_truthful { has_counted_polls(self, next) }
   claim if next.is_truthful { has_right_credits(self, next) }
   claim if next.is_truthful { is_accounted_for(next) }
   claim if next.is_truthful {
