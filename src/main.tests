@@ -188,3 +188,49 @@ test "a shorter silence isn't listed, and nor is one before the first reply" wit
   total = "  US 5.00  x 1  US 5.00\n  Total    x 1  US 5.00\n"
   expect_report(log, 0, "Bag Till 1 (line 59): ok\n{total}\nWhole log: ok\n{total}")
 }
+
+// A $20 is stacked, the counter confirms a reset, and then it's polled twice.
+fn log_with_reset(first: Text, second: Text) -> List<Text> {
+  [
+    bill_id(1, "US0005A"),
+    bill_id(2, "US0020A"),
+    us_scale(),
+    polled(0),
+    "bag Till 1",
+    polled(2, [(2, 0), (2, 1)]),
+    request(1, []),
+    reply([]),
+    first,
+    second,
+  ]
+}
+
+test "a slow reset doesn't credit a note twice" with scenarios {
+  expect_report(log_with_reset(polled(2, [(2, 0), (2, 1)]), polled(0)), 1, """
+    Bag Till 1 (line 9): CHECK
+      US 20.00  x 1  US 20.00
+      Total     x 1  US 20.00
+      uncertain  lines 11-13  the device restarted, which erases any events not yet polled
+      uncertain  lines 13-15  a reply contradicts the one before; stacked but not credited: US 20.00
+      uncertain  lines 15-17  the device restarted, which erases any events not yet polled
+
+    Whole log: CHECK
+      US 20.00  x 1  US 20.00
+      Total     x 1  US 20.00
+
+    """)
+}
+
+test "a host that polls straight after its reset loses nothing" with scenarios {
+  expect_report(log_with_reset(polled(0), polled(2, [(2, 0), (2, 1)])), 1, """
+    Bag Till 1 (line 9): CHECK
+      US 20.00  x 2  US 40.00
+      Total     x 2  US 40.00
+      uncertain  lines 11-13  the device restarted, which erases any events not yet polled
+
+    Whole log: CHECK
+      US 20.00  x 2  US 40.00
+      Total     x 2  US 40.00
+
+    """)
+}
