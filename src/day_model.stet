@@ -6,8 +6,9 @@ import ./exchange { Entry }
 import ./progress { shows }
 import ./status { Channel, Event, Status }
 
-// The device does something, or the log gains a line. A confirmed reset is also a restart.
-pub type Step = event(Event) | restart | line(number: Int, Entry)
+// The device does something, or the log gains a line. A confirmed reset is also a restart, unless
+// it's slow. Then the log gains the same line, and the restart is a later step, or never comes.
+pub type Step = event(Event) | restart | line(number: Int, Entry) | slow_reset(line: Int)
 
 // What the clerk has to be told of. Each number is a count of events that no reply showed.
 pub type Trouble =
@@ -56,7 +57,7 @@ pub spec data Day {
   upsets: List<Upset> = [],
 
   is_truthful: Bool = true,  // Each reply gave the device's real count and list.
-  is_steady: Bool = true,    // It never restarted, or had 255 events between two replies.
+  is_steady: Bool = true,    // It had no restart or reset, or 255 events between two replies.
 }
 
 // Counting begins at the log's first reply or confirmed reset.
@@ -82,7 +83,7 @@ pub spec fn Day.trouble_at(self, reply: Status) -> Trouble? {
   }
 
   if @was_reset {
-    return if events > 5 { :gap_after_reset(events - 5) } else { none }
+    return if @has_restarted and events > 5 { :gap_after_reset(events - 5) } else { none }
   }
 
   has_fallen = @last_reply is some(last) and reply.count < last.count
@@ -114,6 +115,16 @@ pub spec fn Day.after_restart(self) -> Day {
     unpolled: [],
     has_restarted: true,
     is_steady: @is_steady and not @has_begun(),
+  }
+}
+
+// If counting begins here, it takes in the events that the device already has.
+pub spec fn Day.after_confirmation(self, line: Int) -> Day {
+  Day {
+    ..self,
+    was_reset: true,
+    happened: if @has_begun() { @happened } else { @happened + @unpolled },
+    upsets: @upset_by(if @has_begun() or @bag > 0 { :restart } else { none }, line),
   }
 }
 
@@ -150,11 +161,8 @@ pub spec fn Day.after(self, step: Step) -> Day {
       has_kept_up: @has_kept_up and @events_since_poll <= 5,
     }
     :line(number, :status(reply)) => @after_reply(reply, number)
-    :line(number, :reset_confirmed) => Day {
-      ..@after_restart(),
-      was_reset: true,
-      upsets: @upset_by(if @has_begun() or @bag > 0 { :restart } else { none }, number),
-    }
+    :line(number, :reset_confirmed) => @after_restart().after_confirmation(number)
+    :slow_reset(number) => Day { ..@after_confirmation(number), is_steady: false }
     :line(_, :bag(_)) => Day { ..self, bag: @bag + 1 }
     :line(_, _) => self
   }

@@ -10,7 +10,8 @@ spec fn credited(ledger: Ledger, channel: Int) -> Int {
 pub fn ledger_after(steps: [Step], last_line: Int) -> Ledger {
   spec day = day_after(steps)
 
-  // A note is credited at most once, and only after a reply has shown it stacked.
+  // A note is credited at most once, however slow a reset is, and only after a reply has shown it
+  // stacked.
   claim if day.is_truthful {
     every channel in 1..=255 {
       credited(result, channel) <= notes_in(day.shown, channel) <= notes_in(day.happened, channel)
@@ -70,12 +71,12 @@ spec fn is_in_step(ledger: Ledger, day: Day) -> Bool {
     and ledger.last_reply == day.last_reply
     and ledger.was_reset == day.was_reset
     and ledger.bags.all.size == day.bag + 1
-    and (day.has_restarted or not day.was_reset)
+    and (day.has_restarted or not day.was_reset or not day.is_steady)
     and (not day.is_steady or not day.has_restarted or day.last_reply is none)
-    and if day.has_restarted {
-      seen == 0
+    and if not day.has_restarted and day.last_reply is some(last) {
+      shows(last, day.history, seen)
     } else {
-      day.last_reply is none or day.last_reply is some(last) and shows(last, day.history, seen)
+      seen == 0
     }
 }
 
@@ -83,7 +84,9 @@ spec fn is_in_step(ledger: Ledger, day: Day) -> Bool {
 spec fn has_counted_polls(ledger: Ledger, day: Day) -> Bool {
   ledger.polls >= 0
     and day.events_since_poll >= 0
-    and (not day.has_kept_up or day.unpolled.size <= 5 * ledger.polls + day.events_since_poll)
+    and (not day.has_kept_up
+      or day.was_reset
+      or day.unpolled.size <= 5 * ledger.polls + day.events_since_poll)
 }
 
 spec fn has_right_credits(ledger: Ledger, day: Day) -> Bool {
@@ -125,6 +128,7 @@ fn Ledger.take_step(edit self, step: Step, day: ProofOnly<Day>) {
 
   spec before = self
   if step is :line(number, entry) { @add(entry, number) }
+  if step is :slow_reset(number) { @add(:reset_confirmed, number) }
   proof if day.after(step).is_truthful {
     stay_listed(day.upsets, before.bags, @bags)
     stays_accounted_for(before, day, step)

@@ -13,10 +13,12 @@ pub spec fn shows(reply: Status, history: [Event], size: Int) -> Bool {
     }
 }
 
-// However long the wait between two polls, an event that the first one covered is never new again.
+// However long the wait between two polls, an event that the first one covered is never new again,
+// even if the device has confirmed a reset that it hasn't carried out.
 pub proof fn nothing_is_new_twice(history: [Event], seen: Int, last: Status, now: Status) {
   require shows(last, history, seen), shows(now, history, history.size)
   claim between(last, now).new_count <= history.size - seen
+  claim after_reset(last, now).new_count <= history.size - seen
 }
 
 // Short of a whole turn of the count, each event since the last poll is either new or counted as

@@ -37,10 +37,13 @@ type Step =
   | damaged_id_request(digit: u8)
   | next_bag
 
+type Few = Int where 0 <= it <= 6
+
 type Trouble =
   | step(Step)
   | power_cut
   | reset
+  | slow_reset(notes: Few)  // These are stacked, and a poll is answered, before the restart.
   | unanswered_reset(is_heard: Bool)
   | damaged_reset_request(digit: u8)
 
@@ -52,7 +55,8 @@ data Poll {
   notes: List<u8>,
   missed: Int,
   follows_restart: Bool,
-  may_pass_for_old: Bool,  // A restart has caught up with the old count.
+  may_pass_for_old: Bool,  // A restart has caught up with the old count, or is still to come.
+  is_contradiction: Bool,  // It carries on from a count above 0, despite a confirmed reset.
 }
 
 type Counter {
@@ -128,14 +132,26 @@ fn Counter.catch_up(edit self) {
   @first_open_bag = @bag
 }
 
+// Whether this many events could have turned the last reply's list into the present one.
+fn Counter.fits_last_reply(self, advance: Int) -> Bool {
+  every i in 0..5 {
+    i < advance or (@recent.get(i) else (0, 0)) == (@polled_events.get(i - advance) else (0, 0))
+  }
+}
+
 // Whether the log gives no hint of the latest restart: no reset is waiting for an answer, and the
 // counter could have got to this count and list without one.
 fn Counter.hides_restart(self) -> Bool {
   if @restarted_bags.is_empty() or @is_reset_unanswered { return false }
   if @was_reset { return true }
   advance = Int(@count) - Int(@polled_count)
-  advance >= 0 and every i in 0..5 {
-    i < advance or (@recent.get(i) else (0, 0)) == (@polled_events.get(i - advance) else (0, 0))
+  advance >= 0 and @fits_last_reply(advance)
+}
+
+// Whether a reply would repeat one whose count was above 0, or add up to four events to it.
+fn Counter.carries_on(self) -> Bool {
+  @polled_count > 0 and any advance in 0..5 {
+    @count == (Int(@polled_count) + advance - 1) % 255 + 1 and @fits_last_reply(advance)
   }
 }
 
@@ -150,13 +166,17 @@ fn Counter.poll(edit self) {
   notes = @unpolled[missed..].filter(event => event.channel > 0 and event.code == 0)
   follows_restart = @was_reset or not @restarted_bags.is_empty()
   may_pass_for_old = follows_restart and @count >= @polled_count and (@count >= 5 or not @was_reset)
+  is_contradiction = @was_reset and @carries_on()
   @polls.push(Poll {
     line: @log.size,
     notes: notes.map(event => event.channel),
     missed,
     follows_restart,
     may_pass_for_old,
+    is_contradiction,
   })
+
+  if is_contradiction { @doubt_open_bags() }
 
   if @hides_restart() {
     first = @restarted_bags.keys().min() else panic("a restart hits the open bag")
@@ -258,16 +278,32 @@ fn Counter.run(edit self, step: Step) {
   }
 }
 
+fn Counter.confirm_reset(edit self) {
+  @ask([@request(1), @reply()])
+  @troubled_bags.add_all(@restarted_bags)
+  @was_reset = true
+  @catch_up()
+}
+
 fn Counter.suffer(edit self, trouble: Trouble) {
   match trouble {
     :step(step) => @run(step)
     :power_cut => @restart()
     :reset => {
       @restart()
-      @ask([@request(1), @reply()])
-      @troubled_bags.add_all(@restarted_bags)
-      @was_reset = true
-      @catch_up()
+      @confirm_reset()
+    }
+    :slow_reset(notes) => {
+      @make_room(notes)
+      @doubt_open_bags()
+      @troubled_bags.add(@bag)
+      kept = @unpolled
+      @confirm_reset()
+      @unpolled = kept
+      for _ in 0..notes { @happen(1, 0) }
+      @poll()
+      @polls[@polls.size - 1].may_pass_for_old = true
+      @restart()
     }
     :unanswered_reset(is_heard) => {
       if is_heard { @restart() }
@@ -451,7 +487,9 @@ test "with restarts, each reply credits its own new notes, and counts what it mi
     earned = credited_in(ledger).split_off(credited)
     credited += earned.size
     if counter.polls.first_where(poll => poll.line == line) is some(poll) {
-      if poll.may_pass_for_old {
+      if poll.is_contradiction {
+        expect earned.is_empty()
+      } else if poll.may_pass_for_old {
         expect poll.notes.ends_with(earned)
       } else {
         expect earned == poll.notes
