@@ -11,9 +11,6 @@
   it finds a restart when no poll caught the count at 0. If the device keeps its list, a restart near a
   count of 255, in a run of like notes, passes for a wraparound, and credits up to four notes twice in a
   bag that's ok. The alternative is to mark every wraparound CHECK.
-- **Does the device restart as soon as it confirms a reset?** The program assumes so, unless the next
-  reply carries on a list that a restart couldn't have left. If it's slower, and its count was under 5,
-  those notes are credited twice. The bag with the reset is CHECK.
 - **Is the log one capture, in order?** The program assumes so. Two captures that overlap credit the
   shared notes twice, and only the bag at the join is CHECK. The alternative is to refuse a log whose
   count steps back, which a real restart also does.
@@ -33,6 +30,7 @@
 6. A frame that fails its checks never adds to a total.
 7. If the log shows every poll, with at most five events between them, no whole turn between two good
    replies goes unlisted.
+8. A slow reset never credits a note twice.
 
 ## Other rules
 
@@ -63,6 +61,9 @@
 - A reply that contradicts the one before earns no credit. Its stacked notes, jams and faults are
   listed, even if they were before, and counting goes on from it. So are those of the log's first
   reply, if it's inside a bag.
+- If the last good reply before a confirmed reset had a count above 0, and the next repeats it or
+  carries on with up to four new events, that's a contradiction, even if a restart could have left the
+  same list. A reply with a count of 0 never carries on.
 - Every restart is uncertain, and so is a reset that got no answer. The exception is a reset at
   the log's start, if it's confirmed, or a poll is answered, before the first bag.
 - A reset that's broadcast to address 0 is a reset of the counter. With `--crc` it always counts as

@@ -65,9 +65,13 @@ pub fn between(last: Status, now: Status) -> Progress {
 
 // For the first reply after the device agreed to a reset. `last` is the reply before that, if any.
 pub fn after_reset(last: Status?, now: Status) -> Progress {
-  // A full list that carries on from the last one suggests that the reset hasn't happened yet.
-  carries_on = last is some(before) and distance(before, now) < shown and agree(before, now)
-  if carries_on and now.count > 0 and not looks_restarted(now) {
+  // If the reply carries on from the last, the reset may not have happened yet. That does no harm
+  // if the count was 0 and the list is one that a restart could have left.
+  if last is some(before)
+      and now.count > 0
+      and distance(before, now) < shown
+      and agree(before, now)
+      and (before.count > 0 or not looks_restarted(now)) {
     return Progress { link: :contradicted, new_count: 0 }
   }
 

@@ -49,10 +49,18 @@ test "nothing is new in a reply that contradicts the last" {
 
 test "after a reset, the count starts from 0" {
   expect after_reset(none, reply(2, [2, 1])) == step(:restarted(0), 2)
-  expect after_reset(reply(1, [1]), reply(1, [1])) == step(:restarted(0), 1)
+  expect after_reset(reply(0, []), reply(1, [1])) == step(:restarted(0), 1)
+  expect after_reset(reply(1, [1]), reply(1, [2])) == step(:restarted(0), 1)
+  expect after_reset(reply(1, [1]), reply(6, [1; 5])) == step(:restarted(1), 5)
   expect after_reset(full(250), full(8)) == step(:restarted(3), 5)
 }
 
 test "a reset doesn't make an old reply new" {
   expect after_reset(full(40), full(40)) == step(:contradicted, 0)
+  expect after_reset(reply(1, [1]), each(reply(1, [1]), reply(2, [2, 1]), full(5)))
+    == step(:contradicted, 0)
+}
+
+test "a count of 0 never carries on across a reset" {
+  expect after_reset(reply(each(0, 1, 252, 255), []), reply(0, [])) == step(:restarted(0), 0)
 }

@@ -70,6 +70,21 @@ pub proof fn nothing_is_passed_over(last: Status, now: Status) {
   }
 }
 
+// Whether a device that gave the first reply could give the second after up to four more events.
+spec fn carries_on(last: Status, now: Status) -> Bool {
+  any events in 0..5 {
+    now.count == (last.count + events + 254) % 255 + 1
+      and every i in events..5 { now.events[i] == last.events[i - events] }
+  }
+}
+
+// Whatever a device sends, a reply that carries on across a reset is a contradiction, and if the
+// last count was above 0, no other is.
+pub proof fn reset_may_be_slow(last: Status, now: Status) {
+  require last.count > 0
+  claim (after_reset(last, now).link is :contradicted) == carries_on(last, now)
+}
+
 // After a reset, each event is new or counted as missing, or else none is trusted.
 pub proof fn reset_counts_from_zero(history: [Event], last: Status?, now: Status) {
   require shows(now, history, history.size), history.size <= 255
@@ -78,7 +93,9 @@ pub proof fn reset_counts_from_zero(history: [Event], last: Status?, now: Status
   claim match progress.link {
     :restarted(missing) =>
       progress.new_count == min(history.size, 5) and missing == history.size - progress.new_count
-    :contradicted => progress.new_count == 0 and history.size >= 5
+    :contradicted => progress.new_count == 0
+      and (history.size >= 5
+        or last is some(before) and before.count > 0 and carries_on(before, now))
     :advanced(_) | :restarted_or_wrapped(_, _) => false
   }
 }
