@@ -234,3 +234,33 @@ test "a host that polls straight after its reset loses nothing" with scenarios {
 
     """)
 }
+
+test "an answer is still overdue after a damaged request" with scenarios {
+  log = [
+    us_scale(),
+    request(157, [1]),
+    "> 28 01 01 9D 02 00",
+    reply("US0005A"),
+    bill_id(3, "US0010A"),
+    request(159, []),
+    reply("US0020A"),
+    polled(0),
+    "bag Till 1",
+    polled(2, [(3, 0), (3, 1)]),
+  ]
+  expect_report(log, 1, """
+    Outside any bag: ok
+      No notes credited
+      remark  line 4  a frame was skipped: its checksum is wrong
+      remark  line 5  a frame was skipped: it follows no readable request
+      remark  line 7  a frame was skipped: it may be a late answer to an earlier request
+      remark  line 9  a frame was skipped: it isn't a list of five events
+
+    Bag Till 1 (line 12): CHECK
+      In no total: 1 stacked note of channel 3, as the device never said what this channel is
+
+    Whole log: CHECK
+      In no total: 1 stacked note of channel 3, as the device never said what this channel is
+
+    """)
+}

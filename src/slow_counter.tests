@@ -23,8 +23,12 @@ const true_cents: [(u8, Int)] = [(1, 500), (2, 1000), (4, 100_000)]
 
 type Outcome = answered | damaged | refused | lost
 
-// A late answer arrives after the host's next request.
-data Attempt { question: Question, outcome: Outcome, is_late: Bool = false }
+data Attempt {
+  question: Question,
+  outcome: Outcome,
+  is_late: Bool = false,    // The answer arrives after the host's next good request.
+  is_resent: Bool = false,  // The request was damaged at first, and the counter ignored it.
+}
 
 fn answer_line(attempt: Attempt) -> Text {
   match attempt.outcome {
@@ -39,7 +43,9 @@ fn answer_line(attempt: Attempt) -> Text {
 fn cents_after(attempts: [Attempt]) -> List<Int?> {
   var log = List<Text>(), owed = ""
   for attempt in attempts {
-    log.append([request(attempt.question.header, attempt.question.asked), replace(edit owed, "")])
+    sent = request(attempt.question.header, attempt.question.asked)
+    if attempt.is_resent { log.push(damaged(sent, 0)) }
+    log.append([sent, replace(edit owed, "")])
     if attempt.is_late { owed = answer_line(attempt) } else { log.push(answer_line(attempt)) }
   }
 
