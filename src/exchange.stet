@@ -216,6 +216,22 @@ spec fn Reader.is_told(self, line: [u8], entry: Entry) -> Bool {
   }
 }
 
+// Whether this data may still arrive as a late answer to the request.
+spec fn Reader.awaits(self, request: Request, payload: [u8]) -> Bool {
+  @overdue.get(request) is some(expected)
+    and (expected is none or expected is some(known) and known == payload)
+}
+
+// Whether an answer to this other request could be taken for the entry.
+spec fn can_pass_for(request: Request, entry: Entry) -> Bool {
+  match entry {
+    :bill_id(channel, _) => request is :bill_id(other) and other != channel
+    :scale(country, _) =>
+      request is :serial_number | :comms_revision or request is :scale(other) and other != country
+    else => false
+  }
+}
+
 pub fn Reader.read(edit self, line: [u8]) -> Entry {
   // Only a good answer to the open request becomes a reply, a reset, a bill id or a scale.
   claim if succeeds and result is :status(_) | :reset_confirmed | :bill_id(_, _) | :scale(_, _) {
@@ -234,6 +250,27 @@ pub fn Reader.read(edit self, line: [u8]) -> Entry {
   claim if (old @overdue).is_empty()
       and (old @unanswered is none or not line.trim().starts_with(">")) {
     @overdue.is_empty()
+  }
+
+  // Then it is, whatever it may hold, even if the next request is damaged.
+  claim if old @unanswered is some(request) and line.trim().starts_with(">") {
+    every payload: [u8] { @awaits(request, payload) }
+  }
+
+  // It stays overdue until the counter gives a good answer to an open request.
+  claim if @answer_on(line) is none or old @unanswered is none {
+    every request: Request {
+      every payload: [u8] {
+        if (old self).awaits(request, payload) { @awaits(request, payload) }
+      }
+    }
+  }
+
+  // No id or scale is kept if it could be an overdue answer about something else.
+  claim if succeeds and @answer_on(line) is some(payload) {
+    every request: Request {
+      not (can_pass_for(request, result) and (old self).awaits(request, payload))
+    }
   }
 
   // The open request is the last one sent, and was in a good frame.
