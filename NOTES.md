@@ -2,23 +2,13 @@
 
 ## Open questions
 
-- **Which protocol?** SPEC.md names none. A wrapping event count with the five latest events is how
-  a ccTalk bill validator answers, so the program reads ccTalk. No real device or capture was at
-  hand, so try one before trusting the totals.
-- **How is the exchange saved, and where does a bag begin?** SPEC.md doesn't say. The program reads
-  text with one frame on each line, and a `bag NAME` line begins a bag.
-- **Does the device empty its list of events when it restarts?** The program assumes so. That's how
-  it finds a restart when no poll caught the count at 0. If the device keeps its list, a restart near a
-  count of 255, in a run of like notes, passes for a wraparound, and credits up to four notes twice in a
-  bag that's ok. The alternative is to mark every wraparound CHECK.
-- **Is the log one capture, in order?** The program assumes so. Two captures that overlap credit the
-  shared notes twice, and only the bag at the join is CHECK. The alternative is to refuse a log whose
-  count steps back, which a real restart also does.
-- **Can an answer arrive after the host's next request?** The program assumes that a bill id or a scale
-  can, and drops one that may be late. So if the host gets no answer about a channel and goes on to
-  the next without asking again, the rest of that run of ids is dropped, and their notes are in no
-  total. If the device is never late, they could be trusted. A late answer to some other request
-  still passes for an id or a scale if it has the same size.
+- **Can a slow reset come before the log's first reply?** The program has no earlier reply to compare
+  with, so it credits the notes in that one, which an earlier log may have credited too. The restart is
+  listed if a later reply shows it. The alternative is to credit nothing in a first reply, which loses
+  the first notes of a host that doesn't poll straight after its reset.
+- **Can the reply before a silence be a late one?** The program counts polls from the reply's line. If
+  the reply really answered the poll before, and five events then come at every poll, a whole turn fits
+  in a silence of 49, which isn't listed. The alternative is a limit of 49.
 
 ## Rules that must always hold
 

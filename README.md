@@ -65,7 +65,11 @@ few lines above have neither, so they report one stacked note of channel 3, in n
   from the counter, and its data fits the request before it. That request was a good frame too, with no
   damaged one since, and it's answered only once.
 - Every such line does become one, except for an id or a scale while an earlier answer is overdue.
-  Which answers are overdue, and which ids and scales are dropped as late, is only tested.
+- An answer is overdue once the host sends another request without it, even a damaged one, and stays so
+  at least until the counter gives a good answer to an open request. No id is kept that could be an
+  overdue id of another channel. No scale is kept that could be another country's overdue scale, or an
+  overdue serial number or comms revision. Which good answers end the doubt, and that a refused or
+  damaged answer may leave one overdue, is only tested.
 
 **Notes**
 
@@ -73,6 +77,10 @@ few lines above have neither, so they report one stacked note of channel 3, in n
   one, no credit is taken back, and a reply that repeats the last earns none, unless a reset came
   between them.
 - A reply is taken to carry on from the last only if each of its events is new or was in the last.
+- If the last reply before a confirmed reset had a count above 0, the next is a contradiction exactly
+  when it repeats that one, or carries on with up to four new events.
+- A good reply that follows 50 or more polls with none lists their number under the open bag, unless
+  it's the log's first. They're counted from the last good reply or confirmed reset.
 - When a reply is found to follow a gap, or a restart that no confirmed reset explains, or to
   contradict the last, that's listed under the open bag. So is a new jam, and any jam in a contradictory
   reply or in a first reply inside a bag. Nothing that's listed is ever dropped.
@@ -89,18 +97,23 @@ few lines above have neither, so they report one stacked note of channel 3, in n
 **A whole log**
 
 These are proved for any run of events, restarts and log entries, on the device that
-src/day_model.stet describes. It answers truthfully, empties its list when it restarts, and restarts as
-it confirms a reset. Counting begins at the first reply or confirmed reset.
+src/day_model.stet describes. It answers truthfully, and empties its list when it restarts. It restarts
+as it confirms a reset, unless the reset is slow, and then it restarts at any later time or never.
+Counting begins at the first reply or confirmed reset.
 
-- No channel is credited with more notes than the replies showed stacked, counting each note once.
-- If the device never restarts after counting begins, and fewer than 255 events go by between replies,
-  every one of those notes is credited. If also no bag lists a jam, a fault or an uncertain stretch,
-  that's every note that was stacked up to the last reply.
-- If 6 to 254 events go by between two replies with no restart, the bag that's open at the second lists
-  the exact number missing, and its verdict is CHECK. The exception is a count that wraps to a list
-  which a restart could have left. That's listed as a restart.
-- The same goes for the events between a confirmed reset and the next reply, unless that reply is
-  listed as a contradiction.
+- No channel is credited with more notes than the replies showed stacked, counting each note once,
+  however slow a reset is.
+- If no reset is slow, the device never restarts after counting begins, and fewer than 255 events go by
+  between replies, every one of those notes is credited. If also no bag lists a jam, a fault or an
+  uncertain stretch, that's every note that was stacked up to the last reply.
+- If 6 to 254 events go by between two replies with no restart or confirmed reset, the bag that's open
+  at the second lists the exact number missing, and its verdict is CHECK. The exception is a count that
+  wraps to a list which a restart could have left. That's listed as a restart.
+- The same goes for the events between a confirmed reset that isn't slow and the next reply, unless that
+  reply is listed as a contradiction.
+- If 255 or more go by between two such replies, that bag lists an uncertain stretch and is CHECK,
+  provided that the log shows a poll at least every five events, and no event comes between a reply and
+  the poll before it.
 - Each confirmed reset in a bag, or after counting begins, is listed as a restart, with the verdict
   CHECK. So is any other restart that makes the count fall, if the next reply comes within 254 events
   and no confirmed reset has come since the last. After five events or more it's listed as a restart or
@@ -114,25 +127,47 @@ made.
 
 - Splitting the input into lines, numbering them, and reading `bag` lines and options.
 - Which bag a note goes to, and which earlier bags share a doubt when a poll had no good reply.
+- That a silence is listed ahead of a reply's other findings, and that a shorter one isn't listed.
 - That a bag with no trouble lists nothing, and that notes are still credited after a restart.
 - Listing faults, lost or held notes, unanswered resets and a log that ends without a reply, and
   counting returned and rejected notes.
 - Turning the proved figures and verdicts into the report's rows and words.
 
 Generated days on a simulated counter check most of these together, against what really happened. They
-have jams, faults, gaps, power cuts, confirmed and unanswered resets, damaged requests and replies, and
-both kinds of checksum. Another simulated counter loses, damages or refuses its answers, or gives them
-one request late, and no note may get the wrong price. A script runs a million polls, which take under
-a second.
+have jams, faults, gaps, silences, power cuts, confirmed, slow and unanswered resets, damaged requests
+and replies, and both kinds of checksum. Another simulated counter loses, damages or refuses its
+answers, or gives them one good request late, and no note may get the wrong price. A script runs a
+million polls, which take under a second.
 
 Arithmetic and indexes that the compiler can't prove safe are checked as the program runs.
 
-## What no reply can show
+## Limits, and what each costs
 
-These can leave notes uncredited with no warning, make the number missing too low, or put a held note
-in the wrong bag. Neither can credit a note twice.
-
-- The count makes a whole turn of 255 events between two polls, and the lists happen to agree.
-- The device restarts by itself, or by a request that's damaged in the log, and before the next poll it
-  gets back to its old count or beyond, with a list that fits the old one. Any restart fits if the count
-  was 0, or a reset was just confirmed.
+- **It reads only ccTalk, in the hex log above.** Any other capture has to be converted, and given its
+  `bag` lines. Nothing has been tried on a real counter, so check a known deposit first.
+- **The counter is taken to empty its list when it restarts,** and a plain wraparound is ok. If it keeps
+  its list, a restart near a count of 255, in a run of like notes, passes for a wraparound. That credits
+  up to four notes twice in a bag that's ok.
+- **A log is one capture, in order.** Two captures that overlap credit the shared notes twice, and only
+  the bag at the join is CHECK.
+- **An id or a scale that may be late is dropped.** If the host gets no answer about a channel and goes
+  on to the next without asking again, the rest of that run of ids is dropped, and their notes are in no
+  total. An unanswered request for a scale, the serial number or the comms revision does the same to the
+  scales that follow it.
+- **A late answer to any other request, or to a damaged one, may still mislead.** If it has the size of
+  an id or a scale, notes can get the wrong price in a bag that's ok.
+- **A silence of fewer than 50 polls isn't listed,** and nor is one before the log's first good reply. A
+  whole turn of 255 events can hide in one if more than five come between polls, if polls are damaged or
+  left out of the log, or if the reply before it was late. If the lists then agree, up to 255 notes for
+  each turn are lost from a bag that's ok, or the number missing is too low.
+- **A reply that carries on across a confirmed reset earns no credit,** since the reset may be slow. If
+  it wasn't, and like notes were stacked before the next poll, up to five are listed but not credited,
+  in a bag that's CHECK. To lose none, poll straight after a reset.
+- **Any other reply after a confirmed reset is taken to follow the restart.** If the reset was slow, the
+  number missing can be wrong. If it's also the log's first reply, notes from before the log are
+  credited.
+- **A restart can go unseen** if it happens by itself, after a slow reset, or by a request that's damaged
+  in the log, and before the next poll the counter gets back to its old count or beyond, with a list
+  that fits the old one. Any restart fits if the count was 0, or a reset was just confirmed. That can
+  leave notes uncredited with no warning, make the number missing too low, or put a held note in the
+  wrong bag. It can't credit a note twice.
