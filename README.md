@@ -111,9 +111,9 @@ Counting begins at the first reply or confirmed reset.
   wraps to a list which a restart could have left. That's listed as a restart.
 - The same goes for the events between a confirmed reset that isn't slow and the next reply, unless that
   reply is listed as a contradiction.
-- If 255 or more go by between two such replies, that bag lists an uncertain stretch and is CHECK,
-  provided that the log shows a poll at least every five events, and no event comes between a reply and
-  the poll before it.
+- If 255 or more go by between two replies with no restart or confirmed reset, the bag that's open at
+  the second lists a silence, and is CHECK. That needs the log to show a poll at least every five events,
+  and no event to come between a reply and the poll before it.
 - Each confirmed reset in a bag, or after counting begins, is listed as a restart, with the verdict
   CHECK. So is any other restart that makes the count fall, if the next reply comes within 254 events
   and no confirmed reset has come since the last. After five events or more it's listed as a restart or

@@ -1,7 +1,7 @@
 // Describes what really happens in a day, for the proofs about a whole log. It calls none of the
 // program's code.
 
-import ./bags { Bags, Finding }
+import ./bags { Bags }
 import ./exchange { Entry }
 import ./progress { shows }
 import ./status { Channel, Event, Status }
@@ -30,9 +30,7 @@ pub spec fn Upset.is_listed(self, bags: Bags) -> Bool {
     :restart_and_full_list(missing) => any other: Size {
       bags.lists(@bag, @line, :restart_or_wrap(missing, other))
     }
-    :whole_turn => any finding: Finding {
-      bags.lists(@bag, @line, finding) and finding.label() is :uncertain
-    }
+    :whole_turn => any polls: Int { bags.lists(@bag, @line, :silence(polls)) }
   }
 }
 
@@ -57,7 +55,7 @@ pub spec data Day {
   upsets: List<Upset> = [],
 
   is_truthful: Bool = true,  // Each reply gave the device's real count and list.
-  is_steady: Bool = true,    // It had no restart or reset, or 255 events between two replies.
+  is_steady: Bool = true,    // No restart, no slow reset, and under 255 events between replies.
 }
 
 // Counting begins at the log's first reply or confirmed reset.

@@ -49,10 +49,11 @@ type Request =
   | other
 
 table answer_size(request: Request) -> Int? {
-  :poll            => 11
-  :bill_id(_)      => 7
-  :scale(_) or :serial_number or :comms_revision => 3
-  :reset or :other => none
+  :poll                             => 11
+  :bill_id(_)                       => 7
+  :scale(_)                         => 3
+  :serial_number or :comms_revision => 3
+  :reset or :other                  => none
 }
 
 pub type Reader {
