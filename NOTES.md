@@ -2,13 +2,10 @@
 
 ## Open questions
 
-- **Can a slow reset come before the log's first reply?** The program has no earlier reply to compare
-  with, so it credits the notes in that one, which an earlier log may have credited too. The restart is
-  listed if a later reply shows it. The alternative is to credit nothing in a first reply, which loses
-  the first notes of a host that doesn't poll straight after its reset.
-- **Can the reply before a silence be a late one?** The program counts polls from the reply's line. If
-  the reply really answered the poll before, and five events then come at every poll, a whole turn fits
-  in a silence of 49, which isn't listed. The alternative is a limit of 49.
+- **Should a recount be compared on notes that have no price?** The ticket compares countries' totals,
+  and those notes are in none. So if a replaced count had one and its recount doesn't, the recount can
+  be ok, and the note shows only under the replaced count. The alternative is to compare their number
+  too, channel by channel.
 
 ## Rules that must always hold
 
@@ -21,6 +18,12 @@
 7. If the log shows every poll, with at most five events between them, no whole turn between two good
    replies goes unlisted.
 8. A slow reset never credits a note twice.
+9. However often a bag is counted, only its last count is in the deposit.
+10. For each country, the whole log's total is declared, plus over, less short, plus undeclared.
+11. A count in doubt is never called balanced, over or short without that warning.
+
+Rules 7 and 8 each have a limit that the owner has accepted, and README.md gives: a late reply before a
+silence, and a slow reset before the log's first reply.
 
 ## Other rules
 
@@ -61,7 +64,13 @@
 - If a bag has no good reply, or none after its last poll or damaged frame, the next reply's notes,
   jams, faults and gaps are uncertain for it too. So is the end of the log, if no reply follows.
 - A damaged frame is skipped with a remark, since the next reply repeats its events. A line that isn't
-  a frame, a comment or a bag stops the program, since it may have been meant to begin a bag. So does
-  a damaged frame with "bag" in it.
+  a frame, a comment, a bag, a recount or a declared amount stops the program, since it may have been
+  meant to begin a bag. So does a damaged frame with "bag", "recount" or "declared" in it.
 - A log in which no poll has a good reply is refused.
 - A jam, a fault, an uncertain stretch or a note of unknown value marks its bag CHECK. A remark doesn't.
+- A declared amount has no sign and no leading zero, and may leave out both its commas and its cents.
+  Any spaces or tabs may separate the words of its line.
+- A slip that declares 0.00 is still a slip, so none of that bag's money is undeclared.
+- A recount's name has to match byte for byte, apart from the spaces around it.
+- A recount is compared with all of its bag's earlier counts, even those in doubt. A higher figure
+  stands at once.

@@ -158,14 +158,15 @@ Arithmetic and indexes that the compiler can't prove safe are checked as the pro
   an id or a scale, notes can get the wrong price in a bag that's ok.
 - **A silence of fewer than 50 polls isn't listed,** and nor is one before the log's first good reply. A
   whole turn of 255 events can hide in one if more than five come between polls, if polls are damaged or
-  left out of the log, or if the reply before it was late. If the lists then agree, up to 255 notes for
-  each turn are lost from a bag that's ok, or the number missing is too low.
+  left out of the log, or if the reply before it was late, when 49 polls of five events are enough. If
+  the lists then agree, up to 255 notes for each turn are lost from a bag that's ok, or the number
+  missing is too low.
 - **A reply that carries on across a confirmed reset earns no credit,** since the reset may be slow. If
   it wasn't, and like notes were stacked before the next poll, up to five are listed but not credited,
   in a bag that's CHECK. To lose none, poll straight after a reset.
 - **Any other reply after a confirmed reset is taken to follow the restart.** If the reset was slow, the
   number missing can be wrong. If it's also the log's first reply, notes from before the log are
-  credited.
+  credited, though an earlier log may have credited them too.
 - **A restart can go unseen** if it happens by itself, after a slow reset, or by a request that's damaged
   in the log, and before the next poll the counter gets back to its old count or beyond, with a list
   that fits the old one. Any restart fits if the count was 0, or a reset was just confirmed. That can
