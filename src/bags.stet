@@ -1,5 +1,7 @@
 // Follows each note from being held to being stacked or returned, and keeps each bag's record.
 
+import ./channels { Country }
+import ./slip { Cents, Slip }
 import ./status { Channel, Event, Label, Notice }
 
 // A run of the log's lines.
@@ -43,6 +45,7 @@ pub fn Finding.label(self) -> Label {
 pub data Bag {
   name: Text?,  // The first has none, and takes whatever comes before the first bag line.
   line: Int,
+  slip: Slip = Map(),
   returned: Size = 0,
   rejected: Size = 0,
   findings: List<(Stretch, Finding)> = [],
@@ -53,6 +56,12 @@ pub fn Bag.has_warning(self) -> Bool {
   claim result == @findings.any(((_, finding)) => finding.label() is :jam | :fault | :uncertain)
 
   @findings.any(((_, finding)) => finding.label() is not :remark)
+}
+
+// A line that's well formed, and doesn't fit those above it.
+pub table Refusal | message: LogLine {
+  slip_before_bag | "an amount is declared before the first bag"
+  declared_twice  | "this count already has a declared amount for this country"
 }
 
 // One stacked note. `bag` is a position in the list of bags.
@@ -104,6 +113,15 @@ pub fn Bags.open(edit self, name: Str, line: Int) {
   claim @keeps_findings(old self)
 
   @all.push(Bag { name, line })
+}
+
+pub fn Bags.declare(edit self, country: Country, cents: Cents) {
+  claim @keeps_bags(old self)
+
+  bag = @current()
+  if bag == 0 { fail Refusal.slip_before_bag }
+  if @all[bag].slip.has(country) { fail Refusal.declared_twice }
+  @all[bag].slip[country] = cents
 }
 
 pub fn Bags.list(edit self, bag: Size, stretch: Stretch, finding: Finding) {

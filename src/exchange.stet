@@ -3,6 +3,7 @@
 
 import ./channels { BillId, Country, Scale }
 import ./frame { Checksum, Frame }
+import ./slip { Cents }
 import ./status { Channel, Status }
 
 const broadcast_address = 0
@@ -22,6 +23,7 @@ const request_serial_number = 242
 // What a line tells us.
 pub type Entry =
   | bag(name: Text)
+  | declared(Country, Cents)
   | poll
   | status(Status)
   | reset_requested
@@ -31,11 +33,13 @@ pub type Entry =
   | unusable(reason: Text)
   | nothing
 
-// A line that can't be skipped, since it may have been meant to begin a bag.
+// A line that can't be skipped, since it may have been meant to begin a bag or give its slip.
 pub table BadLine | message: LogLine {
-  unknown         | "expected a line that begins with >, <, # or bag"
+  unknown         | "expected a line that begins with >, <, #, bag or declared"
   bag_in_frame    | "a bag line seems to be joined to this frame"
+  slip_in_frame   | "a declared line seems to be joined to this frame"
   unnamed_bag     | "this bag has no name"
+  bad_slip        | "expected a country and an amount under a billion, as in declared US 1,250.00"
 }
 
 type Request =
@@ -288,11 +292,11 @@ pub fn Reader.read(edit self, line: [u8]) -> Entry {
   }
 
   // A damaged frame is reported, and no later answer is paired with a request from before it. It's
-  // never skipped if it may hide a bag line.
+  // never skipped if it may hide one of the clerk's lines.
   claim if line.trim().first() is some(marker)
       and marker is '>' | '<'
       and @frame_on(line, marker) is none {
-    if line.trim().contains("bag") {
+    if line.trim().contains("bag") or line.trim().contains("declared") {
       fails
     } else {
       succeeds and result is :unusable(_) and @unanswered is none
@@ -304,21 +308,29 @@ pub fn Reader.read(edit self, line: [u8]) -> Entry {
   text = line.trim()
   marker = text.first() else return :nothing
   if marker == '#' { return :nothing }
-  if marker is not '>' | '<' { return :bag(bag_name(text)) }
+  if marker is not '>' | '<' { return read_clerks_line(text) }
 
   checked = frame.parse(text[1..], @checksum) catch damage {
     // This may have been a new request, so the next reply can't be paired with an older one.
     if marker == '>' { @give_up() } else { _ = @settle(none) }
     if text.contains("bag") { fail BadLine.bag_in_frame }
+    if text.contains("declared") { fail BadLine.slip_in_frame }
     return :unusable(damage.message)
   }
 
   if marker == '>' { @read_request(checked) } else { @read_reply(checked) }
 }
 
-fn bag_name(text: [u8]) -> Text {
-  rest = text.strip_prefix("bag") else fail BadLine.unknown
-  separator = rest.first() else fail BadLine.unnamed_bag
-  if not separator.is_space() { fail BadLine.unknown }
-  rest.trim().utf8_lossy()
+fn read_clerks_line(text: [u8]) -> Entry {
+  keyword = text[..text.find_where(byte => byte.is_space()) else text.size]
+  rest = text[keyword.size..].trim()
+  if keyword == "declared" { return declaration(rest) else fail BadLine.bad_slip }
+  if keyword != "bag" { fail BadLine.unknown }
+  if rest.is_empty() { fail BadLine.unnamed_bag }
+  :bag(rest.utf8_lossy())
+}
+
+fn declaration(text: [u8]) -> Entry? {
+  [country, amount] = text.words().list() else return none
+  :declared(try channels.decode_country(country), try slip.parse_amount(amount))
 }

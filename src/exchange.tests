@@ -92,3 +92,22 @@ test "wherever a frame's line is cut off, a bag line after it begins a bag or st
     expect entry == :bag("Till 2")
   }
 }
+
+test "reads a declared amount" {
+  expect last_entry([each("declared US 1,250.00", " declared\tUS  1250 ")])
+    == :declared(['U', 'S'], 125_000)
+  expect last_entry([each("declaredUS 5", "Declared US 5")]) fails BadLine.unknown
+  rest = each("", "US", "5", "US5", "us 5", "USA 5", "5 US", "US 5 EU 5", "US 5 # a", "US 20,00")
+  expect last_entry(["declared {rest}"]) fails BadLine.bad_slip
+}
+
+test "a declared line doesn't come between a request and its answer" {
+  expect last_entry([request(157, [3]), "declared US 5", reply("US0020A")]) is :bill_id(3, _)
+}
+
+test "a declared line that was joined to a frame isn't skipped" {
+  line = each(poll(), idle())
+  for size in 1..=line.size {
+    expect last_entry(["{line[..size]}declared US 5"]) fails BadLine.slip_in_frame
+  }
+}

@@ -275,6 +275,7 @@ pub fn Ledger.add(edit self, entry: Entry, line: Int) {
 
   match entry {
     :bag(name) => @open_bag(name, line)
+    :declared(country, cents) => @bags.declare(country, cents)
     :poll => {
       @polls += 1
       @is_behind = true

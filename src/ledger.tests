@@ -152,12 +152,23 @@ test "a reset inside a bag is listed, even before the log's first reply" {
   expect ledger_of([:bag("a"), :poll, reset, reply(0)]).listed() == [(1, 1, line, finding)]
 }
 
+// Leaves out each entry that would stop the program.
+fn accepted(entries: [Entry]) -> List<Entry> {
+  var ledger = Ledger.new(), kept = List<Entry>()
+  for entry in entries {
+    ledger.add(entry, kept.size + 1) catch _ { continue }
+    kept.push(entry)
+  }
+
+  kept
+}
+
 test "a bag is never ok if the counter was told to reset while it was open" (
   earlier: List<Entry>,
   later: List<Entry>,
 ) {
-  before = [Entry.bag("a")][..] + earlier
-  ledger = ledger_of(before + [each(Entry.reset_requested, :reset_confirmed)] + later)
+  before = accepted([Entry.bag("a")][..] + earlier)
+  ledger = ledger_of(accepted(before + [each(Entry.reset_requested, :reset_confirmed)] + later))
   expect ledger.bags.all[before.count(entry => entry is :bag(_))].has_warning()
 }
 
@@ -214,4 +225,22 @@ test "a silence starts again at a reply or a confirmed reset, and at nothing els
   ledger = ledger_of([reply(0)][..] + polls(10) + [middle] + polls(51) + [reply(0)])
   expect ledger.listed().filter(row => row.3 is :silence(_)).map(row => row.3)
     == [Finding.silence(expected)]
+}
+
+test "a declared amount goes to the open bag, and disturbs nothing" {
+  declared = Entry.declared(['U', 'S'], 500)
+  ledger = ledger_of([
+    reply(0),
+    :bag("a"),
+    reply(1, [held]),
+    declared,
+    :bag("b"),
+    reply(2, [stacked, held]),
+    :bag("c"),
+    reply(2, [stacked, held]),
+    declared,
+  ])
+  expect ledger.bags.all.map(bag => bag.slip.size) == [0, 1, 0, 1]
+  expect ledger.credited() == [1]
+  expect ledger.listed().is_empty()
 }

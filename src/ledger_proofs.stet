@@ -10,21 +10,25 @@ spec fn credited(ledger: Ledger, channel: Int) -> Int {
 pub fn ledger_after(steps: [Step], last_line: Int) -> Ledger {
   spec day = day_after(steps)
 
+  // Only a line of the clerk's can stop the ledger, and then there's no report.
+  claim if fails { steps.any(step => step is :line(_, :declared(_, _))) }
+
   // A note is credited at most once, however slow a reset is, and only after a reply has shown it
   // stacked.
-  claim if day.is_truthful {
+  claim if succeeds and day.is_truthful {
     every channel in 1..=255 {
       credited(result, channel) <= notes_in(day.shown, channel) <= notes_in(day.happened, channel)
     }
   }
 
   // On a steady day, each note that a reply showed is credited.
-  claim if day.is_truthful and day.is_steady {
+  claim if succeeds and day.is_truthful and day.is_steady {
     every channel in 1..=255 { credited(result, channel) == notes_in(day.shown, channel) }
   }
 
   // And if no bag has a warning, no note was lost before the last reply.
-  claim if day.is_truthful
+  claim if succeeds
+      and day.is_truthful
       and day.is_steady
       and day.has_begun()
       and not result.bags.all.any(bag => bag.has_warning()) {
@@ -35,7 +39,7 @@ pub fn ledger_after(steps: [Step], last_line: Int) -> Ledger {
 
   // Each gap, restart and whole turn is listed under the bag that was open, which then has a
   // warning.
-  claim if day.is_truthful {
+  claim if succeeds and day.is_truthful {
     every upset in day.upsets {
       upset.is_listed(result.bags) and result.bags.all[upset.bag].has_warning()
     }

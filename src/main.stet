@@ -1,6 +1,6 @@
 import cli
 import io
-import ./exchange { Address, BadLine }
+import ./exchange { Address }
 import ./ledger { Ledger }
 import ./report
 
@@ -18,7 +18,7 @@ const exit_needs_check = 1
 const exit_bad_input = 2
 const exit_output_lost = 3
 
-type LineError { line: Int, problem: BadLine }
+type LineError { line: Int, message: LogLine }
 type NoReplies {}
 
 fn read_log(options: Options) -> Ledger {
@@ -35,8 +35,8 @@ fn read_log(options: Options) -> Ledger {
   var ledger = Ledger.new(), line = 0
   io.reader_or_stdin(options.log.path()).each_line(text => {
     line += 1
-    entry = reader.read(text) catch problem { fail LineError { line, problem } }
-    ledger.add(entry, line)
+    entry = reader.read(text) catch problem { fail LineError { line, message: problem.message } }
+    ledger.add(entry, line) catch refusal { fail LineError { line, message: refusal.message } }
   })
 
   // A report of empty bags would hide that the log was read with the wrong options.
@@ -62,7 +62,7 @@ fn main() -> u8 {
   options = cli.read<Options>("notecount") catch e { return cli.report(e) }
   ledger = read_log(options) catch e {
     message: LogLine = match e {
-      LineError(bad) => "line {bad.line}: {bad.problem.message}"
+      LineError(bad) => "line {bad.line}: {bad.message}"
       NoReplies(_) =>
         "no poll of address {options.address} has a good reply; check --address and --crc"
       io.Error(cause) => "{cause}"

@@ -63,7 +63,7 @@ test "--crc picks the checksum" with scenarios {
 test "input that can't be used gives no totals" with scenarios {
   with_tool(() => {
     expect run_command("-", input: "# a\nbga 2")
-      == refusal("line 2: expected a line that begins with >, <, # or bag")
+      == refusal("line 2: expected a line that begins with >, <, #, bag or declared")
     expect run_command("-", input: "bag") == refusal("line 1: this bag has no name")
     expect run_command("none") == refusal(`"none": no such file or folder`)
     expect run_command(each("", "-", "--address 1 morning.log")).exit_code == 2
@@ -263,4 +263,36 @@ test "an answer is still overdue after a damaged request" with scenarios {
       In no total: 1 stacked note of channel 3, as the device never said what this channel is
 
     """)
+}
+
+// Channel 1 is US 5 and channel 2 is US 20, and the counter is idle. This takes eight lines.
+fn opening() -> Text {
+  [bill_id(1, "US0005A"), bill_id(2, "US0020A"), us_scale(), polled(0)].join("\n")
+}
+
+// Expects a refusal once these lines follow a bag with one note, which ends at line 11.
+fn expect_refusal(lines: [Text], message: Str) {
+  log = [opening(), "bag Till 1", polled(2, [(2, 0), (2, 1)]), lines.join("\n")].join("\n")
+  with_tool(() => { expect run_command("-", input: log) == refusal(message) })
+}
+
+test "a declared line that can't be used gives no totals" with scenarios {
+  expect_refusal(
+    ["declared US 20,00"],
+    "line 12: expected a country and an amount under a billion, as in declared US 1,250.00",
+  )
+}
+
+test "a count has one declared amount for each country, even if they agree" with scenarios {
+  expect_refusal(
+    ["declared US 20", "declared EU 20", "bag Till 2", "declared US 20", "declared US 20"],
+    "line 16: this count already has a declared amount for this country",
+  )
+}
+
+test "nothing can be declared before the first bag" with scenarios {
+  with_tool(() => {
+    expect run_command("-", input: "{opening()}\ndeclared US 5\nbag a")
+      == refusal("line 9: an amount is declared before the first bag")
+  })
 }
