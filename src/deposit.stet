@@ -13,6 +13,9 @@ pub data UnpricedPile { channel: Channel, reason: Unpriced, notes: Int }
 // Both lists are sorted. Channels that have the same price share a pile.
 pub data Deposit { piles: List<Pile>, unpriced: List<UnpricedPile> }
 
+// Each country's total, in cents.
+pub type Totals = Map<Country, i128>
+
 pub fn Deposit.is_empty(self) -> Bool { @piles.is_empty() and @unpriced.is_empty() }
 
 pub fn Pile.cents(self) -> i128 { i128(@price.cents) * i128(@notes) }
@@ -142,7 +145,7 @@ pub fn add_up(credits: [Credit], channels: Channels) -> Deposit {
 }
 
 // Different countries' notes are never added together.
-pub fn Deposit.cents_by_country(self) -> Map<Country, i128> {
+pub fn Deposit.cents_by_country(self) -> Totals {
   claim every country: Country { (result.get(country) else 0) == @total(country) }
 
   var totals = Map<Country, i128>()

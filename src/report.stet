@@ -2,6 +2,7 @@
 
 import printf
 import unicode
+import ./balance { Balance }
 import ./bags { Bag, Finding, Stretch }
 import ./channels { Channels, Country }
 import ./deposit { Deposit }
@@ -91,6 +92,20 @@ fn add_section(edit text: Text, title: Str, section: Section) {
   add_deposit(edit text, section.deposit)
 }
 
+fn outcome(country: Country, figures: Balance) -> Text {
+  if figures.over > 0 { return "over {money(country, figures.over)}" }
+  if figures.short > 0 { return "short {money(country, figures.short)}" }
+  "balanced"
+}
+
+fn add_balances(edit text: Text, section: Section) {
+  warning = if section.is_in_doubt { " (count in doubt)" } else { "" }
+  for row in section.balances.entry_list().sorted_by(entry => entry.key) {
+    declared = money(row.key, row.value.declared)
+    text.add("  Declared {declared}: {outcome(row.key, row.value)}{warning}\n")
+  }
+}
+
 fn add_bag(edit text: Text, bag: Bag, section: Section, channels: Channels) {
   title = match bag.name {
     some(name) => "Bag {printf.replace_control_chars(name)} (line {bag.line})"
@@ -98,6 +113,7 @@ fn add_bag(edit text: Text, bag: Bag, section: Section, channels: Channels) {
   }
 
   add_section(edit text, title, section)
+  add_balances(edit text, section)
   if bag.returned > 0 or bag.rejected > 0 {
     text.add("  {bag.returned} returned, {bag.rejected} rejected\n")
   }

@@ -134,3 +134,46 @@ test "words each finding" {
   )
   expect_listed([:unusable("it's cut"), start], "remark  line 1  a frame was skipped: it's cut")
 }
+
+test "a slip gives a row for each country, between the totals and the returned count" {
+  eu: Country = ['E', 'U']
+  report = report_of([
+    :bill_id(2, BillId { country: eu, units: 5 }),
+    :scale(eu, Scale { factor: 100, places: 2 }),
+    reply(0),
+    :bag("a"),
+    :declared(us, 2000),
+    reply(3, [(1, 0), (0, 1), (2, 0)]),
+    :declared(['G', 'B'], 1000),
+  ])
+  expect report.needs_check
+  expect report.text.cut_text("\n\n").0 == """
+    Bag a (line 4): CHECK
+      EU 5.00   x 1   EU 5.00
+      Total     x 1   EU 5.00
+      US 20.00  x 1  US 20.00
+      Total     x 1  US 20.00
+      Declared EU 0.00: over EU 5.00
+      Declared GB 10.00: short GB 10.00
+      Declared US 20.00: balanced
+      1 returned, 0 rejected
+    """
+}
+
+test "a bag is ok only if it balances to the cent, and its count isn't in doubt" {
+  (cents, row) = each(
+    (2000, "20.00: balanced"),
+    (1999, "19.99: over US 0.01"),
+    (2001, "20.01: short US 0.01"),
+    (0, "0.00: over US 20.00"),
+  )
+
+  // These are a full stacker, which is a remark, a jam, and a note with no price.
+  (event, warning) =
+    each(((0, 14), ""), ((0, 6), " (count in doubt)"), ((9, 0), " (count in doubt)"))
+  events = [(1, 0), (u8(event.0), u8(event.1))]
+  report = report_of([reply(0), :bag("a"), :declared(us, cents), reply(2, events)])
+  expect report.text.contains("\n  Declared US {row}{warning}\n")
+  expect report.needs_check == (cents != 2000 or warning != "")
+  expect report.text.starts_with("Bag a (line 2): CHECK") == report.needs_check
+}

@@ -1,10 +1,16 @@
 // Works out the figures and verdicts that the report prints.
 
+import ./balance { Balances }
 import ./bags { Bags, Credit }
 import ./channels { Channels, Country }
 import ./deposit { Deposit, add_up, worth }
 
-pub data Section { deposit: Deposit, needs_check: Bool }
+pub data Section {
+  deposit: Deposit,
+  balances: Balances,
+  is_in_doubt: Bool,  // It needs a check for a reason besides being over or short.
+  needs_check: Bool,
+}
 
 // There's one section for each bag, in the same order.
 pub data Statement { bags: List<Section>, whole_log: Section }
@@ -72,8 +78,10 @@ pub fn draw_up(bags: Bags, channels: Channels) -> Statement {
     invariant every done, section in sections { section.is_true_of(done, bags, channels) }
 
     counted = add_up(credits, channels)
-    needs_check = bags.all[bag].has_warning() or not counted.unpriced.is_empty()
-    sections.push(Section { deposit: counted, needs_check })
+    balances = balance.of_count(counted.cents_by_country(), bags.all[bag].slip)
+    is_in_doubt = bags.all[bag].has_warning() or not counted.unpriced.is_empty()
+    needs_check = is_in_doubt or balances.any((_, figures) => figures.is_off())
+    sections.push(Section { deposit: counted, balances, is_in_doubt, needs_check })
   }
 
   prove every country: Country {
@@ -97,6 +105,8 @@ pub fn draw_up(bags: Bags, channels: Channels) -> Statement {
 
   whole_log = Section {
     deposit: add_up(bags.credits, channels),
+    balances: Map(),
+    is_in_doubt: sections.any(section => section.is_in_doubt),
     needs_check: sections.any(section => section.needs_check),
   }
 
