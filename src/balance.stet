@@ -5,7 +5,7 @@ import ./deposit { Totals }
 import ./slip { Slip }
 
 // One country's figures, in cents.
-pub data Balance { declared: i128 = 0, over: i128 = 0, short: i128 = 0 }
+pub data Balance { declared: i128 = 0, over: i128 = 0, short: i128 = 0, undeclared: i128 = 0 }
 
 pub type Balances = Map<Country, Balance>
 
@@ -15,14 +15,32 @@ fn compare(total: i128, declared: i128) -> Balance {
   Balance { declared, over: max(total - declared, 0), short: max(declared - total, 0) }
 }
 
-// Gives a balance for each country that's declared or has a total, if there's a slip.
+// Gives a balance for each country that's declared or has a total. With no slip, all of the
+// money is undeclared.
 pub fn of_count(totals: Totals, slip: Slip) -> Balances {
   var balances = Balances()
-  if slip.is_empty() { return balances }
-  for country, total in totals { balances[country] = compare(total, 0) }
+  for country, total in totals {
+    balances[country] = if slip.is_empty() {
+      Balance { undeclared: total }
+    } else {
+      compare(total, 0)
+    }
+  }
+
   for country, declared in slip {
     balances[country] = compare(totals.get(country) else 0, declared)
   }
 
   balances
+}
+
+// Over and short are added up apart, so that one till's never cancels another's.
+pub fn add(edit sums: Balances, more: Balances) {
+  for country, figures in more {
+    edit sum = sums.get_or_insert(country, Balance {})
+    sum.declared += figures.declared
+    sum.over += figures.over
+    sum.short += figures.short
+    sum.undeclared += figures.undeclared
+  }
 }

@@ -296,3 +296,116 @@ test "nothing can be declared before the first bag" with scenarios {
       == refusal("line 9: an amount is declared before the first bag")
   })
 }
+
+test "one till's over doesn't cancel another's short" with scenarios {
+  log = [
+    opening(),
+    polled(2, [(1, 0), (1, 1)]),
+    "bag Till 1",
+    "declared US 45",
+    polled(4, [(2, 0), (2, 1), (1, 0), (1, 1)]),
+    polled(6, [(2, 0), (2, 1), (2, 0), (2, 1), (1, 0)]),
+    polled(8, [(1, 0), (1, 1), (2, 0), (2, 1), (2, 0)]),
+    "bag Till 2",
+    polled(10, [(2, 0), (2, 1), (1, 0), (1, 1), (2, 0)]),
+    polled(12, [(1, 0), (1, 1), (2, 0), (2, 1), (1, 0)]),
+    "declared US 20.00",
+    "bag Till 3",
+    "declared US 1,020.50",
+    polled(14, [(2, 0), (2, 1), (1, 0), (1, 1), (2, 0)]),
+    polled(15, [(0, 2), (2, 0), (2, 1), (1, 0), (1, 1)]),
+    "bag Till 4",
+    polled(17, [(2, 0), (2, 1), (0, 2), (2, 0), (2, 1)]),
+  ]
+  expect_report(log, 1, """
+    Outside any bag: ok
+      US 5.00  x 1  US 5.00
+      Total    x 1  US 5.00
+
+    Bag Till 1 (line 11): ok
+      US 5.00   x 1   US 5.00
+      US 20.00  x 2  US 40.00
+      Total     x 3  US 45.00
+      Declared US 45.00: balanced
+
+    Bag Till 2 (line 19): CHECK
+      US 5.00   x 1   US 5.00
+      US 20.00  x 1  US 20.00
+      Total     x 2  US 25.00
+      Declared US 20.00: over US 5.00
+
+    Bag Till 3 (line 25): CHECK
+      US 20.00  x 1  US 20.00
+      Total     x 1  US 20.00
+      Declared US 1,020.50: short US 1,000.50
+      0 returned, 1 rejected
+
+    Bag Till 4 (line 31): ok
+      US 20.00  x 1  US 20.00
+      Total     x 1  US 20.00
+
+    Whole log: CHECK
+      US 5.00   x 3   US 15.00
+      US 20.00  x 5  US 100.00
+      Total     x 8  US 115.00
+      Declared US 1,085.50: over US 5.00, short US 1,000.50, undeclared US 25.00
+
+    """)
+}
+
+test "each country is balanced, and a count in doubt says so" with scenarios {
+  log = [
+    bill_id(1, "US0005A"),
+    bill_id(2, "US0020A"),
+    us_scale(),
+    bill_id(3, "EU0005A"),
+    request(156, "EU"),
+    reply([100, 0, 2]),
+    polled(0),
+    "bag Till 1",
+    "declared US 20",
+    request(159, []),
+    "declared GB 10",
+    status_reply(1, [(2, 0)]),
+    polled(3, [(3, 0), (3, 1), (2, 0)]),
+    "bag Till 2",
+    "declared US 5",
+    polled(5, [(1, 0), (1, 1), (3, 0), (3, 1), (2, 0)]),
+    polled(7, [(9, 0), (9, 1), (1, 0), (1, 1), (3, 0)]),
+    "bag Till 3",
+    "declared US 0",
+    polled(7, [(9, 0), (9, 1), (1, 0), (1, 1), (3, 0)]),
+  ]
+  expect_report(log, 1, """
+    Bag Till 1 (line 13): CHECK
+      EU 5.00   x 1   EU 5.00
+      Total     x 1   EU 5.00
+      US 20.00  x 1  US 20.00
+      Total     x 1  US 20.00
+      Declared EU 0.00: over EU 5.00
+      Declared GB 10.00: short GB 10.00
+      Declared US 20.00: balanced
+
+    Bag Till 2 (line 20): CHECK
+      US 5.00  x 1  US 5.00
+      Total    x 1  US 5.00
+      In no total: 1 stacked note of channel 9, as the device never said what this channel is
+      Declared US 5.00: balanced (count in doubt)
+
+    Bag Till 3 (line 26): ok
+      No notes credited
+      Declared US 0.00: balanced
+
+    Whole log: CHECK
+      EU 5.00   x 1   EU 5.00
+      Total     x 1   EU 5.00
+      US 5.00   x 1   US 5.00
+      US 20.00  x 1  US 20.00
+      Total     x 2  US 25.00
+      In no total: 1 stacked note of channel 9, as the device never said what this channel is
+      Declared EU 0.00: over EU 5.00, short EU 0.00, undeclared EU 0.00 (count in doubt)
+      Declared GB 10.00: over GB 0.00, short GB 10.00, undeclared GB 0.00 (count in doubt)
+      Declared US 25.00: over US 0.00, short US 0.00, undeclared US 0.00 (count in doubt)
+
+    """)
+}

@@ -98,11 +98,16 @@ fn outcome(country: Country, figures: Balance) -> Text {
   "balanced"
 }
 
-fn add_balances(edit text: Text, section: Section) {
+fn outcomes(country: Country, sums: Balance) -> Text {
+  "over {money(country, sums.over)}, short {money(country, sums.short)},"
+    + " undeclared {money(country, sums.undeclared)}"
+}
+
+fn add_balances(edit text: Text, section: Section, wording: fn(Country, Balance) -> Text) {
   warning = if section.is_in_doubt { " (count in doubt)" } else { "" }
   for row in section.balances.entry_list().sorted_by(entry => entry.key) {
     declared = money(row.key, row.value.declared)
-    text.add("  Declared {declared}: {outcome(row.key, row.value)}{warning}\n")
+    text.add("  Declared {declared}: {wording(row.key, row.value)}{warning}\n")
   }
 }
 
@@ -113,7 +118,7 @@ fn add_bag(edit text: Text, bag: Bag, section: Section, channels: Channels) {
   }
 
   add_section(edit text, title, section)
-  add_balances(edit text, section)
+  if not bag.slip.is_empty() { add_balances(edit text, section, outcome) }
   if bag.returned > 0 or bag.rejected > 0 {
     text.add("  {bag.returned} returned, {bag.rejected} rejected\n")
   }
@@ -139,5 +144,9 @@ pub fn write(ledger: Ledger) -> Report {
   }
 
   add_section(edit text, "Whole log", figures.whole_log)
+  if ledger.bags.all.any(bag => not bag.slip.is_empty()) {
+    add_balances(edit text, figures.whole_log, outcomes)
+  }
+
   Report { text, needs_check: figures.whole_log.needs_check }
 }

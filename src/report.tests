@@ -177,3 +177,13 @@ test "a bag is ok only if it balances to the cent, and its count isn't in doubt"
   expect report.needs_check == (cents != 2000 or warning != "")
   expect report.text.starts_with("Bag a (line 2): CHECK") == report.needs_check
 }
+
+test "a count in doubt warns the whole log, even with no slip or outside any bag" {
+  jam = reply(1, [(0, 6)])
+  before = each(Entry.nothing, :bag("a"))
+  report = report_of([reply(0), before, jam, :bag("b"), :declared(us, 0), jam])
+  expect report.text.contains("\n  Declared US 0.00: balanced\n")
+  expect report.text.ends_with(
+    "\n  Declared US 0.00: over US 0.00, short US 0.00, undeclared US 0.00 (count in doubt)\n"
+  )
+}

@@ -103,9 +103,12 @@ pub fn draw_up(bags: Bags, channels: Channels) -> Statement {
     prove bags.credits.filter(each => each.bag == credit.bag).has(credit)
   }
 
+  var sums = Balances()
+  for section in sections { balance.add(edit sums, section.balances) }
+
   whole_log = Section {
     deposit: add_up(bags.credits, channels),
-    balances: Map(),
+    balances: sums,
     is_in_doubt: sections.any(section => section.is_in_doubt),
     needs_check: sections.any(section => section.needs_check),
   }
