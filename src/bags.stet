@@ -42,14 +42,26 @@ pub fn Finding.label(self) -> Label {
   }
 }
 
+// It's kept as bytes, so that two names which aren't UTF-8 can still be told apart.
+pub type Name = List<u8>
+
+// One count of a till bag. A recount is a Bag of its own.
 pub data Bag {
-  name: Text?,  // The first has none, and takes whatever comes before the first bag line.
+  name: Name?,  // The first has none, and takes whatever comes before the first bag line.
   line: Int,
+
+  // The same bag's counts just before and after this one, as positions in the list of bags.
+  replaces: Size? = none,
+  replaced_by: Size? = none,
+
   slip: Slip = Map(),
   returned: Size = 0,
   rejected: Size = 0,
   findings: List<(Stretch, Finding)> = [],
 }
+
+// Whether this count is in the deposit.
+pub fn Bag.stands(self) -> Bool { @replaced_by is none }
 
 // Whether a jam, a fault or an uncertain stretch is listed under the bag.
 pub fn Bag.has_warning(self) -> Bool {
@@ -62,6 +74,7 @@ pub fn Bag.has_warning(self) -> Bool {
 pub table Refusal | message: LogLine {
   slip_before_bag | "an amount is declared before the first bag"
   declared_twice  | "this count already has a declared amount for this country"
+  no_such_bag     | "no bag above has this name"
 }
 
 // One stacked note. `bag` is a position in the list of bags.
@@ -72,7 +85,9 @@ type HeldNote { bag: Size, channel: Channel, line: Int }
 pub type Bags {
   pub readonly all: List<Bag> where it.size > 0,
   pub readonly credits: List<Credit> = [],
-  held: HeldNote? = none,  // The device holds one note at a time.
+  held: HeldNote? = none,           // The device holds one note at a time.
+  latest: Map<Name, Size> = Map(),  // the last count with each name
+  declared: Set<Country> = Set(),   // in the open count's own lines, and not inherited
 }
   // Every note is in a bag that exists.
   claim every credit in @credits { credit.bag < @all.size }
@@ -109,10 +124,23 @@ pub spec fn Bags.keeps_bags(self, before: Bags) -> Bool {
   @keeps_findings(before) and @all.size == before.all.size
 }
 
-pub fn Bags.open(edit self, name: Str, line: Int) {
+pub fn Bags.open(edit self, name: [u8], line: Int) {
   claim @keeps_findings(old self)
 
+  @latest[name] = @all.size
+  @declared.clear()
   @all.push(Bag { name, line })
+}
+
+pub fn Bags.open_again(edit self, name: [u8], line: Int) {
+  claim @keeps_findings(old self)
+
+  earlier = @latest.get(name) else fail Refusal.no_such_bag
+  recount = Bag { name, line, replaces: earlier, slip: @all[earlier].slip }
+  @all[earlier].replaced_by = @all.size
+  @latest[name] = @all.size
+  @declared.clear()
+  @all.push(recount)
 }
 
 pub fn Bags.declare(edit self, country: Country, cents: Cents) {
@@ -120,7 +148,8 @@ pub fn Bags.declare(edit self, country: Country, cents: Cents) {
 
   bag = @current()
   if bag == 0 { fail Refusal.slip_before_bag }
-  if @all[bag].slip.has(country) { fail Refusal.declared_twice }
+  if @declared.has(country) { fail Refusal.declared_twice }
+  @declared.add(country)
   @all[bag].slip[country] = cents
 }
 

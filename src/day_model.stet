@@ -161,7 +161,7 @@ pub spec fn Day.after(self, step: Step) -> Day {
     :line(number, :status(reply)) => @after_reply(reply, number)
     :line(number, :reset_confirmed) => @after_restart().after_confirmation(number)
     :slow_reset(number) => Day { ..@after_confirmation(number), is_steady: false }
-    :line(_, :bag(_)) => Day { ..self, bag: @bag + 1 }
+    :line(_, :bag(_) | :recount(_)) => Day { ..self, bag: @bag + 1 }
     :line(_, _) => self
   }
 }

@@ -1,6 +1,7 @@
 // Reads the lines of a saved exchange. A reply doesn't say what it answers, so each is paired with
 // the request before it. An id or a scale is dropped if it may be a late answer to another.
 
+import ./bags { Name }
 import ./channels { BillId, Country, Scale }
 import ./frame { Checksum, Frame }
 import ./slip { Cents }
@@ -22,7 +23,8 @@ const request_serial_number = 242
 
 // What a line tells us.
 pub type Entry =
-  | bag(name: Text)
+  | bag(Name)
+  | recount(Name)
   | declared(Country, Cents)
   | poll
   | status(Status)
@@ -34,12 +36,13 @@ pub type Entry =
   | nothing
 
 // A line that can't be skipped, since it may have been meant to begin a bag or give its slip.
-pub table BadLine | message: LogLine {
-  unknown         | "expected a line that begins with >, <, #, bag or declared"
-  bag_in_frame    | "a bag line seems to be joined to this frame"
-  slip_in_frame   | "a declared line seems to be joined to this frame"
-  unnamed_bag     | "this bag has no name"
-  bad_slip        | "expected a country and an amount under a billion, as in declared US 1,250.00"
+pub table BadLine  | message: LogLine {
+  unknown          | "expected a line that begins with >, <, #, bag, recount or declared"
+  bag_in_frame     | "a bag line seems to be joined to this frame"
+  recount_in_frame | "a recount line seems to be joined to this frame"
+  slip_in_frame    | "a declared line seems to be joined to this frame"
+  unnamed_bag      | "this bag has no name"
+  bad_slip         | "expected a country and an amount under a billion, as in declared US 1,250.00"
 }
 
 type Request =
@@ -296,7 +299,9 @@ pub fn Reader.read(edit self, line: [u8]) -> Entry {
   claim if line.trim().first() is some(marker)
       and marker is '>' | '<'
       and @frame_on(line, marker) is none {
-    if line.trim().contains("bag") or line.trim().contains("declared") {
+    if line.trim().contains("bag")
+        or line.trim().contains("recount")
+        or line.trim().contains("declared") {
       fails
     } else {
       succeeds and result is :unusable(_) and @unanswered is none
@@ -314,6 +319,7 @@ pub fn Reader.read(edit self, line: [u8]) -> Entry {
     // This may have been a new request, so the next reply can't be paired with an older one.
     if marker == '>' { @give_up() } else { _ = @settle(none) }
     if text.contains("bag") { fail BadLine.bag_in_frame }
+    if text.contains("recount") { fail BadLine.recount_in_frame }
     if text.contains("declared") { fail BadLine.slip_in_frame }
     return :unusable(damage.message)
   }
@@ -325,9 +331,9 @@ fn read_clerks_line(text: [u8]) -> Entry {
   keyword = text[..text.find_where(byte => byte.is_space()) else text.size]
   rest = text[keyword.size..].trim()
   if keyword == "declared" { return declaration(rest) else fail BadLine.bad_slip }
-  if keyword != "bag" { fail BadLine.unknown }
+  if keyword != "bag" and keyword != "recount" { fail BadLine.unknown }
   if rest.is_empty() { fail BadLine.unnamed_bag }
-  :bag(rest.utf8_lossy())
+  if keyword == "bag" { :bag(rest) } else { :recount(rest) }
 }
 
 fn declaration(text: [u8]) -> Entry? {

@@ -105,9 +105,16 @@ test "a declared line doesn't come between a request and its answer" {
   expect last_entry([request(157, [3]), "declared US 5", reply("US0020A")]) is :bill_id(3, _)
 }
 
-test "a declared line that was joined to a frame isn't skipped" {
+test "reads a recount" {
+  expect last_entry([" recount\t Till 3 "]) == :recount("Till 3")
+  expect last_entry([each("recounted", "Recount Till 3")]) fails BadLine.unknown
+  expect last_entry(["recount "]) fails BadLine.unnamed_bag
+}
+
+test "a declared line or a recount that was joined to a frame isn't skipped" {
   line = each(poll(), idle())
   for size in 1..=line.size {
     expect last_entry(["{line[..size]}declared US 5"]) fails BadLine.slip_in_frame
+    expect last_entry(["{line[..size]}recount Till 2"]) fails BadLine.recount_in_frame
   }
 }

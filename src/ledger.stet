@@ -187,8 +187,8 @@ fn Ledger.add_reset(edit self, line: Int) {
   @catch_up(line)
 }
 
-fn Ledger.open_bag(edit self, name: Str, line: Int) {
-  @bags.open(name, line)
+fn Ledger.open_bag(edit self, name: [u8], is_recount: Bool, line: Int) {
+  if is_recount { @bags.open_again(name, line) } else { @bags.open(name, line) }
   if not @is_behind { @checkpoint.bag = @bags.current() }
   @is_behind = true
 }
@@ -256,7 +256,7 @@ pub fn Ledger.add(edit self, entry: Entry, line: Int) {
   }
 
   claim @bags.keeps_findings(old @bags)
-  claim @bags.all.size == (old @bags.all).size + Int(entry is :bag(_))
+  claim @bags.all.size == (old @bags.all).size + Int(succeeds and entry is :bag(_) | :recount(_))
 
   // Prices come from the device's answers, and from nothing else.
   claim every channel: Channel {
@@ -274,7 +274,8 @@ pub fn Ledger.add(edit self, entry: Entry, line: Int) {
   }
 
   match entry {
-    :bag(name) => @open_bag(name, line)
+    :bag(name) => @open_bag(name, is_recount: false, line)
+    :recount(name) => @open_bag(name, is_recount: true, line)
     :declared(country, cents) => @bags.declare(country, cents)
     :poll => {
       @polls += 1

@@ -169,7 +169,7 @@ test "a bag is never ok if the counter was told to reset while it was open" (
 ) {
   before = accepted([Entry.bag("a")][..] + earlier)
   ledger = ledger_of(accepted(before + [each(Entry.reset_requested, :reset_confirmed)] + later))
-  expect ledger.bags.all[before.count(entry => entry is :bag(_))].has_warning()
+  expect ledger.bags.all[before.count(entry => entry is :bag(_) | :recount(_))].has_warning()
 }
 
 test "a reset with no answer may have ended an earlier bag's hold" {
@@ -243,4 +243,20 @@ test "a declared amount goes to the open bag, and disturbs nothing" {
   expect ledger.bags.all.map(bag => bag.slip.size) == [0, 1, 0, 1]
   expect ledger.credited() == [1]
   expect ledger.listed().is_empty()
+}
+
+test "a recount replaces the latest count of the latest bag with its name" {
+  (a, again) = (Entry.bag("a"), Entry.recount("a"))
+  ledger = ledger_of([a, again, a, :bag("b"), again, again])
+  expect ledger.bags.all[1..].map(bag => bag.replaced_by else 0) == [2, 0, 5, 0, 6, 0]
+  expect ledger.bags.all[1..].map(bag => bag.replaces else 0) == [0, 1, 0, 0, 3, 5]
+}
+
+test "for notes and doubts, a recount acts as a bag line does" (entries: List<Entry>) {
+  log = entries.filter(entry => entry is not :declared(_, _) | :recount(_))
+  as_recounts = log.map(entry => if entry is :bag(_) { Entry.recount("a") } else { entry })
+  plain = ledger_of([Entry.bag("a")][..] + log)
+  recounted = ledger_of([Entry.bag("a")][..] + as_recounts)
+  expect recounted.bags.credits == plain.bags.credits
+  expect recounted.listed() == plain.listed()
 }

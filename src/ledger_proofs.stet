@@ -11,7 +11,9 @@ pub fn ledger_after(steps: [Step], last_line: Int) -> Ledger {
   spec day = day_after(steps)
 
   // Only a line of the clerk's can stop the ledger, and then there's no report.
-  claim if fails { steps.any(step => step is :line(_, :declared(_, _))) }
+  claim if fails {
+    steps.any(step => step is :line(_, :declared(_, _) | :recount(_)))
+  }
 
   // A note is credited at most once, however slow a reset is, and only after a reply has shown it
   // stacked.

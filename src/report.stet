@@ -87,9 +87,8 @@ fn add_deposit(edit text: Text, counted: Deposit) {
   if counted.is_empty() { text.add("  No notes credited\n") }
 }
 
-fn add_section(edit text: Text, title: Str, section: Section) {
-  text.add("{title}: {if section.needs_check { "CHECK" } else { "ok" }}\n")
-  add_deposit(edit text, section.deposit)
+fn verdict(section: Section) -> Str {
+  if section.needs_check { "CHECK" } else { "ok" }
 }
 
 fn outcome(country: Country, figures: Balance) -> Text {
@@ -111,20 +110,26 @@ fn add_balances(edit text: Text, section: Section, wording: fn(Country, Balance)
   }
 }
 
-fn add_bag(edit text: Text, bag: Bag, section: Section, channels: Channels) {
-  title = match bag.name {
-    some(name) => "Bag {printf.replace_control_chars(name)} (line {bag.line})"
-    none => "Outside any bag"
+fn title(bag: Bag) -> Text {
+  name = bag.name else return "Outside any bag"
+  kind = if bag.replaces is none { "Bag" } else { "Recount" }
+  "{kind} {printf.replace_control_chars(name.utf8_lossy())} (line {bag.line})"
+}
+
+fn add_bag(edit text: Text, bag: Bag, section: Section, ledger: Ledger) {
+  match bag.replaced_by {
+    some(next) => text.add("{title(bag)}: replaced at line {ledger.bags.all[next].line}\n")
+    none => text.add("{title(bag)}: {verdict(section)}\n")
   }
 
-  add_section(edit text, title, section)
+  add_deposit(edit text, section.deposit)
   if not bag.slip.is_empty() { add_balances(edit text, section, outcome) }
   if bag.returned > 0 or bag.rejected > 0 {
     text.add("  {bag.returned} returned, {bag.rejected} rejected\n")
   }
 
   rows = bag.findings.map(((stretch, finding)) => {
-    row: List<Text> = [finding.label().name, place(stretch), describe(finding, channels)]
+    row: List<Text> = [finding.label().name, place(stretch), describe(finding, ledger.channels)]
     row
   })
 
@@ -140,10 +145,11 @@ pub fn write(ledger: Ledger) -> Report {
   for i, bag in ledger.bags.all {
     section = figures.bags[i]
     if bag == Bag { name: none, line: 0 } and section.deposit.is_empty() { continue }
-    add_bag(edit text, bag, section, ledger.channels)
+    add_bag(edit text, bag, section, ledger)
   }
 
-  add_section(edit text, "Whole log", figures.whole_log)
+  text.add("Whole log: {verdict(figures.whole_log)}\n")
+  add_deposit(edit text, figures.whole_log.deposit)
   if ledger.bags.all.any(bag => not bag.slip.is_empty()) {
     add_balances(edit text, figures.whole_log, outcomes)
   }

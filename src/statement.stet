@@ -103,14 +103,19 @@ pub fn draw_up(bags: Bags, channels: Channels) -> Statement {
     prove bags.credits.filter(each => each.bag == credit.bag).has(credit)
   }
 
-  var sums = Balances()
-  for section in sections { balance.add(edit sums, section.balances) }
+  deposited = add_up(bags.credits.filter(credit => bags.all[credit.bag].stands()), channels)
+  var whole_log = Section {
+    deposit: deposited,
+    balances: Map(),
+    is_in_doubt: false,
+    needs_check: false,
+  }
 
-  whole_log = Section {
-    deposit: add_up(bags.credits, channels),
-    balances: sums,
-    is_in_doubt: sections.any(section => section.is_in_doubt),
-    needs_check: sections.any(section => section.needs_check),
+  for bag, section in sections {
+    if not bags.all[bag].stands() { continue }
+    balance.add(edit whole_log.balances, section.balances)
+    if section.is_in_doubt { whole_log.is_in_doubt = true }
+    if section.needs_check { whole_log.needs_check = true }
   }
 
   Statement { bags: sections, whole_log }
