@@ -514,3 +514,89 @@ test "names that aren't UTF-8 aren't taken for each other" with scenarios {
       .starts_with("Bag Caf\u{fffd} (line 1): replaced at line 3\n")
   })
 }
+
+test "a lower figure stands once two counts running agree on it" with scenarios {
+  log = [
+    opening(),
+    "bag Till 1",
+    "declared US 45",
+    polled(2, [(2, 0), (2, 1)]),
+    polled(4, [(2, 0), (2, 1), (2, 0), (2, 1)]),
+    polled(6, [(1, 0), (1, 1), (2, 0), (2, 1), (2, 0)]),
+    "recount Till 1",
+    polled(6, [(1, 0), (1, 1), (2, 0), (2, 1), (2, 0)]),
+    "recount Till 1",
+    polled(8, [(2, 0), (2, 1), (1, 0), (1, 1), (2, 0)]),
+    polled(10, [(1, 0), (1, 1), (2, 0), (2, 1), (1, 0)]),
+    "recount Till 1",
+    "declared US 25",
+    polled(12, [(1, 0), (1, 1), (1, 0), (1, 1), (2, 0)]),
+    polled(14, [(2, 0), (2, 1), (1, 0), (1, 1), (1, 0)]),
+  ]
+  expect_report(log, 0, """
+    Bag Till 1 (line 9): replaced at line 17
+      US 5.00   x 1   US 5.00
+      US 20.00  x 2  US 40.00
+      Total     x 3  US 45.00
+      Declared US 45.00: balanced
+
+    Recount Till 1 (line 17): replaced at line 20
+      No notes credited
+      Declared US 45.00: short US 45.00 (count in doubt)
+      uncertain  line 17  an earlier count found US 45.00 more
+
+    Recount Till 1 (line 20): replaced at line 25
+      US 5.00   x 1   US 5.00
+      US 20.00  x 1  US 20.00
+      Total     x 2  US 25.00
+      Declared US 45.00: short US 20.00 (count in doubt)
+      uncertain  line 20  an earlier count found US 20.00 more
+
+    Recount Till 1 (line 25): ok
+      US 5.00   x 1   US 5.00
+      US 20.00  x 1  US 20.00
+      Total     x 2  US 25.00
+      Declared US 25.00: balanced
+
+    Whole log: ok
+      US 5.00   x 1   US 5.00
+      US 20.00  x 1  US 20.00
+      Total     x 2  US 25.00
+      Declared US 25.00: over US 0.00, short US 0.00, undeclared US 0.00
+
+    """)
+}
+
+test "a held note stays with the count that a recount replaces" with scenarios {
+  log = [
+    opening(),
+    "bag Till 1",
+    polled(2, [(1, 0), (1, 1)]),
+    "bag Till 1",
+    polled(4, [(2, 0), (2, 1), (1, 0), (1, 1)]),
+    polled(5, [(2, 1), (2, 0), (2, 1), (1, 0), (1, 1)]),
+    "recount Till 1",
+    polled(6, [(2, 0), (2, 1), (2, 0), (2, 1), (1, 0)]),
+    polled(8, [(2, 0), (2, 1), (2, 0), (2, 1), (2, 0)]),
+  ]
+  expect_report(log, 1, """
+    Bag Till 1 (line 9): ok
+      US 5.00  x 1  US 5.00
+      Total    x 1  US 5.00
+
+    Bag Till 1 (line 12): replaced at line 17
+      US 20.00  x 2  US 40.00
+      Total     x 2  US 40.00
+
+    Recount Till 1 (line 17): CHECK
+      US 20.00  x 1  US 20.00
+      Total     x 1  US 20.00
+      uncertain  line 17  an earlier count found US 20.00 more
+
+    Whole log: CHECK
+      US 5.00   x 1   US 5.00
+      US 20.00  x 1  US 20.00
+      Total     x 2  US 25.00
+
+    """)
+}

@@ -8,7 +8,7 @@ import ./channels { Channels, Country }
 import ./deposit { Deposit }
 import ./ledger { Ledger }
 import ./statement { Section }
-import ./status { Channel }
+import ./status { Channel, Label }
 
 pub data Report { text: Text, needs_check: Bool }
 
@@ -128,10 +128,15 @@ fn add_bag(edit text: Text, bag: Bag, section: Section, ledger: Ledger) {
     text.add("  {bag.returned} returned, {bag.rejected} rejected\n")
   }
 
-  rows = bag.findings.map(((stretch, finding)) => {
-    row: List<Text> = [finding.label().name, place(stretch), describe(finding, ledger.channels)]
-    row
-  })
+  var rows = List<List<Text>>()
+  for shortfall in section.shortfalls.entry_list().sorted_by(entry => entry.key) {
+    message = "an earlier count found {money(shortfall.key, shortfall.value)} more"
+    rows.push([Label.uncertain.name, "line {bag.line}", message])
+  }
+
+  for (stretch, finding) in bag.findings {
+    rows.push([finding.label().name, place(stretch), describe(finding, ledger.channels)])
+  }
 
   add_table(edit text, rows, [])
   text.add("\n")

@@ -187,3 +187,30 @@ test "a count in doubt warns the whole log, even with no slip or outside any bag
     "\n  Declared US 0.00: over US 0.00, short US 0.00, undeclared US 0.00 (count in doubt)\n"
   )
 }
+
+test "shortfalls come first in a recount's findings, by country" {
+  eu: Country = ['E', 'U']
+  report = report_of([
+    :bill_id(2, BillId { country: eu, units: 5 }),
+    :scale(eu, Scale { factor: 100, places: 2 }),
+    reply(0),
+    :bag("a"),
+    reply(1, [(1, 0)]),
+    :recount("a"),
+    reply(3, [(2, 0), (1, 0), (1, 0)]),
+    :recount("a"),
+    reply(5, [(0, 15), (0, 2), (2, 0), (1, 0), (1, 0)]),
+  ])
+  expect report.text.ends_with("""
+    Recount a (line 8): CHECK
+      No notes credited
+      0 returned, 1 rejected
+      uncertain  line 8  an earlier count found EU 5.00 more
+      uncertain  line 8  an earlier count found US 20.00 more
+      jam        line 9  the stacker jammed
+
+    Whole log: CHECK
+      No notes credited
+
+    """)
+}

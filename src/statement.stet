@@ -3,12 +3,14 @@
 import ./balance { Balances }
 import ./bags { Bags, Credit }
 import ./channels { Channels, Country }
-import ./deposit { Deposit, add_up, worth }
+import ./deposit { Deposit, Totals, add_up, worth }
+import ./recount { History }
 
 pub data Section {
   deposit: Deposit,
   balances: Balances,
-  is_in_doubt: Bool,  // It needs a check for a reason besides being over or short.
+  shortfalls: Totals = Map(),  // from an earlier count of the same bag
+  is_in_doubt: Bool,           // It needs a check for a reason besides being over or short.
   needs_check: Bool,
 }
 
@@ -73,15 +75,25 @@ pub fn draw_up(bags: Bags, channels: Channels) -> Statement {
   }
 
   var sections = List<Section>()
+  var histories = Map<Size, History>()  // for each recount that's still to come
   for bag, credits in credits_by_bag(bags) {
     invariant sections.size == bag
     invariant every done, section in sections { section.is_true_of(done, bags, channels) }
 
     counted = add_up(credits, channels)
-    balances = balance.of_count(counted.cents_by_country(), bags.all[bag].slip)
-    is_in_doubt = bags.all[bag].has_warning() or not counted.unpriced.is_empty()
+    totals = counted.cents_by_country()
+    var history = histories.swap_remove(bag) else History {}
+    shortfalls = history.shortfalls(totals)
+    if bags.all[bag].replaced_by is some(next) {
+      history.add(totals)
+      histories[next] = history
+    }
+
+    balances = balance.of_count(totals, bags.all[bag].slip)
+    is_in_doubt =
+      bags.all[bag].has_warning() or not counted.unpriced.is_empty() or not shortfalls.is_empty()
     needs_check = is_in_doubt or balances.any((_, figures) => figures.is_off())
-    sections.push(Section { deposit: counted, balances, is_in_doubt, needs_check })
+    sections.push(Section { deposit: counted, balances, shortfalls, is_in_doubt, needs_check })
   }
 
   prove every country: Country {
