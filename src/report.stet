@@ -155,9 +155,6 @@ pub fn write(ledger: Ledger) -> Report {
 
   text.add("Whole log: {verdict(figures.whole_log)}\n")
   add_deposit(edit text, figures.whole_log.deposit)
-  if ledger.bags.all.any(bag => not bag.slip.is_empty()) {
-    add_balances(edit text, figures.whole_log, outcomes)
-  }
-
+  add_balances(edit text, figures.whole_log, outcomes)
   Report { text, needs_check: figures.whole_log.needs_check }
 }

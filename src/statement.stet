@@ -8,7 +8,7 @@ import ./recount { History }
 
 pub data Section {
   deposit: Deposit,
-  balances: Balances,
+  balances: Balances,          // There are none if the log declares nothing.
   shortfalls: Totals = Map(),  // from an earlier count of the same bag
   is_in_doubt: Bool,           // It needs a check for a reason besides being over or short.
   needs_check: Bool,
@@ -74,6 +74,7 @@ pub fn draw_up(bags: Bags, channels: Channels) -> Statement {
       == result.whole_log.deposit.total(country)
   }
 
+  has_slips = bags.all.any(bag => not bag.slip.is_empty())
   var sections = List<Section>()
   var histories = Map<Size, History>()  // for each recount that's still to come
   for bag, credits in credits_by_bag(bags) {
@@ -89,7 +90,7 @@ pub fn draw_up(bags: Bags, channels: Channels) -> Statement {
       histories[next] = history
     }
 
-    balances = balance.of_count(totals, bags.all[bag].slip)
+    balances = if has_slips { balance.of_count(totals, bags.all[bag].slip) } else { Balances() }
     is_in_doubt =
       bags.all[bag].has_warning() or not counted.unpriced.is_empty() or not shortfalls.is_empty()
     needs_check = is_in_doubt or balances.any((_, figures) => figures.is_off())
