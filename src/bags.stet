@@ -93,6 +93,25 @@ pub type Bags {
   claim every credit in @credits { credit.bag < @all.size }
   claim if @held is some(note) { note.bag < @all.size }
 
+  // A recount replaces the last count above it with its name, and nothing else replaces a count.
+  claim every at, bag in @all {
+    if bag.replaces is some(earlier) {
+      earlier < at
+        and @all[earlier].replaced_by == at
+        and @all[earlier].name == bag.name
+        and every between in earlier + 1..at { @all[between].name != bag.name }
+    }
+  }
+
+  claim every at, bag in @all {
+    if bag.replaced_by is some(later) { at < later < @all.size and @all[later].replaces == at }
+  }
+
+  claim every name, at in @latest { at < @all.size and @all[at].name == name }
+  claim every at, bag in @all {
+    if bag.name is some(name) { @latest.get(name) is some(last) and at <= last }
+  }
+
 pub fn Bags.new() -> Bags { Bags { all: [Bag { name: none, line: 0 }] } }
 
 pub fn Bags.current(self) -> Size { @all.size - 1 }
@@ -124,7 +143,14 @@ pub spec fn Bags.keeps_bags(self, before: Bags) -> Bool {
   @keeps_findings(before) and @all.size == before.all.size
 }
 
+// Whether the open bag has this name, and is a recount or else a first count.
+pub spec fn Bags.has_open(self, name: [u8], is_recount: Bool) -> Bool {
+  bag = @all[@all.size - 1]
+  bag.name is some(own) and own == name and (bag.replaces is not none) == is_recount
+}
+
 pub fn Bags.open(edit self, name: [u8], line: Int) {
+  claim @has_open(name, is_recount: false)
   claim @keeps_findings(old self)
 
   @latest[name] = @all.size
@@ -133,6 +159,8 @@ pub fn Bags.open(edit self, name: [u8], line: Int) {
 }
 
 pub fn Bags.open_again(edit self, name: [u8], line: Int) {
+  claim succeeds == (old @all).any(bag => bag.name is some(own) and own == name)
+  claim if succeeds { @has_open(name, is_recount: true) }
   claim @keeps_findings(old self)
 
   earlier = @latest.get(name) else fail Refusal.no_such_bag

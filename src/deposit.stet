@@ -16,6 +16,8 @@ pub data Deposit { piles: List<Pile>, unpriced: List<UnpricedPile> }
 // Each country's total, in cents.
 pub type Totals = Map<Country, i128>
 
+pub spec fn cents_in(totals: Totals, country: Country) -> Int { totals.get(country) else 0 }
+
 pub fn Deposit.is_empty(self) -> Bool { @piles.is_empty() and @unpriced.is_empty() }
 
 pub fn Pile.cents(self) -> i128 { i128(@price.cents) * i128(@notes) }

@@ -258,6 +258,11 @@ pub fn Ledger.add(edit self, entry: Entry, line: Int) {
   claim @bags.keeps_findings(old @bags)
   claim @bags.all.size == (old @bags.all).size + Int(succeeds and entry is :bag(_) | :recount(_))
 
+  // A bag line begins a first count, and a recount line begins a recount.
+  claim if entry is :bag(name) { @bags.has_open(name, is_recount: false) }
+  claim if succeeds and entry is :recount(name) { @bags.has_open(name, is_recount: true) }
+  claim if fails { entry is :recount(_) | :declared(_, _) }
+
   // Prices come from the device's answers, and from nothing else.
   claim every channel: Channel {
     every id: BillId {

@@ -124,7 +124,8 @@ spec fn follows(ledger: Ledger, day: Day) -> Bool {
 fn Ledger.take_step(edit self, step: Step, day: ProofOnly<Day>) {
   proved require if day.is_truthful { follows(self, day) }
   spec next = day.after(step)
-  claim if next.is_truthful { is_in_step(self, next) }
+  claim if fails { step is :line(_, :declared(_, _) | :recount(_)) }
+  claim if succeeds and next.is_truthful { is_in_step(self, next) }
   claim if next.is_truthful { has_counted_polls(self, next) }
   claim if next.is_truthful { has_right_credits(self, next) }
   claim if next.is_truthful { is_accounted_for(next) }
