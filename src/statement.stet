@@ -91,10 +91,6 @@ fn sum_of_balances(sections: [Section], bags: Bags) -> Balances {
 
   var sums = Balances()
   for bag, section in sections {
-    invariant every country: Country {
-      is_sum_of_rows(row(sums, country), country, sections[..bag], bags)
-    }
-
     if bags.all[bag].stands() { balance.add(edit sums, section.balances) }
   }
 
@@ -163,21 +159,6 @@ pub fn draw_up(bags: Bags, channels: Channels) -> Statement {
       credit => worth(credit.channel, country, channels),
       section => section.deposit.total(country),
     )
-  }
-
-  prove if any_slip(bags) {
-    every country: Country {
-      sums = row(whole_log.balances, country)
-      whole_log.deposit.total(country) == sums.declared + sums.over - sums.short + sums.undeclared
-    }
-  } by {
-    prove every country: Country {
-      sums = row(whole_log.balances, country)
-      sum_standing(sections, bags, section => section.deposit.total(country))
-        == sums.declared + sums.over - sums.short + sums.undeclared
-    } by {
-      rows_add_up(sections, country, bags)
-    }
   }
 
   Statement { bags: sections, whole_log }

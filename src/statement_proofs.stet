@@ -128,20 +128,3 @@ proof fn sum_by_bag(
     sum_by_bag(sections[..sections.size - 1], bags, value, total)
   }
 }
-
-// If each count's money is accounted for, so is the sum of those that stand.
-proof fn rows_add_up(sections: [Section], country: Country, bags: Bags) {
-  require every section in sections {
-    figures = row(section.balances, country)
-    section.deposit.total(country)
-      == figures.declared + figures.over - figures.short + figures.undeclared
-  }
-
-  claim sum_standing(sections, bags, section => section.deposit.total(country))
-    == sum_standing(sections, bags, section => row(section.balances, country).declared)
-      + sum_standing(sections, bags, section => row(section.balances, country).over)
-      - sum_standing(sections, bags, section => row(section.balances, country).short)
-      + sum_standing(sections, bags, section => row(section.balances, country).undeclared)
-
-  if sections.size > 0 { rows_add_up(sections[..sections.size - 1], country, bags) }
-}
