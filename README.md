@@ -1,7 +1,7 @@
 # notecount
 
 Reads a banknote counter's saved serial exchange (ccTalk), and prints the deposit total for each till
-bag, with jams and uncertain stretches listed.
+bag, with jams and uncertain stretches listed. It balances a bag against its till slip, if it has one.
 
     stet build
     tmp/main examples/morning.log
@@ -55,6 +55,39 @@ Notes come from the polls (header 159), and restarts from those and from resets 
 value comes from its bill id (157) and its country's scaling factor (156), anywhere in the log. The
 few lines above have neither, so they report one stacked note of channel 3, in no total.
 
+## Slips and recounts
+
+    bag Till 1
+    declared US 1,250.00
+    ...
+    recount Till 1
+
+`declared` gives the open bag's slip for one country, anywhere in that bag. The amount is under a
+billion, and is written as the report writes it, though its commas or its cents may be left out. A bag
+with a slip gets a row for each country that's declared or has a total, and is CHECK if it's over or
+short. A country that isn't declared counts as 0.00.
+
+    Declared EU 0.00: over EU 5.00
+    Declared US 1,250.00: balanced
+
+The whole log then ends with each country's sums. One till's over never cancels another's short, and
+"undeclared" is the money in bags with no slip, or outside any bag.
+
+    Declared US 150.00: over US 5.00, short US 20.00, undeclared US 0.00
+
+A bag's rows end with `(count in doubt)` if it's CHECK for any other reason. So do the whole log's, if
+any count in it is.
+
+`recount` begins a fresh count of the latest bag with exactly that name, and otherwise acts as a `bag`
+line. It inherits the slip, which its own `declared` lines correct. The count that it replaces is still
+printed, as `replaced at line 40`, but is left out of the whole log and the exit code. A total that's
+below the bag's highest is uncertain, until two counts running agree on it.
+
+    uncertain  line 40  an earlier count found US 20.00 more
+
+A log is refused if a `declared` line is malformed, comes before the first bag or repeats a country in
+one count, if a `recount` names no earlier bag, or if a damaged frame has either word in it.
+
 ## What's proved
 
 **Lines**
@@ -89,17 +122,28 @@ few lines above have neither, so they report one stacked note of channel 3, in n
 
 - A channel has a price exactly when the answers that were kept give one value for it and one scale for
   its country, and those come to whole cents. The price is that amount, with no rounding.
-- Each credited note is in exactly one bag. A bag's total for a country is the sum of its notes'
-  prices, its number of notes at each price is right, and the bags add up to the whole log.
-- A bag's verdict is CHECK exactly when it lists a jam, a fault or an uncertain stretch, or has a note
-  with no price. If any bag's is, the command doesn't exit with 0.
+- Each credited note is in exactly one count of one bag. A count's total for a country is the sum of its
+  notes' prices, and its number of notes at each price is right.
+- A recount replaces the last count above it with its name, and nothing else replaces a count. The whole
+  log has exactly the notes of the counts that stand.
+- A count's over or short is the difference between its total and its slip. Which amounts are on that
+  slip is only tested.
+- If any bag has a slip, the whole log's declared, over, short and undeclared are each a sum over the
+  counts that stand, and its total is declared, plus over, less short, plus undeclared.
+- A recount has a shortfall exactly when a total is below the bag's highest and differs from the last.
+  It's measured from the highest.
+- A count is in doubt exactly when it lists a jam, a fault, an uncertain stretch or a shortfall, or has
+  a note with no price. It needs a check exactly when it's in doubt, over or short.
+- The whole log is in doubt, or needs a check, exactly when a count that stands does. If it needs a
+  check, the command doesn't exit with 0. That a doubt is printed on each row is only tested.
 
 **A whole log**
 
 These are proved for any run of events, restarts and log entries, on the device that
 src/day_model.stet describes. It answers truthfully, and empties its list when it restarts. It restarts
 as it confirms a reset, unless the reset is slow, and then it restarts at any later time or never.
-Counting begins at the first reply or confirmed reset.
+Counting begins at the first reply or confirmed reset. They're about logs that aren't refused. Each
+recount is a bag here, and one that's replaced keeps its findings, though not its verdict.
 
 - No channel is credited with more notes than the replies showed stacked, counting each note once,
   however slow a reset is.
@@ -125,7 +169,10 @@ made.
 
 ## What's only tested
 
-- Splitting the input into lines, numbering them, and reading `bag` lines and options.
+- Splitting the input into lines, numbering them, and reading options and `bag`, `recount` and
+  `declared` lines.
+- Which amounts a slip has or inherits, which `declared` lines are refused, and that they disturb
+  neither the exchange nor a held note.
 - Which bag a note goes to, and which earlier bags share a doubt when a poll had no good reply.
 - That a silence is listed ahead of a reply's other findings, and that a shorter one isn't listed.
 - That a bag with no trouble lists nothing, and that notes are still credited after a restart.
@@ -136,8 +183,9 @@ made.
 Generated days on a simulated counter check most of these together, against what really happened. They
 have jams, faults, gaps, silences, power cuts, confirmed, slow and unanswered resets, damaged requests
 and replies, and both kinds of checksum. Another simulated counter loses, damages or refuses its
-answers, or gives them one good request late, and no note may get the wrong price. A script runs a
-million polls, which take under a second.
+answers, or gives them one good request late, and no note may get the wrong price. Generated days of
+slips and recounts are compared with a plain model of the clerk's rules. Scripts run a million polls
+and 300,000 counts, which each take under a second.
 
 Arithmetic and indexes that the compiler can't prove safe are checked as the program runs.
 
@@ -150,6 +198,8 @@ Arithmetic and indexes that the compiler can't prove safe are checked as the pro
   up to four notes twice in a bag that's ok.
 - **A log is one capture, in order.** Two captures that overlap credit the shared notes twice, and only
   the bag at the join is CHECK.
+- **A count's last notes go to the next if no poll ends it.** If the next is its recount, they're in
+  that twice, and only a slip can show it.
 - **An id or a scale that may be late is dropped.** If the host gets no answer about a channel and goes
   on to the next without asking again, the rest of that run of ids is dropped, and their notes are in no
   total. An unanswered request for a scale, the serial number or the comms revision does the same to the
