@@ -2,10 +2,12 @@
 
 ## Open questions
 
-- **Should a recount be compared on notes that have no price?** The ticket compares countries' totals,
-  and those notes are in none. So if a replaced count had one and its recount doesn't, the recount can
-  be ok, and the note shows only under the replaced count. The alternative is to compare their number
-  too, channel by channel.
+- **Should the table show a doubt about a bag with no slip?** The ticket leaves its `result` empty, so
+  after a jam, or a note with no price, only the exit code says to read the report. The alternative is
+  to put `(count in doubt)` in that cell by itself.
+- **Should a name that begins with `=`, `+`, `-` or `@` be marked in the table?** The ticket has it
+  written as the report prints it, so a spreadsheet may run it as a formula. The alternative is to put
+  a `'` before it, which some spreadsheets show.
 
 ## Rules that must always hold
 
@@ -21,9 +23,15 @@
 9. However often a bag is counted, only its last count is in the deposit.
 10. For each country, the whole log's total is declared, plus over, less short, plus undeclared.
 11. A count in doubt is never called balanced, over or short without that warning.
+12. Every figure in the `--csv` table is the one that the report gives.
+13. For each country, the table's `counted` column adds up to the whole log's total.
 
 Rules 7 and 8 each have a limit that the owner has accepted, and README.md gives: a late reply before a
 silence, and a slow reset before the log's first reply.
+
+Rules 4, 7 and 11 hold with `--csv` too, though its ticket doesn't name them. A `result` in doubt ends
+with `(count in doubt)`. The table has no place for missing events or a silence, so those go to standard
+error, even for a count that was replaced.
 
 ## Other rules
 
@@ -74,3 +82,5 @@ silence, and a slow reset before the log's first reply.
 - A recount's name has to match byte for byte, apart from the spaces around it.
 - A recount is compared with all of its bag's earlier counts, even those in doubt. A higher figure
   stands at once.
+- In the table, a note with no price is in no row's `notes`. What's outside any bag gets a row only for
+  a total, and never the row with no country.

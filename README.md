@@ -200,6 +200,9 @@ Arithmetic and indexes that the compiler can't prove safe are checked as the pro
   the bag at the join is CHECK.
 - **A count's last notes go to the next if no poll ends it.** If the next is its recount, they're in
   that twice, and only a slip can show it.
+- **A recount is compared on priced totals only.** If a replaced count had a note with no price and its
+  recount doesn't, the recount can be ok though that note has gone. It shows only under the replaced
+  count.
 - **An id or a scale that may be late is dropped.** If the host gets no answer about a channel and goes
   on to the next without asking again, the rest of that run of ids is dropped, and their notes are in no
   total. An unanswered request for a scale, the serial number or the comms revision does the same to the
