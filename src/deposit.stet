@@ -146,6 +146,11 @@ pub fn add_up(credits: [Credit], channels: Channels) -> Deposit {
   }
 }
 
+// How many notes are in the country's total.
+pub fn Deposit.notes_from(self, country: Country) -> Int {
+  @piles.sum(pile => if pile.price.country == country { pile.notes } else { 0 })
+}
+
 // Different countries' notes are never added together.
 pub fn Deposit.cents_by_country(self) -> Totals {
   claim every country: Country { (result.get(country) else 0) == @total(country) }

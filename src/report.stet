@@ -70,12 +70,11 @@ fn add_table(edit text: Text, rows: [List<Text>], alignments: [unicode.Align]) {
 fn add_deposit(edit text: Text, counted: Deposit) {
   var rows = List<List<Text>>()
   for country, cents in counted.cents_by_country() {
-    piles = counted.piles.filter(pile => pile.price.country == country)
-    for pile in piles {
+    for pile in counted.piles.filter(pile => pile.price.country == country) {
       rows.push([money(country, pile.price.cents), "x {pile.notes}", money(country, pile.cents())])
     }
 
-    rows.push(["Total", "x {piles.sum(pile => pile.notes)}", money(country, cents)])
+    rows.push(["Total", "x {counted.notes_from(country)}", money(country, cents)])
   }
 
   add_table(edit text, rows, [:left, :right, :right])
