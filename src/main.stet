@@ -9,6 +9,7 @@ data Options {
   log: cli.FileOrDash,    // the saved exchange, or - for standard input
   address: Address = 40,  // the note counter's address on the bus
   crc: Bool,              // frames end in a CRC-16, and not a simple checksum
+  csv: Bool,              // print a table for a spreadsheet, in place of the report
 }
 
 Options is cli.Cli { log as "LOG" }
@@ -47,7 +48,7 @@ fn read_log(options: Options) -> Ledger {
 
 fn main() -> u8 {
   // What's printed is the report on the log, and one that says CHECK never exits with 0.
-  claim before report.write(ledger) {
+  claim before report.write(ledger, _) {
     any read_log returned found { identical(found, ledger) }
   }
 
@@ -71,7 +72,7 @@ fn main() -> u8 {
     return io.report(exit_bad_input, "notecount: {message}")
   }
 
-  written = report.write(ledger)
+  written = report.write(ledger, if options.csv { :csv } else { :full })
   io.write_stdout(written.text) catch e {
     return io.report(exit_output_lost, "notecount: the report is incomplete: {e}")
   }

@@ -1,5 +1,6 @@
 // These tests run the real main on a simulated machine.
 import server/scenarios { CommandResult, run_command }
+import ./frame { Checksum }
 import ./wire { frame_line, reply, request, status_reply }
 
 const morning: [u8] = embed "../examples/morning.log"
@@ -599,4 +600,203 @@ test "a held note stays with the count that a recount replaces" with scenarios {
       Total     x 2  US 25.00
 
     """)
+}
+
+const heading = "bag,country,notes,counted,declared,result"
+
+fn expect_table(log: [Text], exit_code: u8, rows: [Text], args: Str = "--csv -") {
+  with_tool(() => {
+    expect run_command(args, input: log.join("\n"))
+      == CommandResult { exit_code, stdout: "{heading}\n{rows.join("\n")}\n" }
+  })
+}
+
+// Channels 1 to 6 are US 1, 5, 10, 20, 50 and 100. This takes 14 lines.
+fn dollars(checksum: Checksum = :sum, address: u8 = 40) -> Text {
+  var lines = List<Text>()
+  for i, units in [1, 5, 10, 20, 50, 100] {
+    lines.push(frame_line(">", address, 1, 157, [u8(i + 1)], checksum))
+    lines.push(frame_line("<", 1, address, 0, "US{units.zero_pad(4)}A", checksum))
+  }
+
+  lines.push(frame_line(">", address, 1, 156, "US", checksum))
+  lines.push(frame_line("<", 1, address, 0, [100, 0, 2], checksum))
+  lines.join("\n")
+}
+
+// A counter that holds and stacks each note, and is polled after it.
+type Feeder { events: List<(u8, u8)> = [] }
+
+fn Feeder.poll(self) -> Text { polled(u8(@events.size), @events.first_items(5)) }
+
+fn Feeder.feed(edit self, notes: [u8]) -> Text {
+  var polls = List<Text>()
+  for channel in notes {
+    @events.insert(0, (channel, 1))
+    @events.insert(0, (channel, 0))
+    polls.push(@poll())
+  }
+
+  polls.join("\n")
+}
+
+test "--csv gives a row for each bag and country" with scenarios {
+  var counter = Feeder {}
+  log = [
+    dollars(),
+    bill_id(7, "EU0005A"),
+    request(156, "EU"),
+    reply([100, 0, 2]),
+    counter.poll(),
+    "bag Till 1",
+    "declared US 45",
+    counter.feed([4, 2, 4]),
+    "bag Till 2",
+    "declared US 1,250.00",
+    counter.feed([6; 12]),
+    counter.feed([4, 3, 7]),
+    "bag Till 3",
+    counter.feed([4, 4]),
+  ]
+  expect_table(log, 1, [
+    "Till 1,US,3,45.00,45.00,balanced",
+    "Till 2,EU,1,5.00,0.00,over 5.00",
+    "Till 2,US,14,1230.00,1250.00,short 20.00",
+    "Till 3,US,2,40.00,,",
+  ])
+}
+
+test "the table has a recounted bag once, where its last count is" with scenarios {
+  var counter = Feeder {}
+  log = [
+    dollars(),
+    counter.poll(),
+    "bag Till 1",
+    "declared US 30",
+    counter.feed([4]),
+    "bag Till 2",
+    "declared US 5",
+    counter.feed([2]),
+    "recount Till 1",
+    counter.feed([4, 2]),
+    "recount Till 1",
+    "declared US 25",
+    counter.feed([2, 4]),
+  ]
+  expect_table(log, 0, ["Till 2,US,1,5.00,5.00,balanced", "Till 1,US,2,25.00,25.00,balanced"])
+}
+
+test "the table has what's outside any bag, an empty bag and two of one name" with scenarios {
+  var counter = Feeder {}
+  log = [
+    dollars(),
+    counter.poll(),
+    counter.feed([3]),
+    "bag Till 4",
+    counter.poll(),
+    "bag Till 1",
+    counter.feed([1]),
+    "bag Till 1",
+    counter.feed([5, 5]),
+  ]
+  expect_table(
+    log,
+    0,
+    rows: [
+      "Outside any bag,US,1,10.00,,",
+      "Till 4,,0,0.00,,",
+      "Till 1,US,1,1.00,,",
+      "Till 1,US,2,100.00,,",
+    ],
+    args: "- --csv",
+  )
+}
+
+test "a country that's only declared has a row of zeros" with scenarios {
+  var counter = Feeder {}
+  log = [
+    dollars(),
+    counter.poll(),
+    "bag Till 1",
+    "declared US 20.05",
+    "declared GB 10",
+    counter.feed([4]),
+    "bag Till 2",
+    "declared US 0",
+    counter.poll(),
+  ]
+  expect_table(log, 1, [
+    "Till 1,GB,0,0.00,10.00,short 10.00",
+    "Till 1,US,1,20.00,20.05,short 0.05",
+    "Till 2,US,0,0.00,0.00,balanced",
+  ])
+}
+
+test "a name with a comma or a double quote is quoted" with scenarios {
+  var counter = Feeder {}
+  log = [
+    dollars(),
+    counter.poll(),
+    "bag Deli, late shift",
+    counter.feed([2]),
+    `bag Till "B"`,
+    counter.feed([1]),
+    "bag Café's till",
+    counter.feed([3]),
+  ]
+  expect_table(log, 0, [
+    `"Deli, late shift",US,1,5.00,,`,
+    `"Till ""B""",US,1,1.00,,`,
+    "Café's till,US,1,10.00,,",
+  ])
+}
+
+test "--csv works with the other options" with scenarios {
+  poll = "> 02 00 36 9F 1C"
+  log = [
+    dollars(:crc, address: 2),
+    "{poll}\n< 01 0B 2F 00 FE 00 0A 00 0A 00 0A 00 0A 00 0A E2",
+    "bag Till 1",
+    "declared US 70",
+    "{poll}\n< 01 0B CB 00 01 04 00 04 01 00 0A 00 0A 00 0A 5D",
+    "{poll}\n< 01 0B A7 00 02 06 01 04 00 04 01 00 0A 00 0A 42",
+    "{poll}\n< 01 0B C7 00 03 00 01 06 01 04 00 04 01 00 0A",
+    "{poll}\n< 01 0B C7 00 03 00 01 06 01 04 00 04 01 00 0A 4E",
+    "{poll}\n< 01 0B 03 00 05 05 00 05 01 00 01 06 01 04 00 72",
+  ]
+  expect_table(log, 0, ["Till 1,US,2,70.00,70.00,balanced"], "- --csv --address 2 --crc")
+}
+
+test "a refused log prints no table, not even its heading" with scenarios {
+  var counter = Feeder {}
+  log = [dollars(), counter.poll(), "bag Till 1", counter.feed([4]), "recount Till 9"]
+  with_tool(() => {
+    expect run_command("--csv -", input: log.join("\n"))
+      == refusal("line 20: no bag above has this name")
+  })
+}
+
+test "a result in doubt has its warning in the table too" with scenarios {
+  log = [
+    opening(),
+    "bag Jammed",
+    "declared US 20",
+    "declared EU 5",
+    polled(2, [(0, 6), (2, 0)]),
+    "bag Unpriced",
+    "declared US 0",
+    polled(4, [(9, 0), (1, 0), (0, 6), (2, 0)]),
+    "bag No slip",
+    polled(5, [(0, 6), (9, 0), (1, 0), (0, 6), (2, 0)]),
+    "bag Sound",
+    "declared US 0",
+    polled(5, [(0, 6), (9, 0), (1, 0), (0, 6), (2, 0)]),
+  ]
+  expect_table(log, 1, [
+    "Jammed,EU,0,0.00,5.00,short 5.00 (count in doubt)",
+    "Jammed,US,1,20.00,20.00,balanced (count in doubt)",
+    "Unpriced,US,1,5.00,0.00,over 5.00 (count in doubt)",
+    "No slip,,0,0.00,,",
+    "Sound,US,0,0.00,0.00,balanced",
+  ])
 }

@@ -1,4 +1,6 @@
-// Writes the clerk's report.
+// Writes the clerk's report, or the table that takes its place.
+
+part report_csv
 
 import printf
 import unicode
@@ -7,8 +9,11 @@ import ./bags { Bag, Finding, Stretch }
 import ./channels { Channels, Country }
 import ./deposit { Deposit }
 import ./ledger { Ledger }
-import ./statement { Section }
+import ./sheet { Row }
+import ./statement { Section, Statement }
 import ./status { Channel, Label }
+
+pub type Layout = full | csv
 
 pub data Report { text: Text, needs_check: Bool }
 
@@ -90,10 +95,14 @@ fn verdict(section: Section) -> Str {
   if section.needs_check { "CHECK" } else { "ok" }
 }
 
-fn outcome(country: Country, figures: Balance) -> Text {
-  if figures.over > 0 { return "over {money(country, figures.over)}" }
-  if figures.short > 0 { return "short {money(country, figures.short)}" }
+fn outcome_in(figures: Balance, amount: fn(i128) -> Text) -> Text {
+  if figures.over > 0 { return "over {amount(figures.over)}" }
+  if figures.short > 0 { return "short {amount(figures.short)}" }
   "balanced"
+}
+
+fn outcome(country: Country, figures: Balance) -> Text {
+  outcome_in(figures, cents => money(country, cents))
 }
 
 fn outcomes(country: Country, sums: Balance) -> Text {
@@ -101,18 +110,26 @@ fn outcomes(country: Country, sums: Balance) -> Text {
     + " undeclared {money(country, sums.undeclared)}"
 }
 
+fn warning(section: Section) -> Str {
+  if section.is_in_doubt { " (count in doubt)" } else { "" }
+}
+
 fn add_balances(edit text: Text, section: Section, wording: fn(Country, Balance) -> Text) {
-  warning = if section.is_in_doubt { " (count in doubt)" } else { "" }
   for row in section.balances.entry_list().sorted_by(entry => entry.key) {
     declared = money(row.key, row.value.declared)
-    text.add("  Declared {declared}: {wording(row.key, row.value)}{warning}\n")
+    text.add("  Declared {declared}: {wording(row.key, row.value)}{warning(section)}\n")
   }
 }
 
-fn title(bag: Bag) -> Text {
+fn name_of(bag: Bag) -> Text {
   name = bag.name else return "Outside any bag"
+  printf.replace_control_chars(name.utf8_lossy())
+}
+
+fn title(bag: Bag) -> Text {
+  if bag.name is none { return name_of(bag) }
   kind = if bag.replaces is none { "Bag" } else { "Recount" }
-  "{kind} {printf.replace_control_chars(name.utf8_lossy())} (line {bag.line})"
+  "{kind} {name_of(bag)} (line {bag.line})"
 }
 
 fn add_bag(edit text: Text, bag: Bag, section: Section, ledger: Ledger) {
@@ -141,10 +158,7 @@ fn add_bag(edit text: Text, bag: Bag, section: Section, ledger: Ledger) {
   text.add("\n")
 }
 
-pub fn write(ledger: Ledger) -> Report {
-  claim result.needs_check == statement.is_check_due(ledger.bags, ledger.channels)
-
-  figures = statement.draw_up(ledger.bags, ledger.channels)
+fn full_text(figures: Statement, ledger: Ledger) -> Text {
   var text = ""
   for i, bag in ledger.bags.all {
     section = figures.bags[i]
@@ -155,5 +169,17 @@ pub fn write(ledger: Ledger) -> Report {
   text.add("Whole log: {verdict(figures.whole_log)}\n")
   add_deposit(edit text, figures.whole_log.deposit)
   add_balances(edit text, figures.whole_log, outcomes)
+  text
+}
+
+pub fn write(ledger: Ledger, layout: Layout = :full) -> Report {
+  claim result.needs_check == statement.is_check_due(ledger.bags, ledger.channels)
+
+  figures = statement.draw_up(ledger.bags, ledger.channels)
+  text = match layout {
+    :full => full_text(figures, ledger)
+    :csv => csv_text(figures, ledger)
+  }
+
   Report { text, needs_check: figures.whole_log.needs_check }
 }

@@ -11,13 +11,13 @@ fn reply(count: u8, newest_first: [(u8, u8)] = []) -> Entry {
 }
 
 // Channel 1 is US 20, which the log says only at its end.
-fn report_of(entries: [Entry]) -> Report {
+fn report_of(entries: [Entry], layout: Layout = :full) -> Report {
   var ledger = Ledger.new()
   for i, entry in entries { ledger.add(entry, i + 1) }
   ledger.add(:bill_id(1, BillId { country: us, units: 20 }), entries.size)
   ledger.add(:scale(us, Scale { factor: 100, places: 2 }), entries.size)
   ledger.finish(entries.size)
-  write(ledger)
+  write(ledger, layout)
 }
 
 expect money(us, 5) == "US 0.05"
@@ -213,4 +213,16 @@ test "shortfalls come first in a recount's findings, by country" {
       No notes credited
 
     """)
+}
+
+expect plain_amount(1_234_567_890_123_456_789_012) == "12345678901234567890.12"
+expect name_cell("\u{feff}=a; b") == "\u{feff}=a; b"
+
+test "a log with no bags and no totals has just the table's heading" {
+  expect report_of([reply(0)], :csv).text == "bag,country,notes,counted,declared,result\n"
+}
+
+test "a bag's name can't break the table's rows, or control the terminal" {
+  expect report_of([reply(0), :bag(concat(["a\r\u{1b}", [0xe9]]))], :csv).text
+    .ends_with("result\na\u{fffd}\u{fffd}\u{fffd},,0,0.00,,\n")
 }

@@ -1,0 +1,32 @@
+// Writes the day's figures as a table for a spreadsheet.
+
+part of report
+
+fn plain_amount(cents: i128) -> Text { "{cents / 100}.{Int(cents % 100).zero_pad(2)}" }
+
+// The csv library would also quote a name that begins with a byte-order mark.
+fn name_cell(name: Str) -> Text {
+  if not name.has(',') and not name.has('"') { return name }
+  "\"{name.replace(`"`, `""`)}\""
+}
+
+fn result_cell(figures: Balance, section: Section) -> Text {
+  outcome_in(figures, plain_amount) + warning(section)
+}
+
+fn csv_line(row: Row, bag: Bag, section: Section) -> Text {
+  country = row.country?.utf8_lossy() else ""
+  declared = row.balance.map(figures => plain_amount(figures.declared)) else ""
+  outcome = row.balance.map(figures => result_cell(figures, section)) else ""
+  name = name_cell(name_of(bag))
+  "{name},{country},{row.notes},{plain_amount(row.counted)},{declared},{outcome}\n"
+}
+
+fn csv_text(figures: Statement, ledger: Ledger) -> Text {
+  var text = "bag,country,notes,counted,declared,result\n"
+  for row in sheet.rows_of(figures, ledger.bags) {
+    text.add(csv_line(row, ledger.bags.all[row.bag], figures.bags[row.bag]))
+  }
+
+  text
+}
