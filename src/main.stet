@@ -77,5 +77,6 @@ fn main() -> u8 {
     return io.report(exit_output_lost, "notecount: the report is incomplete: {e}")
   }
 
+  for gap in written.gaps { io.print_error("notecount: {gap}") }
   if written.needs_check { exit_needs_check } else { exit_ok }
 }

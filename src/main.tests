@@ -800,3 +800,28 @@ test "a result in doubt has its warning in the table too" with scenarios {
     "Sound,US,0,0.00,0.00,balanced",
   ])
 }
+
+test "with --csv, missing events and silences go to standard error" with scenarios {
+  log = [
+    opening(),
+    "bag Till 1",
+    polled(8, [(2, 0); 5]),
+    "recount Till 1",
+    unanswered_polls(50),
+    polled(13, [(2, 0); 5]),
+    "bag Till 2",
+    polled(6, [(1, 0); 5]),
+  ]
+  with_tool(() => {
+    expect run_command("--csv -", input: log.join("\n")) == CommandResult {
+      exit_code: 1,
+      stdout: "{heading}\nTill 1,US,5,100.00,,\nTill 2,US,5,25.00,,\n",
+      stderr: """
+        notecount: Bag Till 1 (line 9), since replaced: lines 8-11: 3 events missing, value unknown
+        notecount: Recount Till 1 (line 12): lines 11-64: 50 polls had no good reply, so events may be missing
+        notecount: Bag Till 2 (line 65): lines 64-67: the device restarted, with 1 event missing since, or its count wrapped, with 243 missing
+
+        """,
+    }
+  })
+}

@@ -15,7 +15,11 @@ import ./status { Channel, Label }
 
 pub type Layout = full | csv
 
-pub data Report { text: Text, needs_check: Bool }
+pub data Report {
+  text: Text,
+  gaps: List<Text> = [],  // missing events and silences that the text has no place for
+  needs_check: Bool,
+}
 
 fn money(country: Country, cents: i128) -> Text {
   claim if cents >= 0 {
@@ -176,10 +180,9 @@ pub fn write(ledger: Ledger, layout: Layout = :full) -> Report {
   claim result.needs_check == statement.is_check_due(ledger.bags, ledger.channels)
 
   figures = statement.draw_up(ledger.bags, ledger.channels)
-  text = match layout {
-    :full => full_text(figures, ledger)
-    :csv => csv_text(figures, ledger)
+  needs_check = figures.whole_log.needs_check
+  match layout {
+    :full => Report { text: full_text(figures, ledger), needs_check }
+    :csv => Report { text: csv_text(figures, ledger), gaps: gaps_in(ledger), needs_check }
   }
-
-  Report { text, needs_check: figures.whole_log.needs_check }
 }

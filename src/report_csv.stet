@@ -30,3 +30,22 @@ fn csv_text(figures: Statement, ledger: Ledger) -> Text {
 
   text
 }
+
+fn gap_line(bag: Bag, stretch: Stretch, finding: Finding, channels: Channels) -> Text {
+  replaced = if bag.stands() { "" } else { ", since replaced" }
+  "{title(bag)}{replaced}: {place(stretch)}: {describe(finding, channels)}"
+}
+
+// The clerk is always told of missing events, and of a silence that could hide them.
+fn gaps_in(ledger: Ledger) -> List<Text> {
+  var gaps = List<Text>()
+  for bag in ledger.bags.all {
+    for (stretch, finding) in bag.findings {
+      if finding is :missing(_) | :restart_or_wrap(_, _) | :silence(_) {
+        gaps.push(gap_line(bag, stretch, finding, ledger.channels))
+      }
+    }
+  }
+
+  gaps
+}
