@@ -1,5 +1,5 @@
-// Runs generated days of bags, slips and recounts, and compares the report with a plain model of
-// the clerk's rules. The model shares no code with the program.
+// Runs generated days of bags, slips and recounts, and compares the report and the table with a
+// plain model of the clerk's rules. The model shares no code with the program.
 
 import ./exchange
 import ./ledger { Ledger }
@@ -192,11 +192,35 @@ fn Office.expected_rows(self) -> List<Text> {
   sections.sorted_by(section => section.0).flat_map(section => section.1) + whole_log_rows(@bags)
 }
 
-fn report_on(log: [Text]) -> report.Report {
+fn table_rows(bag: TillBag) -> List<Text> {
+  name = bag.till?.name else "Outside any bag"
+  lands = Land.all.filter(land => has_row(bag.counts, land))
+  if lands.is_empty() and bag.till is not none { return ["{name},,0,0.00,,"] }
+  lands.map(land => {
+    counted = "{name},{land.code},{total(bag.counts, land)},{10 * total(bag.counts, land)}.00"
+    if not has_slip(bag.counts) { return "{counted},," }
+    tens = excess(bag.counts, land)
+    result: Text = match tens.sign() {
+      0 => "balanced"
+      1 => "over {10 * tens}.00"
+      else => "short {-10 * tens}.00"
+    }
+
+    warning = if is_in_doubt(bag.counts) { " (count in doubt)" } else { "" }
+    "{counted},{10 * (declared(bag.counts, land) else 0)}.00,{result}{warning}"
+  })
+}
+
+fn Office.expected_table(self) -> Text {
+  rows = @bags.sorted_by(bag => bag.counts[bag.counts.size - 1].line).flat_map(table_rows)
+  "bag,country,notes,counted,declared,result\n" + rows.map(row => "{row}\n").join("")
+}
+
+fn report_on(log: [Text], layout: report.Layout = :full) -> report.Report {
   var reader = exchange.Reader.new(40, :sum), ledger = Ledger.new()
   for i, line in log { ledger.add(reader.read(line), i + 1) }
   ledger.finish(log.size)
-  report.write(ledger)
+  report.write(ledger, layout)
 }
 
 // The headings, totals, slips and uncertain findings, without their padding.
@@ -220,6 +244,8 @@ fn expect_true_report(steps: [Step]) {
   written = report_on(office.log)
   expect rows_in(written.text) == office.expected_rows()
   expect written.needs_check == office.bags.any(bag => needs_check(bag.counts))
+  expect report_on(office.log, :csv)
+    == report.Report { text: office.expected_table(), needs_check: written.needs_check }
 }
 
 test "the report on a day of slips and recounts is the model's" (steps: List<Step>) {

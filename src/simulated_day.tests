@@ -409,6 +409,28 @@ fn expect_true_report(counter: Counter) {
   }
 
   expect total_in(sections[sections.size - 1]) == total_of(credited_in(ledger))
+  expect_same_in_table(written, report.write(ledger, :csv))
+}
+
+// The table has each of the report's totals, and they add up to the whole log's. No gap goes
+// untold.
+fn expect_same_in_table(full: report.Report, sheet: report.Report) {
+  var totals = List<Text>(), notes = 0, cents = 0
+  for row in sheet.text.lines()[1..] {
+    [_, "US", count, counted, "", ""] = row.split(',').list() else continue
+    totals.push("Total x {count} US {counted}")
+    notes += count.to_int() else panic("not a count")
+    cents += counted.replace(".", "").to_int() else panic("not an amount")
+  }
+
+  if notes > 0 {
+    totals.push("Total x {notes} US {cents / 100}.{(cents % 100).zero_pad(2)}")
+  }
+
+  expect totals == full.text.replace(",", "").split_text("\n\n").filter_map(total_in)
+  expect sheet.needs_check == full.needs_check
+  expect sheet.gaps.size
+    == full.text.lines().count(line => line.contains(" missing") and not line.contains("log ends"))
 }
 
 test "a bag that's ok had no trouble, and has exactly its own notes" (

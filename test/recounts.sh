@@ -31,3 +31,10 @@ echo "300,000 counts took $(( $(date +%s) - start )) s"
 [ "$(grep -c ': replaced at line ' out)" = 200000 ]
 [ "$(tail -n 2 out)" = '  Total    x 100000  US 500,000.00
   Declared US 99,999,999,999,000.00: over US 0.00, short US 99,999,999,499,000.00, undeclared US 0.00' ]
+
+code=0
+"$PROGRAM" --csv log > out || code=$?
+[ "$code" = 1 ]
+[ "$(wc -l < out)" -eq 100001 ]
+[ "$(grep -c '^[0-9]*,US,1,5.00,999999999.99,short 999999994.99$' out)" = 100000 ]
+[ "$(tail -n 1 out | cut -d , -f 1)" = 0 ]

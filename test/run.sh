@@ -35,3 +35,4 @@ expect_exit 2 "$PROGRAM" "$PROGRAM"
 [ ! -s out ]
 
 [ ! -c /dev/full ] || expect_exit 3 sh -c '"$PROGRAM" log > /dev/full'
+[ ! -c /dev/full ] || expect_exit 3 sh -c '"$PROGRAM" --csv log > /dev/full'

@@ -26,3 +26,7 @@ start=$(date +%s)
 echo "A million polls took $(( $(date +%s) - start )) s"
 [ "$(grep -cx '  Total    x 50  US 250.00' out)" = 10000 ]
 [ "$(tail -n 1 out)" = '  Total    x 500000  US 2,500,000.00' ]
+
+"$PROGRAM" --csv log > out
+[ "$(wc -l < out)" -eq 10001 ]
+[ "$(grep -cx '[0-9]*,US,50,250.00,,' out)" = 10000 ]
