@@ -11,6 +11,8 @@ fn name_cell(name: Str) -> Text {
 }
 
 fn result_cell(figures: Balance, section: Section) -> Text {
+  claim if section.is_in_doubt { result.bytes.ends_with(" (count in doubt)".bytes) }
+
   outcome_in(figures, plain_amount) + warning(section)
 }
 

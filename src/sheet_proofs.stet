@@ -1,0 +1,46 @@
+// Says what the table's rows should be, for their claims.
+
+part of sheet
+
+spec fn Row.has_figures_of(self, section: Section, slip: Slip) -> Bool {
+  country =
+    @country else return @notes == 0 and @counted == 0 and @balance is none and slip.size == 0
+  piles = section.deposit.piles
+  @notes == piles.sum(pile => if pile.price.country == country { pile.notes } else { 0 })
+    and @counted == section.deposit.total(country)
+    and match @balance {
+      some(figures) => slip.size > 0 and figures.is_true_of(country, @counted, slip)
+      none => slip.size == 0
+    }
+}
+
+spec fn Row.is_true_of(self, figures: Statement, bags: Bags) -> Bool {
+  stands(@bag, bags)
+    and @bag < figures.bags.size
+    and @has_figures_of(figures.bags[@bag], bags.all[@bag].slip)
+}
+
+// Whether the count, if it stands, has a row, and one for each country on its slip. What's outside
+// any bag needs none.
+spec fn has_rows_for(bag: Int, rows: [Row], bags: Bags) -> Bool {
+  if not stands(bag, bags) or bags.all[bag].name is none { return true }
+  rows.any(row => row.bag == bag) and every country, _ in bags.all[bag].slip {
+    rows.any(row => row.bag == bag and row.country == country)
+  }
+}
+
+// What the spreadsheet gets by adding up the country's `counted` cells.
+spec fn column_sum(rows: [Row], country: Country) -> Int {
+  rows.sum(row => if row.country == country { row.counted } else { 0 })
+}
+
+proof fn sum_of_one_country(balances: Balances, country: Country, cents: Int) {
+  claim balances.entry_list().sum(entry => if entry.key == country { cents } else { 0 })
+    == if balances.has(country) { cents } else { 0 }
+}
+
+// The spreadsheet's sum is the deposit, so no money is left out of it or is in it twice.
+pub proof fn adds_up_to_whole_log(bags: Bags, channels: Channels, country: Country) {
+  claim column_sum(rows_of(statement.draw_up(bags, channels), bags), country)
+    == statement.draw_up(bags, channels).whole_log.deposit.total(country)
+}
