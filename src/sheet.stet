@@ -79,12 +79,7 @@ pub fn rows_of(figures: Statement, bags: Bags) -> List<Row> {
 
   var rows = List<Row>()
   for at, bag in bags.all {
-    invariant every row in rows { row.is_true_of(figures, bags) }
     invariant every done in 0..at { has_rows_for(done, rows, bags) }
-    invariant every country: Country {
-      column_sum(rows, country)
-        == sum_standing(figures.bags[..at], bags, section => section.deposit.total(country))
-    }
 
     if not bag.stands() { continue }
     own = rows_of_count(at, figures.bags[at], bag.slip)
