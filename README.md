@@ -33,7 +33,8 @@ bag, with jams and uncertain stretches listed. It balances a bag against its til
       Total     x 8  US 105.00
 
 Give `-` to read standard input, `--address N` if the counter isn't at address 40, and `--crc` if its
-frames have a CRC-16 in place of the simple checksum. Encrypted ccTalk isn't read.
+frames have a CRC-16 in place of the simple checksum. Encrypted ccTalk isn't read. `--csv` prints a table
+for a spreadsheet in place of the report.
 
 It exits with 0 if every bag is ok, 1 if something is marked CHECK, 2 if the log or the options can't
 be used, and 3 if the report couldn't be written.
@@ -88,6 +89,28 @@ below the bag's highest is uncertain, until two counts running agree on it.
 A log is refused if a `declared` line is malformed, comes before the first bag or repeats a country in
 one count, if a `recount` names no earlier bag, or if a damaged frame has either word in it.
 
+## The table for a spreadsheet
+
+    tmp/main --csv day.log > day.csv
+
+    bag,country,notes,counted,declared,result
+    Till 1,US,3,45.00,45.00,balanced
+    Till 2,EU,1,5.00,0.00,over 5.00
+    Till 2,US,14,1230.00,1250.00,short 20.00
+    Till 3,US,2,40.00,,
+    Till 4,,0,0.00,,
+    "Deli, late shift",US,1,5.00,5.00,balanced (count in doubt)
+
+A bag gets a row for each country that has a total or a declared amount, alphabetically, or one row with
+no country if there's none. Bags come in log order, after any totals from `Outside any bag`, and a
+recounted bag appears only where its last count is. There's no row for the whole log. `declared` and
+`result` are empty for a bag with no slip, and a result in doubt has the same warning as in the report.
+A name is quoted if it has a comma or a double quote.
+
+Exit codes and refusals are the report's. Missing events and silences go to standard error, a line each.
+
+    notecount: Bag Till 2 (line 31): lines 36-39: 3 events missing, value unknown
+
 ## What's proved
 
 **Lines**
@@ -137,6 +160,16 @@ one count, if a `recount` names no earlier bag, or if a damaged frame has either
 - The whole log is in doubt, or needs a check, exactly when a count that stands does. If it needs a
   check, the command doesn't exit with 0. That a doubt is printed on each row is only tested.
 
+**The table**
+
+These are about the rows' figures, before they're written as text.
+
+- Each row is of a count that stands. A country's row has that count's number of notes and total, and
+  its declared amount, over and short exactly if it has a slip.
+- Each bag that stands has a row, and one for each country on its slip.
+- For each country, `counted` adds up to the whole log's total.
+- The wording of a result ends with `(count in doubt)` if the count that it's given is in doubt.
+
 **A whole log**
 
 These are proved for any run of events, restarts and log entries, on the device that
@@ -178,14 +211,15 @@ made.
 - That a bag with no trouble lists nothing, and that notes are still credited after a restart.
 - Listing faults, lost or held notes, unanswered resets and a log that ends without a reply, and
   counting returned and rejected notes.
-- Turning the proved figures and verdicts into the report's rows and words.
+- Turning the proved figures and verdicts into the report's rows and words, and the table's text.
+- The order of the table's rows, that it has no extra row of zeros, and what goes to standard error.
 
 Generated days on a simulated counter check most of these together, against what really happened. They
 have jams, faults, gaps, silences, power cuts, confirmed, slow and unanswered resets, damaged requests
 and replies, and both kinds of checksum. Another simulated counter loses, damages or refuses its
 answers, or gives them one good request late, and no note may get the wrong price. Generated days of
-slips and recounts are compared with a plain model of the clerk's rules. Scripts run a million polls
-and 300,000 counts, which each take under a second.
+slips and recounts are compared with a plain model of the clerk's rules, as a report and as a table.
+Scripts run a million polls and 300,000 counts in both ways, which each take under a second.
 
 Arithmetic and indexes that the compiler can't prove safe are checked as the program runs.
 
@@ -203,6 +237,10 @@ Arithmetic and indexes that the compiler can't prove safe are checked as the pro
 - **A recount is compared on priced totals only.** If a replaced count had a note with no price and its
   recount doesn't, the recount can be ok though that note has gone. It shows only under the replaced
   count.
+- **The table doesn't say why a count is in doubt, or that one with no slip is.** A jam or a note with
+  no price in such a bag shows only in the exit code, so read the report whenever that's 1.
+- **A name goes into the table as the report prints it.** A spreadsheet may run one that begins with
+  `=`, `+`, `-` or `@` as a formula. There's no byte-order mark, so import the table as UTF-8.
 - **An id or a scale that may be late is dropped.** If the host gets no answer about a channel and goes
   on to the next without asking again, the rest of that run of ids is dropped, and their notes are in no
   total. An unanswered request for a scale, the serial number or the comms revision does the same to the
