@@ -113,19 +113,28 @@ Exit codes and refusals are the report's. Missing events and silences go to stan
 
 ## What's proved
 
+To *list* something is to record it under a bag. Printing it, or any figure, is only tested, and the
+table leaves most findings out. A *count* is one pass of a bag through the counter, and it *stands*
+unless a recount replaces it. The counter's own number is the *event count*.
+
 **Lines**
+
+An answer doesn't say what it's for, and with `--crc` it doesn't say who sent it. So it's paired with
+the request before it, and nothing proves that it really answers that one. A late answer can give a
+note the wrong price, or have it credited twice. REVIEWS.md has a log for each.
 
 - A frame is accepted exactly when it's in hex, and its length and checksum are right. The CRC's
   arithmetic is only tested.
-- A line becomes a poll's reply, a confirmed reset, a bill id or a scale only when it's a good frame
-  from the counter, and its data fits the request before it. That request was a good frame too, with no
-  damaged one since, and it's answered only once.
-- Every such line does become one, except for an id or a scale while an earlier answer is overdue.
-- An answer is overdue once the host sends another request without it, even a damaged one, and stays so
-  at least until the counter gives a good answer to an open request. No id is kept that could be an
-  overdue id of another channel. No scale is kept that could be another country's overdue scale, or an
-  overdue serial number or comms revision. Which good answers end the doubt, and that a refused or
-  damaged answer may leave one overdue, is only tested.
+- A line is read as a poll's reply, a confirmed reset, a bill id or a scale only if it's a good frame
+  whose data fits the last request. Without `--crc`, it has to come from the counter's address. That
+  request was a good frame too, with no damaged one since, and only one answer to it is used.
+- Every such line is used, except for an id or a scale while an earlier answer is overdue.
+- An answer is overdue if the host's next request, even a damaged one, comes with no answer, refusal or
+  damaged frame in between. It stays overdue at least until the next good answer to a request.
+- No id is kept that could be another channel's overdue id. No scale is kept that could be another
+  country's overdue scale, or an overdue serial number or comms revision.
+- It isn't proved that every answer which may still come is overdue. One that follows line noise, or is
+  two requests late, can be missed.
 
 **Notes**
 
@@ -133,77 +142,85 @@ Exit codes and refusals are the report's. Missing events and silences go to stan
   one, no credit is taken back, and a reply that repeats the last earns none, unless a reset came
   between them.
 - A reply is taken to carry on from the last only if each of its events is new or was in the last.
-- If the last reply before a confirmed reset had a count above 0, the next is a contradiction exactly
-  when it repeats that one, or carries on with up to four new events.
-- A good reply that follows 50 or more polls with none lists their number under the open bag, unless
+- If the event count was above 0 before a confirmed reset, the next reply is a contradiction exactly
+  when it repeats the last one, or carries on from it with up to four new events.
+- If 50 or more polls in good frames get no good reply, the next good reply lists their number, unless
   it's the log's first. They're counted from the last good reply or confirmed reset.
-- When a reply is found to follow a gap, or a restart that no confirmed reset explains, or to
-  contradict the last, that's listed under the open bag. So is a new jam, and any jam in a contradictory
-  reply or in a first reply inside a bag. Nothing that's listed is ever dropped.
+- Each gap, restart or contradiction that's found is listed under the open bag, apart from a confirmed
+  reset at the log's start. So is each new jam, and any jam in a contradictory reply or in a first reply
+  inside a bag. Nothing that's listed is ever dropped.
 
 **Money**
 
 - A channel has a price exactly when the answers that were kept give one value for it and one scale for
   its country, and those come to whole cents. The price is that amount, with no rounding.
-- Each credited note is in exactly one count of one bag. A count's total for a country is the sum of its
-  notes' prices, and its number of notes at each price is right.
+- Each credited note is in exactly one count of one bag. That it's the right bag is only tested.
+- A count's total for a country is the sum of its notes' prices, and its number of notes at each price
+  is right. A note with no price is in no total.
 - A recount replaces the last count above it with its name, and nothing else replaces a count. The whole
   log has exactly the notes of the counts that stand.
 - A count's over or short is the difference between its total and its slip. Which amounts are on that
   slip is only tested.
 - If any bag has a slip, the whole log's declared, over, short and undeclared are each a sum over the
   counts that stand, and its total is declared, plus over, less short, plus undeclared.
-- A recount has a shortfall exactly when a total is below the bag's highest and differs from the last.
-  It's measured from the highest.
+- A recount has a shortfall exactly when its total for a country is below the bag's highest so far, and
+  differs from the count just before. It's measured from the highest.
 - A count is in doubt exactly when it lists a jam, a fault, an uncertain stretch or a shortfall, or has
   a note with no price. It needs a check exactly when it's in doubt, over or short.
 - The whole log is in doubt, or needs a check, exactly when a count that stands does. If it needs a
-  check, the command doesn't exit with 0. That a doubt is printed on each row is only tested.
+  check, the command doesn't exit with 0.
 
 **The table**
 
-These are about the rows' figures, before they're written as text.
-
-- Each row is of a count that stands. A country's row has that count's number of notes and total, and
-  its declared amount, over and short exactly if it has a slip.
-- Each bag that stands has a row, and one for each country on its slip.
+- Each row is of a count that stands. A country's row has that count's total and its number of priced
+  notes. It has a declared amount, and an over or short, exactly if the count has a slip.
+- Each bag has a row, and one for each country on its slip.
 - For each country, `counted` adds up to the whole log's total.
-- The wording of a result ends with `(count in doubt)` if the count that it's given is in doubt.
+- A result in doubt ends with `(count in doubt)`. That wording is proved, but that it reaches the right
+  rows, here or in the report, is only tested. A bag with no slip has no result, and so no warning.
 
 **A whole log**
 
-These are proved for any run of events, restarts and log entries, on the device that
-src/day_model.stet describes. It answers truthfully, and empties its list when it restarts. It restarts
-as it confirms a reset, unless the reset is slow, and then it restarts at any later time or never.
-Counting begins at the first reply or confirmed reset. They're about logs that aren't refused. Each
-recount is a bag here, and one that's replaced keeps its findings, though not its verdict.
+These hold for any log that isn't refused, of the counter that src/day_model.stet describes. They assume
+that whatever is read as a poll's reply is that counter's true event count and list, and that it empties
+its list when it restarts. It restarts as it confirms a reset, unless the reset is *slow*, and then it
+restarts later or never.
+
+Counting begins at the log's first reply or confirmed reset. If that reset is slow, notes from before
+the log can be credited. A count that's replaced keeps its credits and findings here, but it isn't in
+the deposit, and isn't marked CHECK.
 
 - No channel is credited with more notes than the replies showed stacked, counting each note once,
   however slow a reset is.
-- If no reset is slow, the device never restarts after counting begins, and fewer than 255 events go by
-  between replies, every one of those notes is credited. If also no bag lists a jam, a fault or an
-  uncertain stretch, that's every note that was stacked up to the last reply.
-- If 6 to 254 events go by between two replies with no restart or confirmed reset, the bag that's open
-  at the second lists the exact number missing, and its verdict is CHECK. The exception is a count that
-  wraps to a list which a restart could have left. That's listed as a restart.
-- The same goes for the events between a confirmed reset that isn't slow and the next reply, unless that
-  reply is listed as a contradiction.
-- If 255 or more go by between two replies with no restart or confirmed reset, the bag that's open at
-  the second lists a silence, and is CHECK. That needs the log to show a poll at least every five events,
-  and no event to come between a reply and the poll before it.
-- Each confirmed reset in a bag, or after counting begins, is listed as a restart, with the verdict
-  CHECK. So is any other restart that makes the count fall, if the next reply comes within 254 events
+- Each of those notes is credited, if no reset is slow, the counter never restarts after counting
+  begins, and fewer than 255 events go by between replies. If also no count lists a jam, a fault or an
+  uncertain stretch, no note is missed between the start of counting and the last reply.
+
+In each case below, the trouble is listed under the bag that's open when it shows, and that bag is CHECK.
+
+- If 6 to 254 events go by between two replies with no restart or confirmed reset, the exact number
+  missing is listed. If the event count wrapped, that number may be one of two that are offered. If it
+  wrapped to a list which a restart could have left, a restart is listed in its place.
+- If 6 to 254 go by between a confirmed reset that isn't slow and the next reply, the exact number
+  missing is listed, or else a contradiction.
+- If 255 or more go by between two replies with no restart or confirmed reset, a silence is listed. That
+  needs the log to show a poll at least every five events, and no event to come between a reply and the
+  poll before it.
+- Each confirmed reset in a bag, or after counting begins, is listed as a restart.
+- So is any other restart that makes the event count fall, if the next reply comes within 254 events
   and no confirmed reset has come since the last. After five events or more it's listed as a restart or
   a wraparound, with the number missing since the restart, and never as a plain wraparound.
 
 The proof runs the real ledger in a loop of its own (src/ledger_proofs.stet). The command's loop is
-proved to pass on each entry that it reads, once and in order, and to print only the report that it
-made.
+proved to pass on each entry that it reads, once and in order, and to write only the report or table
+that it made to standard output.
 
 ## What's only tested
 
 - Splitting the input into lines, numbering them, and reading options and `bag`, `recount` and
   `declared` lines.
+- Which good answers end the wait for an overdue one, and when a refused or damaged answer leaves one
+  overdue.
 - Which amounts a slip has or inherits, which `declared` lines are refused, and that they disturb
   neither the exchange nor a held note.
 - Which bag a note goes to, and which earlier bags share a doubt when a poll had no good reply.
@@ -246,7 +263,8 @@ Arithmetic and indexes that the compiler can't prove safe are checked as the pro
   total. An unanswered request for a scale, the serial number or the comms revision does the same to the
   scales that follow it.
 - **A late answer to any other request, or to a damaged one, may still mislead.** If it has the size of
-  an id or a scale, notes can get the wrong price in a bag that's ok.
+  an id or a scale, notes can get the wrong price in a bag that's ok. If it has the size of a poll's
+  reply, notes can be credited twice.
 - **A silence of fewer than 50 polls isn't listed,** and nor is one before the log's first good reply. A
   whole turn of 255 events can hide in one if more than five come between polls, if polls are damaged or
   left out of the log, or if the reply before it was late, when 49 polls of five events are enough. If
