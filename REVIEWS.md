@@ -101,3 +101,66 @@ The other limits in README.md cost what it says, and have been accepted. In a ba
 - 255 notes lost behind 49 unanswered polls, and one lost to an unseen restart;
 - a note from before the log credited after a slow reset;
 - two notes credited as five, on a counter that keeps its list when it restarts.
+
+## 2027-01-07, at fb5339d
+
+I found one more bug, which is rare and needs no late answer. The code hasn't changed since the review
+above, and I didn't go over its two bugs again.
+
+I looked at the start of a log, resets, and notes that are held as the bag changes. I ran 20,000 short
+generated days, with both checksums, and compared each count that had no doubt with what was really
+stacked. They had jams, returns, rejects, recounts, lost and damaged frames, a coin acceptor, resets,
+restarts and long runs with no poll. The wrong ones that I read all came from a whole turn of the count
+or an unseen restart. I also tried 255 countries in a bag, extreme scales, odd options and file names,
+closed and full streams, and lines that are joined or end in CR alone. A million damaged frames, or
+200,000 gaps, resets or overdue ids, each took under a second.
+
+### Bug 3: after a reset, a reply that shows more events than its count leaves the bag ok
+
+The host resets the counter at startup, and the reset is confirmed and isn't slow. Then 128 twenties are
+held and stacked before the first good reply. That's 256 events, so the count has wrapped to 1. The
+reply lists five events, of which three are stacked notes.
+
+    > 28 01 01 9D 03 36
+    < 01 07 28 00 55 53 30 30 32 30 41 25
+    > 28 02 01 9C 55 53 91
+    < 01 03 28 00 64 00 02 6E
+    > 28 00 01 01 D6
+    < 01 00 28 00 D7
+    bag Till 1
+    > 28 00 01 9F 38
+    < 01 0B 28 00 01 03 00 03 01 03 00 03 01 03 00 BA
+
+**Right:** CHECK, with the missing events or a contradiction listed. SPEC.md and rule 4 say that missing
+events are reported. A restart empties the list, so one event can't have left five in it. README.md
+accepts that a whole turn can hide only if the lists agree, and these don't. With a poll between the
+reset and the `bag` line, the same reply is listed as a contradiction, with its three notes.
+
+**Got:** `Bag Till 1 (line 7): ok`, with `Total x 1 US 20.00`, and exit code 0. The bag holds
+US 2,560.00. Two of the stacked notes that the reply shows are neither credited nor listed.
+
+- It's the same for 256 to 259 events, and if the host polled after every note and got no reply.
+- With `declared US 2,560.00`, the till is `short US 2,540.00`, with no `(count in doubt)`. With `--csv`,
+  nothing goes to standard error.
+- After a reset in the middle of a log, it happens to the next bag, if no poll comes between the reset
+  and its `bag` line, and fewer than 50 go unanswered.
+
+### For the owner to decide
+
+I saw each of these. None breaks a written rule, but each could hurt a clerk or a cashier.
+
+- **A recount can clear a tampering alarm about another till's note.** Till 1's last $20 is held as
+  Till 2 begins, and is then pulled backwards, tampered with and stacked. It's credited to Till 1, which
+  is ok and balanced, and the faults are listed under Till 2. Once Till 2 is recounted, the whole log is
+  ok, with exit code 0, though Till 1 was never checked.
+- **A bag that never got a good reply can be ok, or short with no doubt.** Ten twenties are stacked in
+  the log's first bag, its ten polls go unanswered, and the counter is switched off and on. The next
+  bag's reply has a count of 0. The first is `short US 200.00` with nothing listed. This is the accepted
+  unseen restart, but the log does show that the bag was never heard from.
+- **A note that's held through a restart makes the next cashier over with no doubt,** if it's stacked
+  after the `bag` line. Only the till that's short gets `(count in doubt)`.
+- **A comment can swallow a `bag` or `recount` line,** if it has no line ending or ends in CR alone, as
+  in `# jam clearedrecount Till 1`. A $20 bag that's fed twice is then US 40.00 and ok. A damaged frame
+  with the same words in it is refused.
+- **A price that the host changes isn't noticed.** After the counter confirms a new id of `US0100A` for
+  channel 3 (header 158), its notes are still US 20.00, in a bag that's ok, unless the host asks again.
