@@ -825,3 +825,77 @@ test "with --csv, missing events and silences go to standard error" with scenari
     }
   })
 }
+
+test "after line noise, a late id isn't taken for the next channel's" with scenarios {
+  // These are a stray byte and a damaged echo.
+  (noise, damage) = each(("< FF", "length"), ("< 28 01 01 9D 01 39", "checksum"))
+  log = [
+    request(157, [1]),
+    noise,
+    bill_id(2, "US0005A"),
+    bill_id(3, "US0020A"),
+    reply("US0050A"),
+    us_scale(),
+    polled(0),
+    "bag Till 1",
+    polled(2, [(2, 0), (2, 1)]),
+  ]
+  expect_report(log, 1, """
+    Outside any bag: ok
+      No notes credited
+      remark  line 2  a frame was skipped: its {damage} is wrong
+      remark  line 4  a frame was skipped: it may be a late answer to an earlier request
+      remark  line 6  a frame was skipped: it may be a late answer to an earlier request
+      remark  line 7  a frame was skipped: it follows no readable request
+
+    Bag Till 1 (line 12): CHECK
+      In no total: 1 stacked note of channel 2, as the device never said what this channel is
+
+    Whole log: CHECK
+      In no total: 1 stacked note of channel 2, as the device never said what this channel is
+
+    """)
+}
+
+test "a damaged id, noise before a retry and a repeated reply cost no other note" with scenarios {
+  last = status_reply(6, [(4, 0), (4, 1), (3, 0), (3, 1), (2, 0)])
+  log = [
+    request(157, [1]),
+    "< 01 07 28 00 55 53 30 30 30 35 41 00",
+    bill_id(2, "US0020A"),
+    request(157, [3]),
+    "< FF",
+    bill_id(3, "US0050A"),
+    bill_id(4, "US0100A"),
+    us_scale(),
+    polled(0),
+    "bag Till 1",
+    polled(2, [(2, 0), (2, 1)]),
+    polled(4, [(3, 0), (3, 1), (2, 0), (2, 1)]),
+    request(159, []),
+    last,
+    last,
+    request(159, []),
+    last,
+  ]
+  expect_report(log, 0, """
+    Outside any bag: ok
+      No notes credited
+      remark  line 2  a frame was skipped: its checksum is wrong
+      remark  line 6  a frame was skipped: its length is wrong
+
+    Bag Till 1 (line 15): ok
+      US 20.00   x 1   US 20.00
+      US 50.00   x 1   US 50.00
+      US 100.00  x 1  US 100.00
+      Total      x 3  US 170.00
+      remark  line 22  a frame was skipped: it follows no readable request
+
+    Whole log: ok
+      US 20.00   x 1   US 20.00
+      US 50.00   x 1   US 50.00
+      US 100.00  x 1  US 100.00
+      Total      x 3  US 170.00
+
+    """)
+}
