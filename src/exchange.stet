@@ -230,6 +230,19 @@ spec fn Reader.awaits(self, request: Request, payload: [u8]) -> Bool {
     and (expected is none or expected is some(known) and known == payload)
 }
 
+// Whether the line was received damaged, and can't be this request's answer, going by its size.
+spec fn Reader.is_noise(self, line: [u8], request: Request) -> Bool {
+  text = line.trim()
+  if not text.starts_with("<") or @frame_on(line, '<') is not none { return false }
+  bytes = frame.spelled_bytes(text[1..]) else return true
+  match request {
+    :poll => bytes.size != 16
+    :bill_id(_) => bytes.size != 12
+    :scale(_) | :serial_number | :comms_revision => bytes.size != 8
+    :reset | :other => true
+  }
+}
+
 // Whether an answer to this other request could be taken for the entry.
 spec fn can_pass_for(request: Request, entry: Entry) -> Bool {
   match entry {
@@ -262,6 +275,11 @@ pub fn Reader.read(edit self, line: [u8]) -> Entry {
 
   // Then it is, whatever it may hold, even if the next request is damaged.
   claim if old @unanswered is some(request) and line.trim().starts_with(">") {
+    every payload: [u8] { @awaits(request, payload) }
+  }
+
+  // Noise is no answer, so the real one may still come.
+  claim if old @unanswered is some(request) and @is_noise(line, request) {
     every payload: [u8] { @awaits(request, payload) }
   }
 

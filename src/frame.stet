@@ -82,13 +82,19 @@ pub fn decode(bytes: [u8], checksum: Checksum) -> Frame {
   }
 }
 
-// The bytes that the text spells in hex, if they pass a frame's checks.
+// The bytes that the text spells, if it's all in hex.
+pub spec fn spelled_bytes(text: [u8]) -> [u8]? {
+  words = text.word_list()
+  bytes = words.flat_map(word => codec.hex_decoded(word) else [])
+  if words.all(word => codec.is_hex(word)) { bytes } else { none }
+}
+
+// The same, if they pass a frame's checks.
 pub spec fn checked_bytes(text: [u8], checksum: Checksum) -> [u8]? {
   claim if result is some(bytes) { 5 <= bytes.size <= 260 }
 
-  words = text.word_list()
-  bytes = words.flat_map(word => codec.hex_decoded(word) else [])
-  if words.all(word => codec.is_hex(word)) and is_intact(bytes, checksum) { bytes } else { none }
+  bytes = try spelled_bytes(text)
+  if is_intact(bytes, checksum) { bytes } else { none }
 }
 
 // Reads a frame that's written as in "28 00 01 9F 38". The spaces are optional.

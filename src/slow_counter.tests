@@ -1,5 +1,5 @@
-// Asks a counter what its channels are worth, and loses or delays its answers. The counter shares
-// no code with the program.
+// Asks a counter what its channels are worth, on a noisy line, and loses or delays its answers. The
+// counter shares no code with the program.
 
 import ./exchange
 import ./ledger { Ledger }
@@ -23,9 +23,13 @@ const true_cents: [(u8, Int)] = [(1, 500), (2, 1000), (4, 100_000)]
 
 type Outcome = answered | damaged | refused | lost
 
+// What the host may hear straight after a request.
+type Noise = stray_byte | half_a_byte | damaged_echo | byte_too_few | byte_too_many
+
 data Attempt {
   question: Question,
   outcome: Outcome,
+  noise: Noise? = none,
   is_late: Bool = false,    // The answer arrives after the host's next good request.
   is_resent: Bool = false,  // The request was damaged at first, and the counter ignored it.
 }
@@ -39,13 +43,25 @@ fn answer_line(attempt: Attempt) -> Text {
   }
 }
 
+fn noise_line(noise: Noise, question: Question) -> Text {
+  match noise {
+    :stray_byte => "< FF"
+    :half_a_byte => "< F"
+    :damaged_echo => damaged(frame_line("<", 40, 1, question.header, question.asked), 0)
+    :byte_too_few => "<" + " FF".repeat(question.answer.size + 4)
+    :byte_too_many => "<" + " FF".repeat(question.answer.size + 6)
+  }
+}
+
 // The price that the program finds for each channel of `true_cents`.
 fn cents_after(attempts: [Attempt]) -> List<Int?> {
   var log = List<Text>(), owed = ""
   for attempt in attempts {
     sent = request(attempt.question.header, attempt.question.asked)
     if attempt.is_resent { log.push(damaged(sent, 0)) }
-    log.append([sent, replace(edit owed, "")])
+    log.push(sent)
+    if attempt.noise is some(noise) { log.push(noise_line(noise, attempt.question)) }
+    log.push(replace(edit owed, ""))
     if attempt.is_late { owed = answer_line(attempt) } else { log.push(answer_line(attempt)) }
   }
 
@@ -58,7 +74,9 @@ fn cents_after(attempts: [Attempt]) -> List<Int?> {
 
 fn answered(question: Question) -> Attempt { Attempt { question, outcome: :answered } }
 
-test "no late or lost answer gives a note the wrong price, or spoils a good answer" (
+fn late(question: Question) -> Attempt { Attempt { ..answered(question), is_late: true } }
+
+test "no noise, and no late or lost answer, gives a note the wrong price, or spoils a good answer" (
   attempts: List<Attempt>,
 ) {
   for i, found in cents_after(attempts) { expect found is none or found == true_cents[i].1 }
@@ -69,12 +87,24 @@ test "no late or lost answer gives a note the wrong price, or spoils a good answ
   expect cents_after(attempts + fresh_start) == true_cents.map(((_, cents)) => some(cents))
 }
 
+test "noise after any request never lets a run of late answers pass for the next ones" {
+  noise = each(Noise.all)
+  for first in Question.all {
+    for second in Question.all {
+      run = [second, :ten, :jp_scale, :us_scale, :poll].map(question => late(question))
+      attempts = [answered(:us_scale), answered(:yen), Attempt { ..late(first), noise }][..] + run
+      for i, found in cents_after(attempts) { expect found is none or found == true_cents[i].1 }
+    }
+  }
+}
+
 test "a host that repeats a request which failed learns every price" {
   failed = each(Question.all)
   var attempts = List<Attempt>()
   for question in Question.all {
     if question == failed {
-      attempts.push(Attempt { question, outcome: each(Outcome.all) })
+      noise = each(none, some(Noise.stray_byte))
+      attempts.push(Attempt { question, outcome: each(Outcome.all), noise })
     }
 
     attempts.push(answered(question))
