@@ -25,6 +25,7 @@
 11. A count in doubt is never called balanced, over or short without that warning.
 12. Every figure in the `--csv` table is the one that the report gives.
 13. For each country, the table's `counted` column adds up to the whole log's total.
+14. A stray byte never makes a late id or scale pass for another's.
 
 Rules 7 and 8 each have a limit that the owner has accepted, and README.md gives: a late reply before a
 silence, and a slow reset before the log's first reply.
@@ -49,8 +50,13 @@ error, even for a count that was replaced.
 - A bill id or a scale that may be a late answer about another channel or country is skipped with a
   remark. So is a scale that may be a late serial number (header 242) or comms revision (4). No other
   request casts doubt, since a counter ignores those that it doesn't support.
-- That doubt ends at an answer that can't be late, such as a poll's, or one that differs from what a
-  repeated request has already got. A serial number or a comms revision ends it just as a scale would.
+- A damaged line stands for an answer only if it's a row of exactly as many hex bytes: 12 for an id, 8
+  for a scale, a serial number or a comms revision, and 16 for a poll's reply. After any other, the
+  request counts as unanswered, even if its answer comes next. None stands for the answer to any other
+  request, such as a reset, whose echo has the same size.
+- The doubt over an id or a scale ends at an answer that can't be late, such as a poll's, or one that
+  differs from what a repeated request has already got. A serial number or a comms revision ends it just
+  as a scale would.
 - An answer that a channel or a country isn't in use is ignored, and doesn't undo an earlier value.
 - Missing events are counted as events and not as notes. A held and stacked note is two.
 - A good reply that follows 50 or more polls with none lists that silence as uncertain, ahead of its

@@ -90,7 +90,7 @@ fn request_in(sent: Frame) -> Request? {
   }
 }
 
-// Call this when the host may have gone on without an answer.
+// Call this when the open request's answer may still be to come, and can no longer be used.
 fn Reader.give_up(edit self) {
   request = @unanswered.take() else return
   @overdue[request] = none
@@ -118,6 +118,13 @@ fn Reader.may_be_late(self, request: Request, payload: [u8]) -> Bool {
       and answer_size(earlier) == payload.size
       and (expected is none or expected is some(known) and known == payload)
   })
+}
+
+// Whether this damaged text has the size of the open request's answer. If not, it may be noise.
+fn Reader.may_be_answer(self, text: [u8]) -> Bool {
+  @unanswered is some(request)
+    and answer_size(request) is some(size)
+    and frame.has_size_for(text, size)
 }
 
 fn Reader.read_request(edit self, sent: Frame) -> Entry {
@@ -267,13 +274,12 @@ pub fn Reader.read(edit self, line: [u8]) -> Entry {
     }
   }
 
-  // No answer is overdue until the host goes on without one.
-  claim if (old @overdue).is_empty()
-      and (old @unanswered is none or not line.trim().starts_with(">")) {
-    @overdue.is_empty()
+  // No answer is overdue until the host hears noise in its place, or goes on without one.
+  claim if (old @overdue).is_empty() and not @overdue.is_empty() {
+    old @unanswered is some(request) and (line.trim().starts_with(">") or @is_noise(line, request))
   }
 
-  // Then it is, whatever it may hold, even if the next request is damaged.
+  // If it goes on, the answer is overdue whatever it may hold, even if the next request is damaged.
   claim if old @unanswered is some(request) and line.trim().starts_with(">") {
     every payload: [u8] { @awaits(request, payload) }
   }
@@ -335,7 +341,7 @@ pub fn Reader.read(edit self, line: [u8]) -> Entry {
 
   checked = frame.parse(text[1..], @checksum) catch damage {
     // This may have been a new request, so the next reply can't be paired with an older one.
-    if marker == '>' { @give_up() } else { _ = @settle(none) }
+    if marker == '<' and @may_be_answer(text[1..]) { _ = @settle(none) } else { @give_up() }
     if text.contains("bag") { fail BadLine.bag_in_frame }
     if text.contains("recount") { fail BadLine.recount_in_frame }
     if text.contains("declared") { fail BadLine.slip_in_frame }

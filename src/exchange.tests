@@ -118,3 +118,21 @@ test "a declared line or a recount that was joined to a frame isn't skipped" {
     expect last_entry(["{line[..size]}recount Till 2"]) fails BadLine.recount_in_frame
   }
 }
+
+test "a damaged line stands for an answer only if it has exactly as many hex bytes" {
+  (earlier, size, next, data) = each(
+    (request(157, [1]), 12, request(157, [2]), reply("US0020A")),
+    (request(156, "JP"), 8, request(156, "US"), reply([100, 0, 2])),
+    (request(242, []), 8, request(156, "US"), reply([100, 0, 2])),
+    (request(4, []), 8, request(156, "US"), reply([100, 0, 2])),
+  )
+  late = Entry.unusable("it may be a late answer to an earlier request")
+  for bytes in 0..20 {
+    for byte in [" FF", "FF"] {
+      entry = last_entry([earlier, "<" + byte.repeat(bytes), next, data])
+      expect if bytes == size { entry is :bill_id(_, _) | :scale(_, _) } else { entry == late }
+    }
+
+    expect last_entry([earlier, "< ??" + " FF".repeat(bytes), next, data]) == late
+  }
+}

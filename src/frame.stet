@@ -97,6 +97,23 @@ pub spec fn checked_bytes(text: [u8], checksum: Checksum) -> [u8]? {
   if is_intact(bytes, checksum) { bytes } else { none }
 }
 
+fn hex_bytes(text: [u8]) -> List<u8>? {
+  claim if spelled_bytes(text) is some(bytes) {
+    result is some(found) and found == bytes
+  } else {
+    result is none
+  }
+
+  var bytes = List<u8>()
+  for word in text.words() { bytes.append(try codec.from_hex(word)) }
+  bytes
+}
+
+// Whether the text is a row of as many hex bytes as a frame with this much data has.
+pub fn has_size_for(text: [u8], data_size: Int) -> Bool {
+  hex_bytes(text) is some(bytes) and bytes.size - overhead == data_size
+}
+
 // Reads a frame that's written as in "28 00 01 9F 38". The spaces are optional.
 pub fn parse(text: [u8], checksum: Checksum) -> Frame {
   claim if checked_bytes(text, checksum) is some(bytes) {
@@ -105,7 +122,5 @@ pub fn parse(text: [u8], checksum: Checksum) -> Frame {
     fails
   }
 
-  var bytes = List<u8>()
-  for word in text.words() { bytes.append(codec.from_hex(word) else fail Damage.not_hex) }
-  decode(bytes, checksum)
+  decode(hex_bytes(text) else fail Damage.not_hex, checksum)
 }
