@@ -1,9 +1,8 @@
 // Runs generated days of bags, slips and recounts, and compares the report and the table with a
 // plain model of the clerk's rules. The model shares no code with the program.
 
-import ./exchange
-import ./ledger { Ledger }
 import ./report
+import ./whole_log { ledger_of }
 import ./wire { reply, request, status_reply }
 
 type Till = a | b
@@ -217,10 +216,7 @@ fn Office.expected_table(self) -> Text {
 }
 
 fn report_on(log: [Text], layout: report.Layout = :full) -> report.Report {
-  var reader = exchange.Reader.new(40, :sum), ledger = Ledger.new()
-  for i, line in log { ledger.add(reader.read(line), i + 1) }
-  ledger.finish(log.size)
-  report.write(ledger, layout)
+  report.write(ledger_of(log), layout)
 }
 
 // The headings, totals, slips and uncertain findings, without their padding.

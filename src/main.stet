@@ -1,6 +1,7 @@
 import cli
 import io
 import ./exchange { Address }
+import ./intake { Intake, LineError }
 import ./ledger { Ledger }
 import ./report
 
@@ -19,7 +20,6 @@ const exit_needs_check = 1
 const exit_bad_input = 2
 const exit_output_lost = 3
 
-type LineError { line: Int, message: LogLine }
 type NoReplies {}
 
 fn read_log(options: Options) -> Ledger {
@@ -32,17 +32,12 @@ fn read_log(options: Options) -> Ledger {
   claim if succeeds { Ledger.add.calls.size == exchange.Reader.read.calls.size }
   claim if succeeds { Ledger.finish called }
 
-  var reader = exchange.Reader.new(options.address, if options.crc { :crc } else { :sum })
-  var ledger = Ledger.new(), line = 0
-  io.reader_or_stdin(options.log.path()).each_line(text => {
-    line += 1
-    entry = reader.read(text) catch problem { fail LineError { line, message: problem.message } }
-    ledger.add(entry, line) catch refusal { fail LineError { line, message: refusal.message } }
-  })
+  var intake = Intake.new(options.address, if options.crc { :crc } else { :sum })
+  io.reader_or_stdin(options.log.path()).each_line(text => intake.read(text))
+  ledger = intake.finish()
 
   // A report of empty bags would hide that the log was read with the wrong options.
   if ledger.last_reply is none { fail NoReplies {} }
-  ledger.finish(line)
   ledger
 }
 

@@ -5,6 +5,7 @@ import ./exchange
 import ./frame { Checksum }
 import ./ledger { Ledger }
 import ./report
+import ./whole_log { ledger_of }
 import ./wire { damaged }
 
 // The counter's count at the first poll, and how its frames are checked.
@@ -340,20 +341,15 @@ fn counter_after(setup: Setup, day: [Trouble]) -> Counter {
 }
 
 // Calls `after_line` with each line's number, and the ledger so far.
-fn read_back_with(counter: Counter, after_line: fn(Int, Ledger)) -> Ledger {
+fn read_back_with(counter: Counter, after_line: fn(Int, Ledger)) {
   var reader = exchange.Reader.new(40, counter.checksum), ledger = Ledger.new()
   for i, line in counter.log {
     ledger.add(reader.read(line), i + 1)
     after_line(i + 1, ledger)
   }
-
-  ledger.finish(counter.log.size)
-  ledger
 }
 
-fn read_back(counter: Counter) -> Ledger {
-  read_back_with(counter, (_, _) => {})
-}
+fn read_back(counter: Counter) -> Ledger { ledger_of(counter.log, counter.checksum) }
 
 fn credited_in(ledger: Ledger) -> List<u8> { ledger.bags.credits.map(credit => u8(credit.channel)) }
 
@@ -505,7 +501,7 @@ test "with restarts, each reply credits its own new notes, and counts what it mi
 ) {
   counter = counter_after(setup, day)
   var credited = 0
-  _ = read_back_with(counter, (line, ledger) => {
+  read_back_with(counter, (line, ledger) => {
     earned = credited_in(ledger).split_off(credited)
     credited += earned.size
     if counter.polls.first_where(poll => poll.line == line) is some(poll) {

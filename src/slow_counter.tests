@@ -1,8 +1,7 @@
 // Asks a counter what its channels are worth, on a noisy line, and loses or delays its answers. The
 // counter shares no code with the program.
 
-import ./exchange
-import ./ledger { Ledger }
+import ./whole_log { ledger_of }
 import ./wire { damaged, frame_line, reply, request, status_reply }
 
 table Question | header: u8 | asked: [u8] | answer: [u8] {
@@ -65,8 +64,7 @@ fn cents_after(attempts: [Attempt]) -> List<Int?> {
     if attempt.is_late { owed = answer_line(attempt) } else { log.push(answer_line(attempt)) }
   }
 
-  var reader = exchange.Reader.new(40, :sum), ledger = Ledger.new()
-  for i, line in log { ledger.add(reader.read(line), i + 1) }
+  ledger = ledger_of(log)
   true_cents.map(((channel, _)) => {
     if ledger.channels.value(channel) is :priced(price) { price.cents } else { none }
   })

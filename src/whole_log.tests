@@ -1,0 +1,11 @@
+// Reads a log for tests, as the command does.
+
+import ./frame { Checksum }
+import ./intake { Intake }
+import ./ledger { Ledger }
+
+pub fn ledger_of(log: [Text], checksum: Checksum = :sum) -> Ledger {
+  var intake = Intake.new(40, checksum)
+  for line in log { intake.read(line) }
+  intake.finish()
+}
