@@ -899,3 +899,103 @@ test "a damaged id, noise before a retry and a repeated reply cost no other note
 
     """)
 }
+
+test "a late build code isn't taken for the scale that follows it" with scenarios {
+  log = [
+    bill_id(2, "US0020A"),
+    request(192, []),
+    request(156, "US"),
+    reply("AB\0"),
+    reply([100, 0, 2]),
+    polled(0),
+    "bag Till 1",
+    polled(2, [(2, 0), (2, 1)]),
+  ]
+  expect_report(log, 1, """
+    Outside any bag: ok
+      No notes credited
+      remark  line 5  a frame was skipped: it may be a late answer to an earlier request
+      remark  line 6  a frame was skipped: it follows no readable request
+
+    Bag Till 1 (line 9): CHECK
+      In no total: 1 stacked note of channel 2, as the device never gave its country's scaling factor
+
+    Whole log: CHECK
+      In no total: 1 stacked note of channel 2, as the device never gave its country's scaling factor
+
+    """)
+}
+
+test "a coin acceptor's late answer doesn't have a note credited twice" with scenarios {
+  poll = request(159, [], :crc)
+  (idle, one_note) = (status_reply(0, [], :crc), status_reply(2, [(3, 0), (3, 1)], :crc))
+  log = [
+    request(157, [3], :crc),
+    reply("US0020A", :crc),
+    request(156, "US", :crc),
+    reply([100, 0, 2], :crc),
+    "{poll}\n{idle}",
+    "bag Till 1",
+    "{poll}\n{one_note}",
+    frame_line(">", 2, 1, 229, [], :crc),
+    "{poll}\n{idle}\n{one_note}",
+    "{poll}\n{one_note}",
+  ]
+  with_tool(() => {
+    expect run_command("--crc -", input: log.join("\n")) == CommandResult {
+      stdout: """
+        Bag Till 1 (line 7): ok
+          US 20.00  x 1  US 20.00
+          Total     x 1  US 20.00
+          remark  line 12  a frame was skipped: it may be a late answer to an earlier request
+          remark  line 13  a frame was skipped: it follows no readable request
+
+        Whole log: ok
+          US 20.00  x 1  US 20.00
+          Total     x 1  US 20.00
+
+        """,
+    }
+  })
+}
+
+test "late replies around a bag line put both counts in doubt" with scenarios {
+  one_note: List<(u8, u8)> = [(3, 0), (3, 1)]
+  two_notes = one_note + one_note
+  log = [
+    bill_id(3, "US0020A"),
+    us_scale(),
+    polled(0),
+    "bag Till 1",
+    "declared US 40",
+    polled(2, one_note),
+    request(159, []),
+    polled(2, one_note),
+    "bag Till 2",
+    "declared US 20",
+    status_reply(4, two_notes),
+    polled(4, two_notes),
+    polled(6, [(3, 0), (3, 1), (3, 0), (3, 1), (3, 0)]),
+  ]
+  expect_report(log, 1, """
+    Bag Till 1 (line 7): CHECK
+      US 20.00  x 1  US 20.00
+      Total     x 1  US 20.00
+      Declared US 40.00: short US 20.00 (count in doubt)
+      remark     line 13      a frame was skipped: it may be a late answer to an earlier request
+      uncertain  lines 10-18  the bag changed without a good reply, so notes may be in the wrong bag
+
+    Bag Till 2 (line 14): CHECK
+      US 20.00  x 2  US 40.00
+      Total     x 2  US 40.00
+      Declared US 20.00: over US 20.00 (count in doubt)
+      remark     line 16      a frame was skipped: it follows no readable request
+      uncertain  lines 10-18  the bag changed without a good reply, so notes may be in the wrong bag
+
+    Whole log: CHECK
+      US 20.00  x 3  US 60.00
+      Total     x 3  US 60.00
+      Declared US 60.00: over US 20.00, short US 20.00, undeclared US 0.00 (count in doubt)
+
+    """)
+}
