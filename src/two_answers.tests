@@ -1,0 +1,123 @@
+// Gives each request any number of answers, and compares the outcome with that of a tidied log, in
+// which a request has its one answer or none. The tidying shares no code with the program.
+
+import ./bags { Credit, Finding }
+import ./channels { Value }
+import ./whole_log { ledger_of }
+import ./wire { damaged, frame_line, reply, request, status_reply }
+
+type Asked = poll | reset | first_id | second_id | scale | build_code | damaged_poll
+
+fn line_of_request(asked: Asked) -> Text {
+  match asked {
+    :poll => request(159, [])
+    :reset => request(1, [])
+    :first_id => request(157, [1])
+    :second_id => request(157, [2])
+    :scale => request(156, "US")
+    :build_code => request(192, [])
+    :damaged_poll => damaged(request(159, []), 0)
+  }
+}
+
+table Heard      | is_answer: Bool {
+  one_note       | true
+  two_notes      | true
+  acknowledgment | true
+  five           | true
+  ten            | true
+  scale          | true
+  build_code     | true
+  refusal        | true
+  busy           | true
+  stray_byte     | false
+  damaged_id     | false
+  echo           | false
+  other_device   | false
+  bag            | false
+  comment        | false
+}
+
+fn line_of(heard: Heard) -> Text {
+  match heard {
+    :one_note => status_reply(1, [(1, 0)])
+    :two_notes => status_reply(2, [(2, 0), (1, 0)])
+    :acknowledgment => reply([])
+    :five => reply("US0005A")
+    :ten => reply("US0010A")
+    :scale => reply([100, 0, 2])
+    :build_code => reply("AB\0")
+    :refusal => frame_line("<", 1, 40, 5, [])
+    :busy => frame_line("<", 1, 40, 6, [])
+    :stray_byte => "< FF"
+    :damaged_id => damaged(reply("US0005A"), 0)
+    :echo => frame_line("<", 40, 1, 159, [])
+    :other_device => frame_line("<", 1, 2, 0, [])
+    :bag => "bag a"
+    :comment => "#"
+  }
+}
+
+// A frame of the host's, and the lines up to its next.
+data Turn { asked: Asked, heard: List<Heard> }
+
+// Comments out all that was received if the answers differ, and otherwise the repeats.
+fn tidied(turn: Turn) -> Turn {
+  differ = Set.of(turn.heard.filter(heard => heard.is_answer)).size > 1
+  var kept = List<Heard>()
+  for heard in turn.heard {
+    is_dropped = if differ { heard is not :bag } else { heard.is_answer and kept.has(heard) }
+    kept.push(if is_dropped { :comment } else { heard })
+  }
+
+  Turn { ..turn, heard: kept }
+}
+
+data Outcome { credits: List<Credit>, values: List<Value>, warnings: List<(Int, Int, Finding)> }
+
+// Leaves out remarks, and the two doubts that any skipped frame can raise.
+fn outcome_of(turns: [Turn]) -> Outcome {
+  var log: List<Text> = [request(159, []), status_reply(0, [])]
+  for turn in turns {
+    log.append([line_of_request(turn.asked)][..] + turn.heard.map(line_of))
+  }
+
+  ledger = ledger_of(log)
+
+  var warnings = List<(Int, Int, Finding)>()
+  for at, bag in ledger.bags.all {
+    for (stretch, finding) in bag.findings {
+      if finding.label() is :remark or finding is :unclear_bag | :unclear_end { continue }
+      warnings.push((at, stretch.last, finding))
+    }
+  }
+
+  values = [ledger.channels.value(1), ledger.channels.value(2)]
+  Outcome { credits: ledger.bags.credits, values, warnings }
+}
+
+test "answers that differ count as none, and one that's repeated as one" (turns: List<Turn>) {
+  expect outcome_of(turns) == outcome_of(turns.map(tidied))
+}
+
+test "and so it is for any two answers to any request, whatever comes between them" {
+  // An answer is overdue as the turn begins, and the log ends with the turn or goes on.
+  before = [Turn { asked: :first_id, heard: [] }]
+  after: List<Turn> = each(
+    [],
+    [
+      Turn { asked: :second_id, heard: [:ten] },
+      Turn { asked: :scale, heard: [:scale] },
+      Turn { asked: :poll, heard: [:two_notes] },
+    ],
+  )
+  (asked, answers) = (each(Asked.all), Heard.all.filter(heard => heard.is_answer))
+  for between in Heard.all {
+    for first in answers {
+      for second in answers {
+        turns = before[..] + [Turn { asked, heard: [first, between, second] }] + after
+        expect outcome_of(turns) == outcome_of(turns.map(tidied))
+      }
+    }
+  }
+}
