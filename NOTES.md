@@ -26,6 +26,7 @@
 12. Every figure in the `--csv` table is the one that the report gives.
 13. For each country, the table's `counted` column adds up to the whole log's total.
 14. A stray byte never makes a late id or scale pass for another's.
+15. No answer is used if a different one follows it before the host's next frame.
 
 Rules 7 and 8 each have a limit that the owner has accepted, and README.md gives: a late reply before a
 silence, and a slow reset before the log's first reply.
@@ -54,6 +55,9 @@ error, even for a count that was replaced.
   for a scale, a serial number or a comms revision, and 16 for a poll's reply. After any other, the
   request counts as unanswered, even if its answer comes next. None stands for the answer to any other
   request, such as a reset, whose echo has the same size.
+- If a request gets good answers that differ, refusals included, before the host's next frame, it counts
+  as unanswered. That frame may be damaged, and no other line ends the wait for it. The first answer is
+  remarked on as perhaps late only if it would have been used. One that's only repeated is used once.
 - The doubt over an id or a scale ends at an answer that can't be late, such as a poll's, or one that
   differs from what a repeated request has already got. A serial number or a comms revision ends it just
   as a scale would.

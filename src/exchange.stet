@@ -1,5 +1,8 @@
 // Reads the lines of a saved exchange. A reply doesn't say what it answers, so each is paired with
 // the request before it. An id or a scale is dropped if it may be a late answer to another.
+//
+// A *turn* is one of the host's frames, even a damaged one, and the lines up to its next. An answer
+// can't be trusted until its turn has ended with no different one.
 
 import ./bags { Name }
 import ./channels { BillId, Country, Scale }
@@ -35,6 +38,17 @@ pub type Entry =
   | unusable(reason: Text)
   | nothing
 
+const may_be_late_remark = "it may be a late answer to an earlier request"
+
+// What the entry comes to if its turn's answers differ.
+pub fn Entry.without_answer(self) -> Entry {
+  match self {
+    :status(_) | :reset_confirmed | :bill_id(_, _) | :scale(_, _) => :unusable(may_be_late_remark)
+    :bag(_) | :recount(_) | :declared(_, _) | :poll | :reset_requested | :unusable(_) | :nothing =>
+      self
+  }
+}
+
 // A line that can't be skipped, since it may have been meant to begin a bag or give its slip.
 pub table BadLine  | message: LogLine {
   unknown          | "expected a line that begins with >, <, #, bag, recount or declared"
@@ -63,17 +77,36 @@ table answer_size(request: Request) -> Int? {
   :reset or :other                  => none
 }
 
+// A request and its first answer. The payload is none for a refusal or a damaged frame.
+type Answered { request: Request, payload: List<u8>? }
+
 pub type Reader {
   address: Address,
   checksum: Checksum,
+
+  // This turn's request, before and after it gets an answer, and all of the turn's good answers,
+  // refusals included.
   unanswered: Request? = none,
+  answered: Answered? = none,
+  answers: List<Frame> = [],
 
   // Earlier requests whose answers may still come. If one was repeated and has been answered once,
   // this has the data that a second answer would hold.
   overdue: Map<Request, List<u8>?> = Map(),
 }
+  claim @unanswered is none or @answered is none
 
 pub fn Reader.new(address: Address, checksum: Checksum) -> Reader { Reader { address, checksum } }
+
+pub fn begins_turn(line: [u8]) -> Bool { line.trim().starts_with(">") }
+
+pub fn Reader.answers_differ(self) -> Bool {
+  claim result == any first in @answers {
+    any second in @answers { first != second }
+  }
+
+  @answers.any(received => received != @answers[0])
+}
 
 fn request_in(sent: Frame) -> Request? {
   match sent.header {
@@ -96,20 +129,34 @@ fn Reader.give_up(edit self) {
   @overdue[request] = none
 }
 
-// Closes the open request, and returns whether the frame is surely its answer. The payload is none
-// for a refusal or a damaged frame.
-fn Reader.settle(edit self, payload: [u8]?) -> Bool {
-  request = @unanswered.take() else return false
-  if @overdue.is_empty() { return true }
-  if payload is some(answered) and not @may_be_late(request, answered) {
-    was_repeated = @overdue.has(request)
-    @overdue.clear()  // Answers come in order.
-    if was_repeated { @overdue[request] = copy answered }
-    return true
+// Call this at the open request's first answer.
+fn Reader.close(edit self, take payload: List<u8>?) {
+  request = @unanswered.take() else return
+  @answered = Answered { request, payload }
+}
+
+// Works out which answers are still overdue, now that this one's turn is over.
+fn Reader.settle(edit self, first: Answered) {
+  request = first.request
+  if @answers_differ() {
+    @overdue[request] = none
+    return
   }
 
-  @overdue[request] = none
-  false
+  if @overdue.is_empty() { return }
+  if first.payload is some(payload) and not @may_be_late(request, payload) {
+    was_repeated = @overdue.has(request)
+    @overdue.clear()  // Answers come in order.
+    if was_repeated { @overdue[request] = payload }
+  } else {
+    @overdue[request] = none
+  }
+}
+
+fn Reader.end_turn(edit self) {
+  @give_up()
+  if @answered.take() is some(first) { @settle(first) }
+  @answers.clear()
 }
 
 fn Reader.may_be_late(self, request: Request, payload: [u8]) -> Bool {
@@ -120,15 +167,18 @@ fn Reader.may_be_late(self, request: Request, payload: [u8]) -> Bool {
   })
 }
 
-// Whether this damaged text has the size of the open request's answer. If not, it may be noise.
-fn Reader.may_be_answer(self, text: [u8]) -> Bool {
-  @unanswered is some(request)
-    and answer_size(request) is some(size)
-    and frame.has_size_for(text, size)
+// A damaged line may be noise, so it stands for the answer only if it has the answer's size.
+fn Reader.read_damaged_reply(edit self, text: [u8]) {
+  request = @unanswered else return
+  if answer_size(request) is some(size) and frame.has_size_for(text, size) {
+    @close(none)
+  } else {
+    @give_up()
+  }
 }
 
 fn Reader.read_request(edit self, sent: Frame) -> Entry {
-  @give_up()
+  @end_turn()
   if sent.destination == broadcast_address and sent.header == reset_device {
     // Any device may answer, and a frame with a CRC doesn't say which.
     @unanswered = if @checksum is :sum { Request.reset } else { Request.other }
@@ -163,24 +213,34 @@ fn answer_to(request: Request, payload: [u8]) -> Entry {
   }
 }
 
-fn Reader.read_reply(edit self, received: Frame) -> Entry {
+fn Reader.read_reply(edit self, take received: Frame) -> Entry {
   // The bus has one wire, so the host hears its own requests, as well as any other device.
   if received.destination != host_address { return :nothing }
   if received.source is some(source) and source != @address { return :nothing }
 
-  request = @unanswered else return :unusable("it follows no readable request")
+  entry = if @unanswered is some(request) {
+    @read_first_answer(request, received)
+  } else {
+    Entry.unusable("it follows no readable request")
+  }
 
+  @answers.push(received)
+  entry
+}
+
+fn Reader.read_first_answer(edit self, request: Request, received: Frame) -> Entry {
   // Any other header says that the device is busy, or refuses.
   if received.header != answer {
-    _ = @settle(none)
+    @close(none)
     return :nothing
   }
 
+  @close(received.payload)
+
   // A late list of events is still true, and the next reply carries on from it.
-  is_sure = @settle(received.payload[..])
   entry = answer_to(request, received.payload)
-  if entry is :bill_id(_, _) | :scale(_, _) and not is_sure {
-    return :unusable("it may be a late answer to an earlier request")
+  if entry is :bill_id(_, _) | :scale(_, _) and @may_be_late(request, received.payload) {
+    return :unusable(may_be_late_remark)
   }
 
   entry
@@ -192,11 +252,16 @@ spec fn Reader.frame_on(self, line: [u8], marker: u8) -> [u8]? {
   if text.size > 0 and text[0] == marker { frame.checked_bytes(text[1..], @checksum) } else { none }
 }
 
-// The data in the line's frame, if that's a good answer from the counter to the host.
-spec fn Reader.answer_on(self, line: [u8]) -> [u8]? {
+// The same, if it's from the counter to the host.
+spec fn Reader.counters_frame_on(self, line: [u8]) -> [u8]? {
   bytes = try @frame_on(line, '<')
-  is_from_counter = @checksum is :crc or bytes[2] == @address
-  if bytes[0] == 1 and is_from_counter and bytes[3] == 0 { bytes[4..bytes.size - 1] } else { none }
+  if bytes[0] == 1 and (@checksum is :crc or bytes[2] == @address) { bytes } else { none }
+}
+
+// The data in that frame, unless it's a refusal.
+spec fn Reader.answer_on(self, line: [u8]) -> [u8]? {
+  bytes = try @counters_frame_on(line)
+  if bytes[3] == 0 { bytes[4..bytes.size - 1] } else { none }
 }
 
 // Whether the line is a good frame that resets the counter, alone or with every other device.
@@ -274,9 +339,14 @@ pub fn Reader.read(edit self, line: [u8]) -> Entry {
     }
   }
 
-  // No answer is overdue until the host hears noise in its place, or goes on without one.
+  // No answer is overdue until the host hears noise in its place, goes on without one, or goes on
+  // after two that differ.
   claim if (old @overdue).is_empty() and not @overdue.is_empty() {
-    old @unanswered is some(request) and (line.trim().starts_with(">") or @is_noise(line, request))
+    if old @unanswered is some(request) {
+      line.trim().starts_with(">") or @is_noise(line, request)
+    } else {
+      line.trim().starts_with(">") and (old self).answers_differ()
+    }
   }
 
   // If it goes on, the answer is overdue whatever it may hold, even if the next request is damaged.
@@ -289,13 +359,48 @@ pub fn Reader.read(edit self, line: [u8]) -> Entry {
     every payload: [u8] { @awaits(request, payload) }
   }
 
-  // It stays overdue until the counter gives a good answer to an open request.
-  claim if @answer_on(line) is none or old @unanswered is none {
+  // So it may after answers that differ.
+  claim if old @answered is some(first)
+      and (old self).answers_differ()
+      and line.trim().starts_with(">") {
+    every payload: [u8] { @awaits(first.request, payload) }
+  }
+
+  // It stays overdue until a turn ends in which the counter gave a good answer to the open request,
+  // and no different one.
+  claim if not line.trim().starts_with(">")
+      or old @answered?.payload is none
+      or (old self).answers_differ() {
     every request: Request {
       every payload: [u8] {
         if (old self).awaits(request, payload) { @awaits(request, payload) }
       }
     }
+  }
+
+  // Only a good answer to the open request is kept as one.
+  claim if @answered is some(first) and first.payload is some(payload) {
+    old @answered == first or (old @unanswered == first.request and @answer_on(line) == payload[..])
+  }
+
+  // Until its turn ends, a request is open, answered or overdue.
+  claim if not line.trim().starts_with(">") {
+    if old @unanswered is some(request) {
+      @unanswered == request or @answered?.request == request or @is_noise(line, request)
+    } else {
+      @answered == old @answered
+    }
+  }
+
+  // Each good frame from the counter to the host is among its turn's answers, and nothing else is.
+  claim if @counters_frame_on(line) is some(bytes) {
+    @answers.size == (old @answers).size + 1
+      and @answers[..@answers.size - 1] == old @answers
+      and @answers[@answers.size - 1].is_read_from(bytes, @checksum)
+  } else if line.trim().starts_with(">") {
+    @answers.is_empty()
+  } else {
+    @answers == old @answers
   }
 
   // No id or scale is kept if it could be an overdue answer about something else.
@@ -341,7 +446,7 @@ pub fn Reader.read(edit self, line: [u8]) -> Entry {
 
   checked = frame.parse(text[1..], @checksum) catch damage {
     // This may have been a new request, so the next reply can't be paired with an older one.
-    if marker == '<' and @may_be_answer(text[1..]) { _ = @settle(none) } else { @give_up() }
+    if marker == '>' { @end_turn() } else { @read_damaged_reply(text[1..]) }
     if text.contains("bag") { fail BadLine.bag_in_frame }
     if text.contains("recount") { fail BadLine.recount_in_frame }
     if text.contains("declared") { fail BadLine.slip_in_frame }

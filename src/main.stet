@@ -23,13 +23,8 @@ const exit_output_lost = 3
 type NoReplies {}
 
 fn read_log(options: Options) -> Ledger {
-  // The ledger gets each entry that the reader gives, once, and nothing else.
-  claim before Ledger.add(_, entry, _) {
-    last exchange.Reader.read returned read_entry and read_entry == entry
-  }
-
-  claim before Ledger.add(_, _, _) { Ledger.add.calls.size + 1 == exchange.Reader.read.calls.size }
-  claim if succeeds { Ledger.add.calls.size == exchange.Reader.read.calls.size }
+  // The ledger gets nothing until its turn has ended.
+  claim never uses Ledger.add except [Intake.end_turn]
   claim if succeeds { Ledger.finish called }
 
   var intake = Intake.new(options.address, if options.crc { :crc } else { :sum })

@@ -61,13 +61,24 @@ fn line_of(heard: Heard) -> Text {
 // A frame of the host's, and the lines up to its next.
 data Turn { asked: Asked, heard: List<Heard> }
 
-// Comments out all that was received if the answers differ, and otherwise the repeats.
+table gives_price(asked: Asked, heard: Heard) -> Bool {
+  :first_id or :second_id | :five or :ten         => true
+  :scale                  | :scale or :build_code => true
+  _                       | _                     => false
+}
+
+// Takes out every answer if they differ, even a damaged one, and otherwise the repeats. A skipped
+// frame leaves its bag waiting for a reply, so a stray byte takes the place of each that's skipped.
 fn tidied(turn: Turn) -> Turn {
   differ = Set.of(turn.heard.filter(heard => heard.is_answer)).size > 1
   var kept = List<Heard>()
-  for heard in turn.heard {
-    is_dropped = if differ { heard is not :bag } else { heard.is_answer and kept.has(heard) }
-    kept.push(if is_dropped { :comment } else { heard })
+  for at, heard in turn.heard {
+    is_spare = heard.is_answer and turn.heard[..at].any(earlier => earlier.is_answer)
+    if is_spare or (differ and (heard is :damaged_id or gives_price(turn.asked, heard))) {
+      kept.push(:stray_byte)
+    } else {
+      kept.push(if differ and heard.is_answer { :comment } else { heard })
+    }
   }
 
   Turn { ..turn, heard: kept }
@@ -75,7 +86,6 @@ fn tidied(turn: Turn) -> Turn {
 
 data Outcome { credits: List<Credit>, values: List<Value>, warnings: List<(Int, Int, Finding)> }
 
-// Leaves out remarks, and the two doubts that any skipped frame can raise.
 fn outcome_of(turns: [Turn]) -> Outcome {
   var log: List<Text> = [request(159, []), status_reply(0, [])]
   for turn in turns {
@@ -87,8 +97,7 @@ fn outcome_of(turns: [Turn]) -> Outcome {
   var warnings = List<(Int, Int, Finding)>()
   for at, bag in ledger.bags.all {
     for (stretch, finding) in bag.findings {
-      if finding.label() is :remark or finding is :unclear_bag | :unclear_end { continue }
-      warnings.push((at, stretch.last, finding))
+      if finding.label() is not :remark { warnings.push((at, stretch.last, finding)) }
     }
   }
 
