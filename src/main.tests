@@ -999,3 +999,35 @@ test "late replies around a bag line put both counts in doubt" with scenarios {
 
     """)
 }
+
+test "after a reset, a reply that lists more events than its count is a contradiction"
+    with scenarios {
+  twenties: List<(u8, u8)> = [(3, 0), (3, 1), (3, 0), (3, 1), (3, 0)]
+  log = [
+    bill_id(3, "US0020A"),
+    us_scale(),
+    request(1, []),
+    reply([]),
+    "bag Till 1",
+    "declared US 2,560.00",
+    polled(1, twenties),
+    "bag Till 2",
+    polled(3, twenties),
+  ]
+  expect_report(log, 1, """
+    Bag Till 1 (line 7): CHECK
+      No notes credited
+      Declared US 2,560.00: short US 2,560.00 (count in doubt)
+      uncertain  lines 6-10  a reply contradicts the one before; stacked but not credited: US 20.00, US 20.00, US 20.00
+
+    Bag Till 2 (line 11): ok
+      US 20.00  x 1  US 20.00
+      Total     x 1  US 20.00
+
+    Whole log: CHECK
+      US 20.00  x 1  US 20.00
+      Total     x 1  US 20.00
+      Declared US 2,560.00: over US 0.00, short US 2,560.00, undeclared US 20.00 (count in doubt)
+
+    """)
+}
