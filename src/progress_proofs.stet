@@ -70,6 +70,19 @@ pub proof fn nothing_is_passed_over(last: Status, now: Status) {
   }
 }
 
+// The same goes for a reply that's taken to follow a restart, confirmed or not. Once it has counted
+// an event, all that it lists is new or blank.
+pub proof fn nothing_is_passed_over_at_a_restart(last: Status?, now: Status) {
+  require now.count > 0
+  claim leaves_only_blanks(after_reset(last, now), now)
+  claim if last is some(before) { leaves_only_blanks(between(before, now), now) }
+}
+
+spec fn leaves_only_blanks(progress: Progress, now: Status) -> Bool {
+  progress.link is not :restarted(_)
+    or every i in progress.new_count..5 { now.events[i] == Event { channel: 0, code: 0 } }
+}
+
 // Whether a device that gave the first reply could give the second after up to four more events.
 spec fn carries_on(last: Status, now: Status) -> Bool {
   any events in 0..5 {
