@@ -75,6 +75,8 @@ error, even for a count that was replaced.
 - If the last good reply before a confirmed reset had a count above 0, and the next repeats it or
   carries on with up to four new events, that's a contradiction, even if a restart could have left the
   same list. A reply with a count of 0 never carries on.
+- The first good reply after a confirmed reset is also a contradiction if its count is 1 to 4, and it
+  lists an event beyond that count.
 - Every restart is uncertain, and so is a reset that got no answer. The exception is a reset at
   the log's start, if it's confirmed, or a poll is answered, before the first bag.
 - A reset that's broadcast to address 0 is a reset of the counter. With `--crc` it always counts as

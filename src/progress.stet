@@ -65,13 +65,16 @@ pub fn between(last: Status, now: Status) -> Progress {
 
 // For the first reply after the device agreed to a reset. `last` is the reply before that, if any.
 pub fn after_reset(last: Status?, now: Status) -> Progress {
+  // A restart empties the list, so it can't have left more events than the count says.
+  is_overfull = now.count < shown and not looks_restarted(now)
+
   // If the reply carries on from the last, the reset may not have happened yet. That does no harm
-  // if the count was 0 and the list is one that a restart could have left.
-  if last is some(before)
-      and now.count > 0
-      and distance(before, now) < shown
-      and agree(before, now)
-      and (before.count > 0 or not looks_restarted(now)) {
+  // if the count was 0.
+  may_be_slow = last is some(before)
+    and before.count > 0
+    and distance(before, now) < shown
+    and agree(before, now)
+  if now.count > 0 and (is_overfull or may_be_slow) {
     return Progress { link: :contradicted, new_count: 0 }
   }
 

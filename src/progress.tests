@@ -61,6 +61,21 @@ test "a reset doesn't make an old reply new" {
     == step(:contradicted, 0)
 }
 
+test "after a reset, a count of 1 to 4 can't have an event beyond it" {
+  last = each(none, some(reply(0, [])), some(full(40)))
+  for count in 1..=4 {
+    for at in 0..shown {
+      var now = reply(u8(count), [])
+      now.events[at] = Event { channel: 0, code: 10 }
+      expect after_reset(last, now)
+        == if at < count { step(:restarted(0), count) } else { step(:contradicted, 0) }
+    }
+  }
+
+  expect after_reset(last, full(0)) == step(:restarted(0), 0)
+  expect after_reset(last, full(5)) == step(:restarted(0), 5)
+}
+
 test "a count of 0 never carries on across a reset" {
   expect after_reset(reply(each(0, 1, 252, 255), []), reply(0, [])) == step(:restarted(0), 0)
 }

@@ -91,11 +91,18 @@ spec fn carries_on(last: Status, now: Status) -> Bool {
   }
 }
 
-// Whatever a device sends, a reply that carries on across a reset is a contradiction, and if the
-// last count was above 0, no other is.
-pub proof fn reset_may_be_slow(last: Status, now: Status) {
-  require last.count > 0
-  claim (after_reset(last, now).link is :contradicted) == carries_on(last, now)
+// Whether the count is 1 to 4, and the reply lists an event beyond it.
+spec fn lists_too_many(now: Status) -> Bool {
+  1 <= now.count <= 4
+    and any i in Int(now.count)..5 { now.events[i] != Event { channel: 0, code: 0 } }
+}
+
+// Whatever a device sends, a reply after a reset is a contradiction exactly if it carries on from a
+// count above 0, or lists too many events.
+pub proof fn reset_may_be_contradicted(last: Status?, now: Status) {
+  claim (after_reset(last, now).link is :contradicted)
+    == (lists_too_many(now)
+      or last is some(before) and before.count > 0 and carries_on(before, now))
 }
 
 // After a reset, each event is new or counted as missing, or else none is trusted.
