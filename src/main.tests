@@ -1031,3 +1031,44 @@ test "after a reset, a reply that lists more events than its count is a contradi
 
     """)
 }
+
+// A jam outside any bag, a jam in one, a note with no price, and an empty bag.
+fn troubles_with_no_slip() -> List<Text> {
+  [
+    bill_id(3, "US0020A"),
+    us_scale(),
+    polled(0),
+    polled(1, [(0, 6)]),
+    "bag Till 1",
+    polled(3, [(3, 0), (3, 1), (0, 6)]),
+    polled(4, [(0, 6), (3, 0), (3, 1), (0, 6)]),
+    "bag Till 2",
+    polled(6, [(7, 0), (7, 1), (0, 6), (3, 0), (3, 1)]),
+    "bag Till 3",
+    polled(6, [(7, 0), (7, 1), (0, 6), (3, 0), (3, 1)]),
+  ]
+}
+
+test "the table shows a doubt about a count with no slip" with scenarios {
+  expect_table(troubles_with_no_slip(), 1, [
+    "Outside any bag,,0,0.00,,(count in doubt)",
+    "Till 1,US,1,20.00,,(count in doubt)",
+    "Till 2,,0,0.00,,(count in doubt)",
+    "Till 3,,0,0.00,,",
+  ])
+}
+
+test "a gap in a count that was replaced is told, but puts no row in doubt" with scenarios {
+  var log: List<Text> = [bill_id(3, "US0020A"), us_scale(), polled(0), "bag Till 1"]
+  for count in 8..=16 by 2 {
+    log.push(polled(u8(count), [(3, 0), (3, 1), (3, 0), (3, 1), (3, 0)]))
+    if count == 8 { log.push("recount Till 1") }
+  }
+
+  with_tool(() => {
+    expect run_command("--csv -", input: log.join("\n")) == CommandResult {
+      stdout: "{heading}\nTill 1,US,4,80.00,,\n",
+      stderr: "notecount: Bag Till 1 (line 7), since replaced: lines 6-9: 3 events missing, value unknown\n",
+    }
+  })
+}
