@@ -240,8 +240,9 @@ fn expect_true_report(steps: [Step]) {
   written = report_on(office.log)
   expect rows_in(written.text) == office.expected_rows()
   expect written.needs_check == office.bags.any(bag => needs_check(bag.counts))
-  expect report_on(office.log, :csv)
-    == report.Report { text: office.expected_table(), needs_check: written.needs_check }
+  sheet = report_on(office.log, :csv)
+  expect sheet.needs_check == ["over", "short", "in doubt"].any(word => sheet.text.contains(word))
+  expect sheet == report.Report { text: office.expected_table(), needs_check: written.needs_check }
 }
 
 test "the report on a day of slips and recounts is the model's" (steps: List<Step>) {

@@ -44,3 +44,16 @@ pub proof fn adds_up_to_whole_log(bags: Bags, channels: Channels, country: Count
   claim column_sum(rows_of(statement.draw_up(bags, channels), bags), country)
     == statement.draw_up(bags, channels).whole_log.deposit.total(country)
 }
+
+// Whether the row is over, short or in doubt.
+spec fn Row.shows_trouble(self, figures: Statement) -> Bool {
+  (@balance is some(own) and (own.over > 0 or own.short > 0))
+    or (figures.bags.get(@bag) is some(section) and section.is_in_doubt)
+}
+
+// The table shows every reason for a check, and raises no false alarm.
+pub proof fn shows_when_check_is_due(bags: Bags, channels: Channels) {
+  spec figures = statement.draw_up(bags, channels)
+  claim rows_of(figures, bags).any(row => row.shows_trouble(figures))
+    == statement.is_check_due(bags, channels)
+}

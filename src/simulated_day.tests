@@ -425,6 +425,13 @@ fn expect_same_in_table(full: report.Report, sheet: report.Report) {
 
   expect totals == full.text.replace(",", "").split_text("\n\n").filter_map(total_in)
   expect sheet.needs_check == full.needs_check
+
+  // These days have no slips, so the bags to check are those in doubt.
+  in_doubt = sheet.text.lines().filter(row => row.ends_with(",,(count in doubt)"))
+  to_check =
+    full.text.lines().filter(line => line.ends_with(": CHECK") and line != "Whole log: CHECK")
+  expect in_doubt.map(row => row.cut(',').0)
+    == to_check.map(title => title.trim_prefix("Bag ").cut(':').0.cut('(').0.trim())
   expect sheet.gaps.size
     == full.text.lines().count(line => line.contains(" missing") and not line.contains("log ends"))
 }
