@@ -2,9 +2,6 @@
 
 ## Open questions
 
-- **Should the table show a doubt about a bag with no slip?** The ticket leaves its `result` empty, so
-  after a jam, or a note with no price, only the exit code says to read the report. The alternative is
-  to put `(count in doubt)` in that cell by itself.
 - **Should a name that begins with `=`, `+`, `-` or `@` be marked in the table?** The ticket has it
   written as the report prints it, so a spreadsheet may run it as a formula. The alternative is to put
   a `'` before it, which some spreadsheets show.
@@ -27,6 +24,7 @@
 13. For each country, the table's `counted` column adds up to the whole log's total.
 14. A stray byte never makes a late id or scale pass for another's.
 15. No answer is used if a different one follows it before the host's next frame.
+16. A printed table exits with 1 exactly when a row is over, short or in doubt.
 
 Rules 7 and 8 each have a limit that the owner has accepted, and README.md gives: a late reply before a
 silence, and a slow reset before the log's first reply.
@@ -94,5 +92,6 @@ error, even for a count that was replaced.
 - A recount's name has to match byte for byte, apart from the spaces around it.
 - A recount is compared with all of its bag's earlier counts, even those in doubt. A higher figure
   stands at once.
-- In the table, a note with no price is in no row's `notes`. What's outside any bag gets a row only for
-  a total, and never the row with no country.
+- In the table, a note with no price is in no row's `notes`. What's outside any bag gets the row with
+  no country only if it's in doubt and has no total.
+- Each row of a count that's in doubt and has no slip has `(count in doubt)` as its whole `result`.

@@ -194,10 +194,14 @@ fn Office.expected_rows(self) -> List<Text> {
 fn table_rows(bag: TillBag) -> List<Text> {
   name = bag.till?.name else "Outside any bag"
   lands = Land.all.filter(land => has_row(bag.counts, land))
-  if lands.is_empty() and bag.till is not none { return ["{name},,0,0.00,,"] }
+  doubt = if is_in_doubt(bag.counts) { "(count in doubt)" } else { "" }
+  if lands.is_empty() and (bag.till is not none or is_in_doubt(bag.counts)) {
+    return ["{name},,0,0.00,,{doubt}"]
+  }
+
   lands.map(land => {
     counted = "{name},{land.code},{total(bag.counts, land)},{10 * total(bag.counts, land)}.00"
-    if not has_slip(bag.counts) { return "{counted},," }
+    if not has_slip(bag.counts) { return "{counted},,{doubt}" }
     tens = excess(bag.counts, land)
     result: Text = match tens.sign() {
       0 => "balanced"

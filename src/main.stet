@@ -50,6 +50,11 @@ fn main() -> u8 {
     if written.needs_check { result != 0 }
   }
 
+  // Once it's printed, the exit code is 1 exactly if it does.
+  claim every report.write returned written {
+    io.write_stdout never returned _ or result == Int(written.needs_check)
+  }
+
   options = cli.read<Options>("notecount") catch e { return cli.report(e) }
   ledger = read_log(options) catch e {
     message: LogLine = match e {

@@ -796,7 +796,7 @@ test "a result in doubt has its warning in the table too" with scenarios {
     "Jammed,EU,0,0.00,5.00,short 5.00 (count in doubt)",
     "Jammed,US,1,20.00,20.00,balanced (count in doubt)",
     "Unpriced,US,1,5.00,0.00,over 5.00 (count in doubt)",
-    "No slip,,0,0.00,,",
+    "No slip,,0,0.00,,(count in doubt)",
     "Sound,US,0,0.00,0.00,balanced",
   ])
 }
@@ -815,7 +815,7 @@ test "with --csv, missing events and silences go to standard error" with scenari
   with_tool(() => {
     expect run_command("--csv -", input: log.join("\n")) == CommandResult {
       exit_code: 1,
-      stdout: "{heading}\nTill 1,US,5,100.00,,\nTill 2,US,5,25.00,,\n",
+      stdout: "{heading}\nTill 1,US,5,100.00,,(count in doubt)\nTill 2,US,5,25.00,,(count in doubt)\n",
       stderr: """
         notecount: Bag Till 1 (line 9), since replaced: lines 8-11: 3 events missing, value unknown
         notecount: Recount Till 1 (line 12): lines 11-64: 50 polls had no good reply, so events may be missing

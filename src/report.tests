@@ -224,10 +224,10 @@ test "a log with no bags and no totals has just the table's heading" {
 
 test "a bag's name can't break the table's rows, or control the terminal" {
   expect report_of([reply(0), :bag(concat(["a\r\u{1b}", [0xe9]]))], :csv).text
-    .ends_with("result\na\u{fffd}\u{fffd}\u{fffd},,0,0.00,,\n")
+    .ends_with("result\na\u{fffd}\u{fffd}\u{fffd},,0,0.00,,(count in doubt)\n")
 }
 
-test "a gap outside any bag is told, even if the table has no row for it" {
+test "a gap outside any bag is told beside the table" {
   entries = [reply(0), reply(6, [(0, 2); 5])]
   expect report_of(entries, :csv).gaps
     == ["Outside any bag: lines 1-2: 1 event missing, value unknown"]

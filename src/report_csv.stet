@@ -10,16 +10,24 @@ fn name_cell(name: Str) -> Text {
   "\"{name.replace(`"`, `""`)}\""
 }
 
-fn result_cell(figures: Balance, section: Section) -> Text {
-  claim if section.is_in_doubt { result.bytes.ends_with(" (count in doubt)".bytes) }
+// The balance is none if the bag has no slip.
+fn result_cell(balance: Balance?, section: Section) -> Text {
+  claim if section.is_in_doubt {
+    if balance is none {
+      result == "(count in doubt)"
+    } else {
+      result.bytes.ends_with(" (count in doubt)".bytes)
+    }
+  }
 
+  figures = balance else return warning(section).trim_start()
   outcome_in(figures, plain_amount) + warning(section)
 }
 
 fn csv_line(row: Row, bag: Bag, section: Section) -> Text {
   country = row.country?.utf8_lossy() else ""
   declared = row.balance.map(figures => plain_amount(figures.declared)) else ""
-  outcome = row.balance.map(figures => result_cell(figures, section)) else ""
+  outcome = result_cell(row.balance, section)
   name = name_cell(name_of(bag))
   "{name},{country},{row.notes},{plain_amount(row.counted)},{declared},{outcome}\n"
 }

@@ -23,7 +23,11 @@ fn rows_of_count(bag: Size, section: Section, slip: Slip) -> List<Row> {
     column_sum(result, country) == section.deposit.total(country)
   }
 
-  claim every country, _ in slip { result.any(row => row.country == country) }
+  claim every country: Country {
+    if slip.has(country) or section.deposit.total(country) != 0 {
+      result.any(row => row.country == country)
+    }
+  }
 
   totals = section.deposit.cents_by_country()
 
@@ -69,8 +73,8 @@ pub fn rows_of(figures: Statement, bags: Bags) -> List<Row> {
   // No row is of a count that was replaced, or has a figure that isn't its count's.
   claim every row in result { row.is_true_of(figures, bags) }
 
-  // No bag is left out, and nor is anything that was declared.
-  claim every at in 0..bags.all.size { has_rows_for(at, result, bags) }
+  // No bag or doubt is left out, and nor is anything that was declared or counted.
+  claim every at in 0..bags.all.size { has_rows_for(at, result, figures, bags) }
 
   claim every country: Country {
     column_sum(result, country)
@@ -79,11 +83,15 @@ pub fn rows_of(figures: Statement, bags: Bags) -> List<Row> {
 
   var rows = List<Row>()
   for at, bag in bags.all {
-    invariant every done in 0..at { has_rows_for(done, rows, bags) }
+    invariant every done in 0..at { has_rows_for(done, rows, figures, bags) }
 
     if not bag.stands() { continue }
-    own = rows_of_count(at, figures.bags[at], bag.slip)
-    if own.is_empty() and bag.name is not none { rows.push(Row { bag: at, country: none }) }
+    section = figures.bags[at]
+    own = rows_of_count(at, section, bag.slip)
+    if own.is_empty() and (bag.name is not none or section.is_in_doubt) {
+      rows.push(Row { bag: at, country: none })
+    }
+
     rows.append(own)
   }
 

@@ -39,13 +39,13 @@ test "a bag has a row for each country with a total or a declared amount, alphab
   ]
 }
 
-test "a bag with no country gets one row, but what's outside any bag gets none" {
-  notes: List<u8> = each([], [9])
+test "a bag with no country gets one row, and so does what's outside any bag if it's in doubt" {
+  (notes, bags_with_rows) = each((List<u8>(), [1][..]), ([9], [0, 1]))
   var bags = Bags.new()
   stack(edit bags, notes)
   bags.open("a", 1)
   stack(edit bags, notes)
-  expect rows_for(bags) == [Row { bag: 1, country: none }]
+  expect rows_for(bags) == bags_with_rows.map(bag => Row { bag, country: none })
 }
 
 test "a recounted bag has rows only where its last count is" {

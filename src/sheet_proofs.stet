@@ -20,12 +20,17 @@ spec fn Row.is_true_of(self, figures: Statement, bags: Bags) -> Bool {
     and @has_figures_of(figures.bags[@bag], bags.all[@bag].slip)
 }
 
-// Whether the count, if it stands, has a row, and one for each country on its slip. What's outside
-// any bag needs none.
-spec fn has_rows_for(bag: Int, rows: [Row], bags: Bags) -> Bool {
-  if not stands(bag, bags) or bags.all[bag].name is none { return true }
-  rows.any(row => row.bag == bag) and every country, _ in bags.all[bag].slip {
-    rows.any(row => row.bag == bag and row.country == country)
+// Whether the count, if it stands, has a row, and one for each country that's on its slip or has a
+// total. What's outside any bag needs none but those, unless it's in doubt.
+spec fn has_rows_for(bag: Int, rows: [Row], figures: Statement, bags: Bags) -> Bool {
+  if not stands(bag, bags) { return true }
+  count = bags.all[bag]
+  section = figures.bags.get(bag) else return false
+  needs_row = count.name is not none or section.is_in_doubt
+  (not needs_row or rows.any(row => row.bag == bag)) and every country: Country {
+    if count.slip.has(country) or section.deposit.total(country) != 0 {
+      rows.any(row => row.bag == bag and row.country == country)
+    }
   }
 }
 

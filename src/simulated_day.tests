@@ -413,7 +413,7 @@ fn expect_true_report(counter: Counter) {
 fn expect_same_in_table(full: report.Report, sheet: report.Report) {
   var totals = List<Text>(), notes = 0, cents = 0
   for row in sheet.text.lines()[1..] {
-    [_, "US", count, counted, "", ""] = row.split(',').list() else continue
+    [_, "US", count, counted, "", "" | "(count in doubt)"] = row.split(',').list() else continue
     totals.push("Total x {count} US {counted}")
     notes += count.to_int() else panic("not a count")
     cents += counted.replace(".", "").to_int() else panic("not an amount")
