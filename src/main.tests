@@ -1072,3 +1072,32 @@ test "a gap in a count that was replaced is told, but puts no row in doubt" with
     }
   })
 }
+
+test "a name that a spreadsheet would run gets an apostrophe" with scenarios {
+  log = troubles_with_no_slip() + [
+    "bag =1+1",
+    polled(8, [(3, 0), (3, 1), (7, 0), (7, 1), (0, 6)]),
+    "bag -Deli, late",
+    "declared US 20",
+    polled(10, [(3, 0), (3, 1), (3, 0), (3, 1), (7, 0)]),
+    "bag Till-4",
+    polled(12, [(3, 0), (3, 1), (3, 0), (3, 1), (3, 0)]),
+  ]
+  expect_table(log, 1, [
+    "Outside any bag,,0,0.00,,(count in doubt)",
+    "Till 1,US,1,20.00,,(count in doubt)",
+    "Till 2,,0,0.00,,(count in doubt)",
+    "Till 3,,0,0.00,,",
+    "'=1+1,US,1,20.00,,",
+    `"'-Deli, late",US,1,20.00,20.00,balanced`,
+    "Till-4,US,1,20.00,,",
+  ])
+}
+
+test "the report and standard error give such a name as it is" with scenarios {
+  log = [opening(), "bag =1+1", polled(6, [(2, 0); 5])].join("\n")
+  with_tool(() => {
+    expect run_command("-", input: log).stdout.starts_with("Bag =1+1 (line 9): CHECK\n")
+    expect run_command("--csv -", input: log).stderr.starts_with("notecount: Bag =1+1 (line 9): ")
+  })
+}
