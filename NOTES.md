@@ -2,9 +2,7 @@
 
 ## Open questions
 
-- **Should a name that begins with `=`, `+`, `-` or `@` be marked in the table?** The ticket has it
-  written as the report prints it, so a spreadsheet may run it as a formula. The alternative is to put
-  a `'` before it, which some spreadsheets show.
+None.
 
 ## Rules that must always hold
 
@@ -95,3 +93,4 @@ error, even for a count that was replaced.
 - In the table, a note with no price is in no row's `notes`. What's outside any bag gets the row with
   no country only if it's in doubt and has no total.
 - Each row of a count that's in doubt and has no slip has `(count in doubt)` as its whole `result`.
+- In the table only, a name that begins with `=`, `+`, `-` or `@` has `'` before it, inside any quotes.

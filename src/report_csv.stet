@@ -4,6 +4,11 @@ part of report
 
 fn plain_amount(cents: i128) -> Text { "{cents / 100}.{Int(cents % 100).zero_pad(2)}" }
 
+// Keeps a spreadsheet from running the name as a formula.
+fn as_plain_text(name: Str) -> Text {
+  if name.bytes.first() is some('=' | '+' | '-' | '@') { "'{name}" } else { name }
+}
+
 // The csv library would also quote a name that begins with a byte-order mark.
 fn name_cell(name: Str) -> Text {
   if not name.has(',') and not name.has('"') { return name }
@@ -28,7 +33,7 @@ fn csv_line(row: Row, bag: Bag, section: Section) -> Text {
   country = row.country?.utf8_lossy() else ""
   declared = row.balance.map(figures => plain_amount(figures.declared)) else ""
   outcome = result_cell(row.balance, section)
-  name = name_cell(name_of(bag))
+  name = name_cell(as_plain_text(name_of(bag)))
   "{name},{country},{row.notes},{plain_amount(row.counted)},{declared},{outcome}\n"
 }
 
