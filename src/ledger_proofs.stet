@@ -181,6 +181,8 @@ proof fn new_events_are_shown(ledger: Ledger, day: Day, reply: Status) {
   }
 
   size = min(day.unpolled.size, 5)
+
+  // With no restart, only the events since the last reply can be new.
   if not day.has_restarted and day.last_reply is some(last) {
     seen = day.history.size - day.unpolled.size
     progress.nothing_is_new_twice(day.history, seen, last, reply)
