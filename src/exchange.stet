@@ -378,7 +378,8 @@ pub fn Reader.read(edit self, line: [u8]) -> Entry {
     }
   }
 
-  // Only a good answer to the open request is kept as one.
+  // Only a good answer to the open request is kept as one, and only for its turn.
+  claim if line.trim().starts_with(">") { @answered is none }
   claim if @answered is some(first) and first.payload is some(payload) {
     old @answered == first or (old @unanswered == first.request and @answer_on(line) == payload[..])
   }

@@ -30,3 +30,16 @@ echo "A million polls took $(( $(date +%s) - start )) s"
 "$PROGRAM" --csv log > out
 [ "$(wc -l < out)" -eq 10001 ]
 [ "$(grep -cx '[0-9]*,US,50,250.00,,' out)" = 10000 ]
+
+# A turn is held back until it ends. This one has a million replies, and only the last differs.
+awk 'BEGIN {
+  poll = "> 28 00 01 9F 38"
+  idle = "< 01 0B 28 00 00 00 00 00 00 00 00 00 00 00 00 CC"
+  print poll "\n" idle "\n" poll
+  for (n = 1; n < 1000000; n++) print "< 01 0B 28 00 01 01 00 00 00 00 00 00 00 00 00 CA"
+  print idle "\n" poll "\n" idle
+}' > log
+
+"$PROGRAM" log > out
+[ "$(grep -c 'a frame was skipped' out)" = 1000000 ]
+[ "$(tail -n 1 out)" = '  No notes credited' ]
