@@ -2,7 +2,10 @@
 
 ## Open questions
 
-None.
+- **Should noise with exactly an answer's size be taken for that answer?** The ticket goes by size alone,
+  so it is. But a scale request's echo with a stray byte on the same line has a scale's 8 bytes, and then
+  a late scale can pass for the next. So rule 14 holds for a byte on a line of its own. The alternative
+  is to let no damaged line stand for an answer, so that each costs the rest of its run of ids or scales.
 
 ## Rules that must always hold
 

@@ -56,6 +56,9 @@ Notes come from the polls (header 159), and restarts from those and from resets 
 value comes from its bill id (157) and its country's scaling factor (156), anywhere in the log. The
 few lines above have neither, so they report one stacked note of channel 3, in no total.
 
+A request counts as unanswered if it gets good answers that differ before the host's next frame, or if
+the first thing heard is a damaged line that doesn't have its answer's size.
+
 ## Slips and recounts
 
     bag Till 1
@@ -99,15 +102,20 @@ one count, if a `recount` names no earlier bag, or if a damaged frame has either
     Till 2,US,14,1230.00,1250.00,short 20.00
     Till 3,US,2,40.00,,
     Till 4,,0,0.00,,
+    Till 5,US,1,20.00,,(count in doubt)
     "Deli, late shift",US,1,5.00,5.00,balanced (count in doubt)
 
 A bag gets a row for each country that has a total or a declared amount, alphabetically, or one row with
-no country if there's none. Bags come in log order, after any totals from `Outside any bag`, and a
-recounted bag appears only where its last count is. There's no row for the whole log. `declared` and
-`result` are empty for a bag with no slip, and a result in doubt has the same warning as in the report.
-A name is quoted if it has a comma or a double quote.
+no country if there's none. What's outside any bag comes first, and gets that row only if it's in doubt.
+Bags follow in log order, and a recounted bag appears only where its last count is. There's no row for
+the whole log. A result in doubt has the same warning as in the report. With no slip, `declared` is
+empty, and `result` has only that warning, if any.
 
-Exit codes and refusals are the report's. Missing events and silences go to standard error, a line each.
+A name that begins with `=`, `+`, `-` or `@` gets a `'` before it, so that a spreadsheet won't run it.
+It's then quoted if it has a comma or a double quote.
+
+Exit codes and refusals are the report's, so a table exits with 1 exactly when a row is over, short or in
+doubt. Missing events and silences go to standard error, a line each.
 
     notecount: Bag Till 2 (line 31): lines 36-39: 3 events missing, value unknown
 
@@ -120,21 +128,24 @@ unless a recount replaces it. The counter's own number is the *event count*.
 **Lines**
 
 An answer doesn't say what it's for, and with `--crc` it doesn't say who sent it. So it's paired with
-the request before it, and nothing proves that it really answers that one. A late answer can give a
-note the wrong price, or have it credited twice. REVIEWS.md has a log for each.
+the request before it, and nothing proves that it really answers that one. A late answer can still
+give a note the wrong price, or have it credited twice, as the limits below say.
 
 - A frame is accepted exactly when it's in hex, and its length and checksum are right. The CRC's
   arithmetic is only tested.
 - A line is read as a poll's reply, a confirmed reset, a bill id or a scale only if it's a good frame
   whose data fits the last request. Without `--crc`, it has to come from the counter's address. That
   request was a good frame too, with no damaged one since, and only one answer to it is used.
-- Every such line is used, except for an id or a scale while an earlier answer is overdue.
-- An answer is overdue if the host's next request, even a damaged one, comes with no answer, refusal or
-  damaged frame in between. It stays overdue at least until the next good answer to a request.
+- No answer is used if the counter gives a different one, or a refusal, before the host's next frame.
+- Every other such line is used, except for an id or a scale while an earlier answer is overdue.
+- An answer is overdue if the host's next frame, even a damaged one, comes with no answer, refusal or
+  damaged line in between. It's also overdue if the good answers differ, or if noise comes first, which
+  is any damaged line without that answer's size. It stays overdue at least until a request gets a good
+  answer, and no different one.
 - No id is kept that could be another channel's overdue id. No scale is kept that could be another
   country's overdue scale, or an overdue serial number or comms revision.
-- It isn't proved that every answer which may still come is overdue. One that follows line noise, or is
-  two requests late, can be missed.
+- It isn't proved that every answer which may still come is overdue. One that follows a damaged line of
+  its own size, or is two requests late, can be missed.
 
 **Notes**
 
@@ -142,8 +153,11 @@ note the wrong price, or have it credited twice. REVIEWS.md has a log for each.
   one, no credit is taken back, and a reply that repeats the last earns none, unless a reset came
   between them.
 - A reply is taken to carry on from the last only if each of its events is new or was in the last.
-- If the event count was above 0 before a confirmed reset, the next reply is a contradiction exactly
-  when it repeats the last one, or carries on from it with up to four new events.
+- The next reply after a confirmed reset is a contradiction in exactly two cases. In one, the event count
+  was above 0, and it repeats the last reply, or carries on from it with up to four new events. In the
+  other, its event count is 1 to 4, and it lists an event beyond that.
+- A reply with an event count above 0 is taken to follow a restart only if each of its events is new or
+  blank.
 - If 50 or more polls in good frames get no good reply, the next good reply lists their number, unless
   it's the log's first. They're counted from the last good reply or confirmed reset.
 - Each gap, restart or contradiction that's found is listed under the open bag, apart from a confirmed
@@ -174,10 +188,13 @@ note the wrong price, or have it credited twice. REVIEWS.md has a log for each.
 
 - Each row is of a count that stands. A country's row has that count's total and its number of priced
   notes. It has a declared amount, and an over or short, exactly if the count has a slip.
-- Each bag has a row, and one for each country on its slip.
+- Each bag has a row, and one for each country that's on its slip or has a total. What's outside any bag
+  has a row if it's in doubt or has a total.
 - For each country, `counted` adds up to the whole log's total.
-- A result in doubt ends with `(count in doubt)`. That wording is proved, but that it reaches the right
-  rows, here or in the report, is only tested. A bag with no slip has no result, and so no warning.
+- Once the table is printed, the command exits with 1 exactly when a row is over, short or of a count in
+  doubt, and otherwise with 0.
+- A result in doubt ends with `(count in doubt)`, and with no slip that's all of it. That wording is
+  proved, but that it reaches the right rows, here or in the report, is only tested.
 
 **A whole log**
 
@@ -211,16 +228,17 @@ In each case below, the trouble is listed under the bag that's open when it show
   and no confirmed reset has come since the last. After five events or more it's listed as a restart or
   a wraparound, with the number missing since the restart, and never as a plain wraparound.
 
-The proof runs the real ledger in a loop of its own (src/ledger_proofs.stet). The command's loop is
-proved to pass on each entry that it reads, once and in order, and to write only the report or table
-that it made to standard output.
+The proof runs the real ledger in a loop of its own (src/ledger_proofs.stet). The command is proved
+to pass on each entry that it reads, once and in order, with a remark in place of an answer that a
+different one followed. It writes only the report or table that it made to standard output.
 
 ## What's only tested
 
 - Splitting the input into lines, numbering them, and reading options and `bag`, `recount` and
   `declared` lines.
-- Which good answers end the wait for an overdue one, and when a refused or damaged answer leaves one
-  overdue.
+- Which good answers end the wait for an overdue one, and when a refusal, or a damaged answer of the
+  right size, leaves one overdue.
+- The words of the remark that a dropped answer gets.
 - Which amounts a slip has or inherits, which `declared` lines are refused, and that they disturb
   neither the exchange nor a held note.
 - Which bag a note goes to, and which earlier bags share a doubt when a poll had no good reply.
@@ -228,15 +246,19 @@ that it made to standard output.
 - That a bag with no trouble lists nothing, and that notes are still credited after a restart.
 - Listing faults, lost or held notes, unanswered resets and a log that ends without a reply, and
   counting returned and rejected notes.
-- Turning the proved figures and verdicts into the report's rows and words, and the table's text.
+- Turning the proved figures and verdicts into the report's rows and words, and the table's text,
+  including the `'` before a name.
 - The order of the table's rows, that it has no extra row of zeros, and what goes to standard error.
 
 Generated days on a simulated counter check most of these together, against what really happened. They
 have jams, faults, gaps, silences, power cuts, confirmed, slow and unanswered resets, damaged requests
-and replies, and both kinds of checksum. Another simulated counter loses, damages or refuses its
-answers, or gives them one good request late, and no note may get the wrong price. Generated days of
-slips and recounts are compared with a plain model of the clerk's rules, as a report and as a table.
-Scripts run a million polls and 300,000 counts in both ways, which each take under a second.
+and replies, and both kinds of checksum. Another simulated counter, on a noisy line, loses, damages or
+refuses its answers, or gives them one good request late, and no note may get the wrong price. Generated
+logs in which a request has several answers are compared with tidied ones in which it has one or none.
+Tables with generated names are read back, and no cell may be a formula. Generated days of slips and
+recounts are compared with a plain model of the clerk's rules, as a report and as a table. Scripts run a
+million polls and 300,000 counts in both ways, and a poll with a million answers, which each take under
+a second.
 
 Arithmetic and indexes that the compiler can't prove safe are checked as the program runs.
 
@@ -254,17 +276,42 @@ Arithmetic and indexes that the compiler can't prove safe are checked as the pro
 - **A recount is compared on priced totals only.** If a replaced count had a note with no price and its
   recount doesn't, the recount can be ok though that note has gone. It shows only under the replaced
   count.
-- **The table doesn't say why a count is in doubt, or that one with no slip is.** A jam or a note with
-  no price in such a bag shows only in the exit code, so read the report whenever that's 1.
-- **A name goes into the table as the report prints it.** A spreadsheet may run one that begins with
-  `=`, `+`, `-` or `@` as a formula. There's no byte-order mark, so import the table as UTF-8.
+- **Two empty recounts agree on zero.** If a bag is recounted twice with a poll and no notes, its money
+  leaves the deposit. Unless it has a slip, the log is then ok, and the table keeps no trace of it.
+- **A recount clears a fault that concerned an earlier bag's held note.** A jam or a fault is listed
+  under the open bag. If the note was the last bag's, and the open one is then recounted, the log can be
+  ok, though the bag whose note was tampered with was never checked.
+- **A note that's held through a restart can put the next bag over, with no warning.** If the restart
+  shows before the `bag` line and the note is stacked after it, it's credited to the new bag. Only the
+  bag that's short is in doubt.
+- **A comment with no line feed swallows the next line,** and so does one that ends in CR alone. If that's
+  a `bag` line, two tills are counted as one. If it's a `recount` line, a bag that's fed twice is totaled
+  twice. Only a slip can show either, and a `declared` line can be swallowed too.
+- **A price that the host changes goes unnoticed until it asks again.** After a new id (header 158), the
+  channel's notes keep their old price, in a bag that's ok. Once the host asks, the channel has two
+  values, and all of its notes are in no total.
+- **The table doesn't say why a count is in doubt.** Read the report for that.
+- **A spreadsheet may show the `'` before a name.** There's no byte-order mark, so import the table as
+  UTF-8, and split it at commas only.
 - **An id or a scale that may be late is dropped.** If the host gets no answer about a channel and goes
   on to the next without asking again, the rest of that run of ids is dropped, and their notes are in no
   total. An unanswered request for a scale, the serial number or the comms revision does the same to the
   scales that follow it.
-- **A late answer to any other request, or to a damaged one, may still mislead.** If it has the size of
-  an id or a scale, notes can get the wrong price in a bag that's ok. If it has the size of a poll's
-  reply, notes can be credited twice.
+- **Noise leaves a request unanswered.** One stray byte, a damaged echo or an answer that's cut short
+  costs that same run of ids or scales, even if the real answer comes straight after it. A host that asks
+  again still learns its prices.
+- **Answers that differ are all dropped, even the right one.** So is an answer that follows a "busy". An
+  id or a scale then costs its run, as above. A poll's events wait for the next reply, so some may be
+  missing by then, or put two bags in doubt. A reset is listed as unanswered, unless a reply shows it.
+- **A late answer is still believed if no different good one follows it** before the host's next frame,
+  and it isn't known to be overdue. So the real answer has to be lost, damaged or late too. It isn't known
+  to be overdue if its request was damaged, was for anything but an id, a scale, the serial number or the
+  comms revision, or was taken to be answered by a "busy" or by another late answer. If it has the size
+  of an id or a scale, notes can get the wrong price in a bag that's ok. If it has the size of a poll's
+  reply, notes can be credited twice, or go to the next bag with no warning.
+- **Noise with exactly an answer's size stands for that answer,** as a scale request's echo does if a
+  stray byte joins it on one line. If the real answer is late, it can then pass for the next request's,
+  and give notes the wrong price in a bag that's ok.
 - **A silence of fewer than 50 polls isn't listed,** and nor is one before the log's first good reply. A
   whole turn of 255 events can hide in one if more than five come between polls, if polls are damaged or
   left out of the log, or if the reply before it was late, when 49 polls of five events are enough. If
@@ -281,3 +328,6 @@ Arithmetic and indexes that the compiler can't prove safe are checked as the pro
   that fits the old one. Any restart fits if the count was 0, or a reset was just confirmed. That can
   leave notes uncredited with no warning, make the number missing too low, or put a held note in the
   wrong bag. It can't credit a note twice.
+- **An unseen restart can empty a bag that never got a good reply.** If its polls all go unanswered and
+  the counter is switched off and on, the next reply may show nothing. The bag is then ok with no notes,
+  or short by its whole slip with no `(count in doubt)`.
