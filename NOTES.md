@@ -1,38 +1,27 @@
 # Notes
 
-## Open questions
-
-- **Should noise with exactly an answer's size be taken for that answer?** The ticket goes by size alone,
-  so it is. But a scale request's echo with a stray byte on the same line has a scale's 8 bytes, and then
-  a late scale can pass for the next. So rule 14 holds for a byte on a line of its own. The alternative
-  is to let no damaged line stand for an answer, so that each costs the rest of its run of ids or scales.
-
 ## Rules that must always hold
 
-1. A note is credited once, however many replies repeat it.
+1. A note is credited once, however many replies repeat it, and however slow a reset is.
 2. A note is credited only after it's stacked, and never while it's held or once it's returned.
 3. A note is worth exactly what the device said, in whole cents. No value is guessed.
-4. If the count advances beyond the events shown, I'm told how many are missing.
+4. If the event count advances beyond the events shown, the clerk is told how many are missing. If the
+   log shows every poll, with at most five events between them, no whole turn of the event count between
+   two good replies goes unlisted either. Both hold with `--csv` too, even for a count that was replaced.
 5. A restart never counts as a wraparound.
 6. A frame that fails its checks never adds to a total.
-7. If the log shows every poll, with at most five events between them, no whole turn between two good
-   replies goes unlisted.
-8. A slow reset never credits a note twice.
+7. A stray byte on a line of its own never makes a late id or scale pass for another's.
+8. No answer is used if a different one follows it before the host's next frame.
 9. However often a bag is counted, only its last count is in the deposit.
 10. For each country, the whole log's total is declared, plus over, less short, plus undeclared.
-11. A count in doubt is never called balanced, over or short without that warning.
-12. Every figure in the `--csv` table is the one that the report gives.
-13. For each country, the table's `counted` column adds up to the whole log's total.
-14. A stray byte never makes a late id or scale pass for another's.
-15. No answer is used if a different one follows it before the host's next frame.
-16. A printed table exits with 1 exactly when a row is over, short or in doubt.
+11. A count in doubt is never called balanced, over or short without that warning, in the report or in
+    the table.
+12. Every figure in the table is the one that the report gives, and for each country its `counted` column
+    adds up to the whole log's total.
+13. A printed table exits with 1 exactly when a row is over, short or in doubt.
 
-Rules 7 and 8 each have a limit that the owner has accepted, and README.md gives: a late reply before a
-silence, and a slow reset before the log's first reply.
-
-Rules 4, 7 and 11 hold with `--csv` too, though its ticket doesn't name them. A `result` in doubt ends
-with `(count in doubt)`. The table has no place for missing events or a silence, so those go to standard
-error, even for a count that was replaced.
+The owner has accepted a limit on rule 1, for a slow reset before the log's first reply, and one on
+rule 4, for a late reply before a silence. README.md gives both.
 
 ## Other rules
 
