@@ -2,8 +2,8 @@
 // plain model of the clerk's rules. The model shares no code with the program.
 
 import ./report
-import ./whole_log { ledger_of }
-import ./wire { reply, request, status_reply }
+import ./helpers/whole_log { ledger_of }
+import ./helpers/wire { answer, request, status_reply }
 
 type Till = a | b
 type Tens = Int where 0 <= it <= 3
@@ -38,14 +38,14 @@ type Office {
 
 fn Office.poll(edit self) {
   count = if @events.is_empty() { 0 } else { (@events.size - 1) % 255 + 1 }
-  @log.append([request(159, []), status_reply(u8(count), @events.first_items(5))])
+  @log.append([request(:poll), status_reply(u8(count), @events.first_items(5))])
 }
 
 fn Office.new() -> Office {
   var office = Office {}
   for land in Land.all {
-    office.log.append([request(157, [land.channel]), reply("{land.code}0010A")])
-    office.log.append([request(156, land.code), reply([100, 0, 2])])
+    office.log.append([request(:bill_id, [land.channel]), answer("{land.code}0010A")])
+    office.log.append([request(:scale, land.code), answer([100, 0, 2])])
   }
 
   office.poll()

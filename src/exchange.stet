@@ -16,7 +16,7 @@ const host_address = 1
 pub type Address = u8 where it >= 2  // any other
 
 // The ccTalk headers that matter here.
-const answer = 0
+const answer_header = 0
 const reset_device = 1
 const request_comms_revision = 4
 const request_country_scaling_factor = 156
@@ -230,7 +230,7 @@ fn Reader.read_reply(edit self, take received: Frame) -> Entry {
 
 fn Reader.read_first_answer(edit self, request: Request, received: Frame) -> Entry {
   // Any other header says that the device is busy, or refuses.
-  if received.header != answer {
+  if received.header != answer_header {
     @close(none)
     return :nothing
   }

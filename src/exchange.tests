@@ -1,13 +1,13 @@
-import ./wire { frame_line, reply, request, status_reply }
+import ./helpers/wire { answer, busy, echo, refusal, request, status_reply }
 
 // What the last of these lines tells us.
 fn last_entry(lines: [Text], checksum: Checksum = :sum) -> Entry {
-  var reader = Reader.new(40, checksum), entry = Entry.nothing
+  var reader = Reader.new(wire.counter_address, checksum), entry = Entry.nothing
   for line in lines { entry = reader.read(line) }
   entry
 }
 
-fn poll() -> Text { request(159, []) }
+fn poll() -> Text { request(:poll) }
 
 fn idle() -> Text { status_reply(0, []) }
 
@@ -21,59 +21,60 @@ test "reads bags, comments and blank lines" {
 test "a reply means what its request asked" {
   expect last_entry([poll()]) == :poll
   expect last_entry([poll(), status_reply(3, [])]) is :status(Status { count: 3, .. })
-  expect last_entry([request(1, [])]) == :reset_requested
-  expect last_entry([request(1, []), reply([])]) == :reset_confirmed
-  expect last_entry([request(157, [3]), reply("US0020A")])
+  expect last_entry([request(:reset)]) == :reset_requested
+  expect last_entry([request(:reset), answer()]) == :reset_confirmed
+  expect last_entry([request(:bill_id, [3]), answer("US0020A")])
     == :bill_id(3, BillId { country: ['U', 'S'], units: 20 })
-  expect last_entry([request(156, "US"), reply([100, 0, 2])])
+  expect last_entry([request(:scale, "US"), answer([100, 0, 2])])
     == :scale(['U', 'S'], Scale { factor: 100, places: 2 })
   expect last_entry(["> 28 00 46 01 3F", "< 01 00 30 00 37"], :crc) == :reset_confirmed
 }
 
 test "other requests, unused channels and refusals tell us nothing" {
-  expect last_entry([request(244, []), reply("NoteCount11")]) == :nothing
-  expect last_entry([request(157, [9]), reply(".......")]) == :nothing
-  expect last_entry([request(157, [0]), reply("US0020A")]) == :nothing
-  expect last_entry([request(157, [1, 2]), reply("US0020A")]) == :nothing
-  expect last_entry([request(156, "XX"), reply([0, 0, 0])]) == :nothing
-  expect last_entry([request(156, each("U", "USA", "us")), reply([100, 0, 2])]) == :nothing
-  expect last_entry([request(1, []), frame_line("<", 1, 40, each(5, 6), [])]) == :nothing
+  expect last_entry([request(:product_code), answer("NoteCount11")]) == :nothing
+  expect last_entry([request(:bill_id, [9]), answer(".......")]) == :nothing
+  expect last_entry([request(:bill_id, [0]), answer("US0020A")]) == :nothing
+  expect last_entry([request(:bill_id, [1, 2]), answer("US0020A")]) == :nothing
+  expect last_entry([request(:scale, "XX"), answer([0, 0, 0])]) == :nothing
+  expect last_entry([request(:scale, each("U", "USA", "us")), answer([100, 0, 2])]) == :nothing
+  expect last_entry([request(:reset), each(refusal(), busy())]) == :nothing
 }
 
 test "echoes and other devices are passed over" {
-  expect last_entry([poll(), frame_line("<", 40, 1, 159, []), idle()]) is :status(_)
-  expect last_entry([poll(), frame_line("<", 1, 41, 0, [0; 11])]) == :nothing
-  expect last_entry([poll(), frame_line(">", 41, 1, 159, []), idle()]) == :nothing
+  expect last_entry([poll(), echo(:poll), idle()]) is :status(_)
+  expect last_entry([poll(), answer([0; 11], from: 41)]) == :nothing
+  expect last_entry([poll(), request(:poll, to: 41), idle()]) == :nothing
 }
 
 test "a reply is used only if it's whole and its request is known" {
   unpaired = Entry.unusable("it follows no readable request")
   expect last_entry([idle()]) == unpaired
   expect last_entry([poll(), idle(), idle()]) == unpaired
-  expect last_entry([request(157, [1]), "> 28 01 01", reply("US0020A")]) == unpaired
+  expect last_entry([request(:bill_id, [1]), "> 28 01 01", answer("US0020A")]) == unpaired
   expect last_entry([poll(), "< 01 0B 2"]) == :unusable("it isn't a row of hex bytes")
-  expect last_entry([poll(), reply([1, 1, 0])]) == :unusable("it isn't a list of five events")
-  expect last_entry([request(1, []), idle()]) == :unusable("it doesn't fit a reset")
+  expect last_entry([poll(), answer([1, 1, 0])]) == :unusable("it isn't a list of five events")
+  expect last_entry([request(:reset), idle()]) == :unusable("it doesn't fit a reset")
 }
 
 test "a late id or scale isn't taken for the next request's" {
   late = Entry.unusable("it may be a late answer to an earlier request")
-  (first, second, third) = (request(157, [1]), request(157, [2]), request(157, [3]))
-  (five, ten) = (reply("US0005A"), reply("US0010A"))
+  (first, second, third) = (request(:bill_id, [1]), request(:bill_id, [2]), request(:bill_id, [3]))
+  (five, ten) = (answer("US0005A"), answer("US0010A"))
   expect last_entry([first, second, five]) == late
   expect last_entry([first, second, five, third, ten]) == late
   expect last_entry([first, first, five, second, five]) == late
   expect last_entry([poll(), first, idle(), second, five]) == late
-  expect last_entry([request(156, "JP"), request(156, "US"), reply([100, 0, 0])]) == late
+  expect last_entry([request(:scale, "JP"), request(:scale, "US"), answer([100, 0, 0])]) == late
 }
 
 test "a broadcast resets the counter, and only an answer that names it confirms that" {
-  expect last_entry([frame_line(">", 0, 1, 1, [])]) == :reset_requested
-  expect last_entry([frame_line(">", 0, 1, 1, []), reply([])]) == :reset_confirmed
-  expect last_entry([frame_line(">", 0, 1, 1, []), frame_line("<", 1, 2, 0, [])]) == :nothing
-  expect last_entry([frame_line(">", 0, 1, 1, [], :crc)], :crc) == :reset_requested
-  expect last_entry([frame_line(">", 0, 1, 1, [], :crc), reply([], :crc)], :crc) == :nothing
-  expect last_entry([frame_line(">", 2, 1, 1, [])]) == :nothing
+  expect last_entry([request(:reset, to: 0)]) == :reset_requested
+  expect last_entry([request(:reset, to: 0), answer()]) == :reset_confirmed
+  expect last_entry([request(:reset, to: 0), answer(from: 2)]) == :nothing
+  expect last_entry([request(:reset, checksum: :crc, to: 0)], :crc) == :reset_requested
+  expect last_entry([request(:reset, checksum: :crc, to: 0), answer(checksum: :crc)], :crc)
+    == :nothing
+  expect last_entry([request(:reset, to: 2)]) == :nothing
 }
 
 test "a bag line that was joined to a cut-off frame isn't skipped" {
@@ -86,7 +87,7 @@ test "a bag line that was joined to a cut-off frame isn't skipped" {
 test "wherever a frame's line is cut off, a bag line after it begins a bag or stops the program" (
   payload: [u8; 11],
 ) {
-  line = each(poll(), reply(payload))
+  line = each(poll(), answer(payload))
   for size in 0..=line.size {
     entry = last_entry(["{line[..size]}bag Till 2"]) catch _ { continue }
     expect entry == :bag("Till 2")
@@ -102,7 +103,7 @@ test "reads a declared amount" {
 }
 
 test "a declared line doesn't come between a request and its answer" {
-  expect last_entry([request(157, [3]), "declared US 5", reply("US0020A")]) is :bill_id(3, _)
+  expect last_entry([request(:bill_id, [3]), "declared US 5", answer("US0020A")]) is :bill_id(3, _)
 }
 
 test "reads a recount" {
@@ -121,10 +122,10 @@ test "a declared line or a recount that was joined to a frame isn't skipped" {
 
 test "a damaged line stands for an answer only if it has exactly as many hex bytes" {
   (earlier, size, next, data) = each(
-    (request(157, [1]), 12, request(157, [2]), reply("US0020A")),
-    (request(156, "JP"), 8, request(156, "US"), reply([100, 0, 2])),
-    (request(242, []), 8, request(156, "US"), reply([100, 0, 2])),
-    (request(4, []), 8, request(156, "US"), reply([100, 0, 2])),
+    (request(:bill_id, [1]), 12, request(:bill_id, [2]), answer("US0020A")),
+    (request(:scale, "JP"), 8, request(:scale, "US"), answer([100, 0, 2])),
+    (request(:serial_number), 8, request(:scale, "US"), answer([100, 0, 2])),
+    (request(:comms_revision), 8, request(:scale, "US"), answer([100, 0, 2])),
   )
   late = Entry.unusable("it may be a late answer to an earlier request")
   for bytes in 0..20 {

@@ -1,4 +1,4 @@
-import ./wire
+import ./helpers/wire
 
 test "reads a frame with a simple checksum" {
   poll = Frame { destination: 40, source: 1, header: 159, payload: [] }

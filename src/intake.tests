@@ -1,6 +1,6 @@
 import ./bags { Finding }
-import ./whole_log { ledger_of }
-import ./wire { damaged, frame_line, reply, request, status_reply }
+import ./helpers/whole_log { ledger_of }
+import ./helpers/wire { answer, damaged, refusal, request, status_reply }
 
 const late = "it may be a late answer to an earlier request"
 const unpaired = "it follows no readable request"
@@ -12,14 +12,12 @@ fn skipped_in(log: [Text]) -> List<(Int, Text)> {
   })
 }
 
-fn refusal() -> Text { frame_line("<", 1, 40, 5, []) }
-
 test "an answer that would have been used gets the remark that it may be late" {
   (asked, first) = each(
-    (request(159, []), status_reply(0, [])),
-    (request(1, []), reply([])),
-    (request(157, [1]), reply("US0005A")),
-    (request(156, "US"), reply([100, 0, 2])),
+    (request(:poll), status_reply(0, [])),
+    (request(:reset), answer()),
+    (request(:bill_id, [1]), answer("US0005A")),
+    (request(:scale, "US"), answer([100, 0, 2])),
   )
   expect skipped_in([asked, first, refusal()]) == [(2, late), (3, unpaired)]
   expect skipped_in([asked, first, first, refusal(), first])
@@ -28,27 +26,32 @@ test "an answer that would have been used gets the remark that it may be late" {
 }
 
 test "any other first answer keeps its remark, or has none" {
-  second = reply("US0005A")
-  expect skipped_in([request(157, [1]), each(refusal(), reply(".......")), second])
+  second = answer("US0005A")
+  expect skipped_in([request(:bill_id, [1]), each(refusal(), answer(".......")), second])
     == [(3, unpaired)]
-  expect skipped_in([request(242, []), reply([1, 2, 3]), second]) == [(3, unpaired)]
-  expect skipped_in([request(159, []), reply([]), second])
+  expect skipped_in([request(:serial_number), answer([1, 2, 3]), second]) == [(3, unpaired)]
+  expect skipped_in([request(:poll), answer(), second])
     == [(2, "it isn't a list of five events"), (3, unpaired)]
 }
 
 test "an answer after the host's next frame casts no doubt, even if that's damaged" {
-  log = [request(157, [1]), reply("US0005A"), damaged(request(157, [2]), 0), reply("US0010A")]
+  log = [
+    request(:bill_id, [1]),
+    answer("US0005A"),
+    damaged(request(:bill_id, [2]), 0),
+    answer("US0010A"),
+  ]
   expect skipped_in(log) == [(3, "its checksum is wrong"), (4, unpaired)]
 }
 
 test "a poll whose replies differ is part of a silence" {
-  (poll, idle) = (request(159, []), status_reply(0, []))
+  (poll, idle) = (request(:poll), status_reply(0, []))
   disputed = List.filled(50, [poll, idle, refusal()][..]).flat_map(turn => copy turn)
   findings = ledger_of([poll, idle][..] + disputed + [poll, idle]).bags.all[0].findings
   expect findings.last()?.1 == Finding.silence(50)
 }
 
 test "of two lines that can't be used, the first is reported" {
-  log = [request(159, []), status_reply(0, []), "recount a", each("bga", "> bag", "< bag", "#")]
+  log = [request(:poll), status_reply(0, []), "recount a", each("bga", "> bag", "< bag", "#")]
   expect ledger_of(log) fails LineError { line: 3, .. }
 }

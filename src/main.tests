@@ -1,7 +1,7 @@
 // These tests run the real main on a simulated machine.
 import server/scenarios { CommandResult, run_command }
 import ./frame { Checksum }
-import ./wire { frame_line, reply, request, status_reply }
+import ./helpers/wire { answer, request, status_reply }
 
 const morning: [u8] = embed "../examples/morning.log"
 const morning_report: [u8] = embed "../examples/morning.txt"
@@ -11,7 +11,7 @@ fn with_tool(scene: fn()) {
   scenarios.run(main, autostart: false, files: files, scene)
 }
 
-fn refusal(message: Str) -> CommandResult {
+fn bad_input(message: Str) -> CommandResult {
   CommandResult { exit_code: 2, stderr: "notecount: {message}\n" }
 }
 
@@ -27,14 +27,14 @@ test "the example gives its report, from a file or from standard input" with sce
 
 test "a log with nothing to check exits with 0" with scenarios {
   log = [
-    request(157, [1]),
-    reply("EU0050A"),
-    request(156, "EU"),
-    reply([100, 0, 2]),
-    request(159, []),
+    request(:bill_id, [1]),
+    answer("EU0050A"),
+    request(:scale, "EU"),
+    answer([100, 0, 2]),
+    request(:poll),
     status_reply(0, []),
     "bag a",
-    request(159, []),
+    request(:poll),
     status_reply(1, [(1, 0)]),
   ].join("\n")
   total = "  EU 50.00  x 1  EU 50.00\n  Total     x 1  EU 50.00\n"
@@ -45,11 +45,11 @@ test "a log with nothing to check exits with 0" with scenarios {
 }
 
 test "--address picks the device" with scenarios {
-  log = "bag a\n{frame_line(">", 41, 1, 159, [])}\n{frame_line("<", 1, 41, 0, [0; 11])}"
+  log = "bag a\n{request(:poll, to: 41)}\n{answer([0; 11], from: 41)}"
   with_tool(() => {
     expect run_command("--address 41 -", input: log) == CommandResult { stdout: empty_bag }
     expect run_command("-", input: log)
-      == refusal("no poll of address 40 has a good reply; check --address and --crc")
+      == bad_input("no poll of address 40 has a good reply; check --address and --crc")
   })
 }
 
@@ -64,20 +64,20 @@ test "--crc picks the checksum" with scenarios {
 test "input that can't be used gives no totals" with scenarios {
   with_tool(() => {
     expect run_command("-", input: "# a\nbga 2")
-      == refusal("line 2: expected a line that begins with >, <, #, bag, recount or declared")
-    expect run_command("-", input: "bag") == refusal("line 1: this bag has no name")
-    expect run_command("none") == refusal(`"none": no such file or folder`)
+      == bad_input("line 2: expected a line that begins with >, <, #, bag, recount or declared")
+    expect run_command("-", input: "bag") == bad_input("line 1: this bag has no name")
+    expect run_command("none") == bad_input(`"none": no such file or folder`)
     expect run_command(each("", "-", "--address 1 morning.log")).exit_code == 2
   })
 }
 
 // Each of these is a request and its answer.
-fn bill_id(channel: u8, id: Str) -> Text { "{request(157, [channel])}\n{reply(id)}" }
+fn bill_id(channel: u8, id: Str) -> Text { "{request(:bill_id, [channel])}\n{answer(id)}" }
 
-fn us_scale() -> Text { "{request(156, "US")}\n{reply([100, 0, 2])}" }
+fn us_scale() -> Text { "{request(:scale, "US")}\n{answer([100, 0, 2])}" }
 
 fn polled(count: u8, newest_first: [(u8, u8)] = []) -> Text {
-  "{request(159, [])}\n{status_reply(count, newest_first)}"
+  "{request(:poll)}\n{status_reply(count, newest_first)}"
 }
 
 fn expect_report(log: [Text], exit_code: u8, report: Str) {
@@ -89,11 +89,11 @@ fn expect_report(log: [Text], exit_code: u8, report: Str) {
 test "a late serial number isn't taken for a scale" with scenarios {
   log = [
     bill_id(2, "US0020A"),
-    request(242, []),
-    request(156, "US"),
-    reply([232, 3, 0]),
-    request(159, []),
-    reply([100, 0, 2]),
+    request(:serial_number),
+    request(:scale, "US"),
+    answer([232, 3, 0]),
+    request(:poll),
+    answer([100, 0, 2]),
     polled(0),
     "bag Till 1",
     polled(2, [(2, 0), (2, 1)]),
@@ -115,11 +115,11 @@ test "a late serial number isn't taken for a scale" with scenarios {
 
 test "a repeated comms revision and an ignored request cost no price" with scenarios {
   log = [
-    request(4, []),
-    request(4, []),
-    reply([1, 4, 4]),
+    request(:comms_revision),
+    request(:comms_revision),
+    answer([1, 4, 4]),
     us_scale(),
-    request(170, []),
+    request(:base_year),
     bill_id(1, "US0005A"),
     bill_id(2, "US0020A"),
     polled(0),
@@ -140,7 +140,7 @@ test "a repeated comms revision and an ignored request cost no price" with scena
     """)
 }
 
-fn unanswered_polls(count: Int) -> Text { List.filled(count, request(159, [])).join("\n") }
+fn unanswered_polls(count: Int) -> Text { List.filled(count, request(:poll)).join("\n") }
 
 test "a silence that could hide a whole turn of the count is listed" with scenarios {
   log = [
@@ -177,8 +177,8 @@ test "a shorter silence isn't listed, and nor is one before the first reply" wit
   log = [
     bill_id(1, "US0005A"),
     us_scale(),
-    request(1, []),
-    reply([]),
+    request(:reset),
+    answer(),
     unanswered_polls(50),
     polled(0),
     "bag Till 1",
@@ -199,8 +199,8 @@ fn log_with_reset(first: Text, second: Text) -> List<Text> {
     polled(0),
     "bag Till 1",
     polled(2, [(2, 0), (2, 1)]),
-    request(1, []),
-    reply([]),
+    request(:reset),
+    answer(),
     first,
     second,
   ]
@@ -239,12 +239,12 @@ test "a host that polls straight after its reset loses nothing" with scenarios {
 test "an answer is still overdue after a damaged request" with scenarios {
   log = [
     us_scale(),
-    request(157, [1]),
+    request(:bill_id, [1]),
     "> 28 01 01 9D 02 00",
-    reply("US0005A"),
+    answer("US0005A"),
     bill_id(3, "US0010A"),
-    request(159, []),
-    reply("US0020A"),
+    request(:poll),
+    answer("US0020A"),
     polled(0),
     "bag Till 1",
     polled(2, [(3, 0), (3, 1)]),
@@ -272,20 +272,20 @@ fn opening() -> Text {
 }
 
 // Expects a refusal once these lines follow a bag with one note, which ends at line 11.
-fn expect_refusal(lines: [Text], message: Str) {
+fn expect_bad_input(lines: [Text], message: Str) {
   log = [opening(), "bag Till 1", polled(2, [(2, 0), (2, 1)]), lines.join("\n")].join("\n")
-  with_tool(() => { expect run_command("-", input: log) == refusal(message) })
+  with_tool(() => { expect run_command("-", input: log) == bad_input(message) })
 }
 
 test "a declared line that can't be used gives no totals" with scenarios {
-  expect_refusal(
+  expect_bad_input(
     ["declared US 20,00"],
     "line 12: expected a country and an amount under a billion, as in declared US 1,250.00",
   )
 }
 
 test "a count has one declared amount for each country, even if they agree" with scenarios {
-  expect_refusal(
+  expect_bad_input(
     ["declared US 20", "declared EU 20", "bag Till 2", "declared US 20", "declared US 20"],
     "line 16: this count already has a declared amount for this country",
   )
@@ -294,7 +294,7 @@ test "a count has one declared amount for each country, even if they agree" with
 test "nothing can be declared before the first bag" with scenarios {
   with_tool(() => {
     expect run_command("-", input: "{opening()}\ndeclared US 5\nbag a")
-      == refusal("line 9: an amount is declared before the first bag")
+      == bad_input("line 9: an amount is declared before the first bag")
   })
 }
 
@@ -360,12 +360,12 @@ test "each country is balanced, and a count in doubt says so" with scenarios {
     bill_id(2, "US0020A"),
     us_scale(),
     bill_id(3, "EU0005A"),
-    request(156, "EU"),
-    reply([100, 0, 2]),
+    request(:scale, "EU"),
+    answer([100, 0, 2]),
     polled(0),
     "bag Till 1",
     "declared US 20",
-    request(159, []),
+    request(:poll),
     "declared GB 10",
     status_reply(1, [(2, 0)]),
     polled(3, [(3, 0), (3, 1), (2, 0)]),
@@ -459,7 +459,7 @@ test "a doubt that a replaced count shared stays with the other bag" with scenar
     "declared US 20",
     polled(2, [(2, 0), (2, 1)]),
     "bag Till 2",
-    request(159, []),
+    request(:poll),
     "bag Till 3",
     polled(3, [(1, 0), (2, 0), (2, 1)]),
     "recount Till 2",
@@ -495,14 +495,14 @@ test "a doubt that a replaced count shared stays with the other bag" with scenar
 
 test "a recount has to name an earlier bag exactly" with scenarios {
   name = each("till 1", "Till  1", "Till", "Till 2")
-  expect_refusal(
+  expect_bad_input(
     ["recount {name}", polled(4, [(2, 0), (2, 1), (2, 0), (2, 1)]), "bag Till 2"],
     "line 12: no bag above has this name",
   )
 }
 
 test "a recount can correct an inherited amount, but only once" with scenarios {
-  expect_refusal(
+  expect_bad_input(
     ["declared US 20", "recount Till 1", "declared US 25", "declared US 20"],
     "line 15: this count already has a declared amount for this country",
   )
@@ -615,12 +615,12 @@ fn expect_table(log: [Text], exit_code: u8, rows: [Text], args: Str = "--csv -")
 fn dollars(checksum: Checksum = :sum, address: u8 = 40) -> Text {
   var lines = List<Text>()
   for i, units in [1, 5, 10, 20, 50, 100] {
-    lines.push(frame_line(">", address, 1, 157, [u8(i + 1)], checksum))
-    lines.push(frame_line("<", 1, address, 0, "US{units.zero_pad(4)}A", checksum))
+    lines.push(request(:bill_id, [u8(i + 1)], checksum, to: address))
+    lines.push(answer("US{units.zero_pad(4)}A", checksum, from: address))
   }
 
-  lines.push(frame_line(">", address, 1, 156, "US", checksum))
-  lines.push(frame_line("<", 1, address, 0, [100, 0, 2], checksum))
+  lines.push(request(:scale, "US", checksum, to: address))
+  lines.push(answer([100, 0, 2], checksum, from: address))
   lines.join("\n")
 }
 
@@ -645,8 +645,8 @@ test "--csv gives a row for each bag and country" with scenarios {
   log = [
     dollars(),
     bill_id(7, "EU0005A"),
-    request(156, "EU"),
-    reply([100, 0, 2]),
+    request(:scale, "EU"),
+    answer([100, 0, 2]),
     counter.poll(),
     "bag Till 1",
     "declared US 45",
@@ -772,7 +772,7 @@ test "a refused log prints no table, not even its heading" with scenarios {
   log = [dollars(), counter.poll(), "bag Till 1", counter.feed([4]), "recount Till 9"]
   with_tool(() => {
     expect run_command("--csv -", input: log.join("\n"))
-      == refusal("line 20: no bag above has this name")
+      == bad_input("line 20: no bag above has this name")
   })
 }
 
@@ -830,11 +830,11 @@ test "after line noise, a late id isn't taken for the next channel's" with scena
   // These are a stray byte and a damaged echo.
   (noise, damage) = each(("< FF", "length"), ("< 28 01 01 9D 01 39", "checksum"))
   log = [
-    request(157, [1]),
+    request(:bill_id, [1]),
     noise,
     bill_id(2, "US0005A"),
     bill_id(3, "US0020A"),
-    reply("US0050A"),
+    answer("US0050A"),
     us_scale(),
     polled(0),
     "bag Till 1",
@@ -860,10 +860,10 @@ test "after line noise, a late id isn't taken for the next channel's" with scena
 test "a damaged id, noise before a retry and a repeated reply cost no other note" with scenarios {
   last = status_reply(6, [(4, 0), (4, 1), (3, 0), (3, 1), (2, 0)])
   log = [
-    request(157, [1]),
+    request(:bill_id, [1]),
     "< 01 07 28 00 55 53 30 30 30 35 41 00",
     bill_id(2, "US0020A"),
-    request(157, [3]),
+    request(:bill_id, [3]),
     "< FF",
     bill_id(3, "US0050A"),
     bill_id(4, "US0100A"),
@@ -872,10 +872,10 @@ test "a damaged id, noise before a retry and a repeated reply cost no other note
     "bag Till 1",
     polled(2, [(2, 0), (2, 1)]),
     polled(4, [(3, 0), (3, 1), (2, 0), (2, 1)]),
-    request(159, []),
+    request(:poll),
     last,
     last,
-    request(159, []),
+    request(:poll),
     last,
   ]
   expect_report(log, 0, """
@@ -903,10 +903,10 @@ test "a damaged id, noise before a retry and a repeated reply cost no other note
 test "a late build code isn't taken for the scale that follows it" with scenarios {
   log = [
     bill_id(2, "US0020A"),
-    request(192, []),
-    request(156, "US"),
-    reply("AB\0"),
-    reply([100, 0, 2]),
+    request(:build_code),
+    request(:scale, "US"),
+    answer("AB\0"),
+    answer([100, 0, 2]),
     polled(0),
     "bag Till 1",
     polled(2, [(2, 0), (2, 1)]),
@@ -927,17 +927,17 @@ test "a late build code isn't taken for the scale that follows it" with scenario
 }
 
 test "a coin acceptor's late answer doesn't have a note credited twice" with scenarios {
-  poll = request(159, [], :crc)
+  poll = request(:poll, checksum: :crc)
   (idle, one_note) = (status_reply(0, [], :crc), status_reply(2, [(3, 0), (3, 1)], :crc))
   log = [
-    request(157, [3], :crc),
-    reply("US0020A", :crc),
-    request(156, "US", :crc),
-    reply([100, 0, 2], :crc),
+    request(:bill_id, [3], :crc),
+    answer("US0020A", :crc),
+    request(:scale, "US", :crc),
+    answer([100, 0, 2], :crc),
     "{poll}\n{idle}",
     "bag Till 1",
     "{poll}\n{one_note}",
-    frame_line(">", 2, 1, 229, [], :crc),
+    request(:coin_poll, checksum: :crc, to: 2),
     "{poll}\n{idle}\n{one_note}",
     "{poll}\n{one_note}",
   ]
@@ -969,7 +969,7 @@ test "late replies around a bag line put both counts in doubt" with scenarios {
     "bag Till 1",
     "declared US 40",
     polled(2, one_note),
-    request(159, []),
+    request(:poll),
     polled(2, one_note),
     "bag Till 2",
     "declared US 20",
@@ -1006,8 +1006,8 @@ test "after a reset, a reply that lists more events than its count is a contradi
   log = [
     bill_id(3, "US0020A"),
     us_scale(),
-    request(1, []),
-    reply([]),
+    request(:reset),
+    answer(),
     "bag Till 1",
     "declared US 2,560.00",
     polled(1, twenties),

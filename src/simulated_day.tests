@@ -5,8 +5,8 @@ import ./exchange
 import ./frame { Checksum }
 import ./ledger { Ledger }
 import ./report
-import ./whole_log { ledger_of }
-import ./wire { damaged }
+import ./helpers/whole_log { ledger_of }
+import ./helpers/wire { Header, damaged }
 
 // The counter's count at the first poll, and how its frames are checked.
 data Setup { start: u8, checksum: Checksum }
@@ -89,11 +89,11 @@ type Counter {
 
 fn Counter.shown_stacked(self) -> List<u8> { @polls.flat_map(poll => poll.notes) }
 
-fn Counter.request(self, header: u8, payload: [u8] = []) -> Text {
+fn Counter.request(self, header: Header, payload: [u8] = []) -> Text {
   wire.request(header, payload, @checksum)
 }
 
-fn Counter.reply(self, payload: [u8] = []) -> Text { wire.reply(payload, @checksum) }
+fn Counter.answer(self, payload: [u8] = []) -> Text { wire.answer(payload, @checksum) }
 
 fn Counter.status(self) -> Text { wire.status_reply(@count, @recent, @checksum) }
 
@@ -104,7 +104,7 @@ fn Counter.ask(edit self, lines: [Text]) {
 }
 
 fn Counter.poll_in_vain(edit self) {
-  @ask([@request(159)])
+  @ask([@request(:poll)])
   @failed_polls += 1
 }
 
@@ -162,7 +162,7 @@ fn Counter.can_trace(self, event: Happening) -> Bool {
 }
 
 fn Counter.poll(edit self) {
-  @ask([@request(159), @status()])
+  @ask([@request(:poll), @status()])
   missed = max(@unpolled.size - 5, 0)
   notes = @unpolled[missed..].filter(event => event.channel > 0 and event.code == 0)
   follows_restart = @was_reset or not @restarted_bags.is_empty()
@@ -267,12 +267,16 @@ fn Counter.run(edit self, step: Step) {
       @log.push(damaged(@status(), digit))
     }
     :damaged_poll_request(digit, is_answered) => {
-      @ask([damaged(@request(159), digit)])
+      @ask([damaged(@request(:poll), digit)])
       if is_answered { @log.push(@status()) }
     }
     // If this answer were paired with the request before the damaged one, channel 1 would be $20.
     :damaged_id_request(digit) => {
-      @log.append([@request(157, [1]), damaged(@request(157, [2]), digit), @reply("US0020A")])
+      @log.append([
+        @request(:bill_id, [1]),
+        damaged(@request(:bill_id, [2]), digit),
+        @answer("US0020A"),
+      ])
       @is_answered = false
     }
     :next_bag => @next_bag()
@@ -280,7 +284,7 @@ fn Counter.run(edit self, step: Step) {
 }
 
 fn Counter.confirm_reset(edit self) {
-  @ask([@request(1), @reply()])
+  @ask([@request(:reset), @answer()])
   @troubled_bags.add_all(@restarted_bags)
   @was_reset = true
   @catch_up()
@@ -308,13 +312,13 @@ fn Counter.suffer(edit self, trouble: Trouble) {
     }
     :unanswered_reset(is_heard) => {
       if is_heard { @restart() }
-      @ask([@request(1)])
+      @ask([@request(:reset)])
       @is_reset_unanswered = true
       for bag in @first_open_bag..=@bag { @troubled_bags.add(bag) }
     }
     :damaged_reset_request(digit) => {
       @restart()
-      @ask([damaged(@request(1), digit), @reply()])
+      @ask([damaged(@request(:reset), digit), @answer()])
     }
   }
 }
@@ -324,9 +328,9 @@ fn counter_at(setup: Setup) -> Counter {
   var counter = Counter { checksum: setup.checksum }
   for _ in 0..setup.start { counter.happen(0, 10) }
   counter.unpolled.clear()
-  counter.log.append([counter.request(156, "US"), counter.reply([100, 0, 2])])
+  counter.log.append([counter.request(:scale, "US"), counter.answer([100, 0, 2])])
   for note in 1..=3 {
-    counter.log.append([counter.request(157, [u8(note)]), counter.reply("US00{note}0A")])
+    counter.log.append([counter.request(:bill_id, [u8(note)]), counter.answer("US00{note}0A")])
   }
 
   counter.poll()

@@ -1,20 +1,20 @@
 // Asks a counter what its channels are worth, on a noisy line, and loses or delays its answers. The
 // counter shares no code with the program.
 
-import ./whole_log { ledger_of }
-import ./wire { damaged, frame_line, reply, request, status_reply }
+import ./helpers/whole_log { ledger_of }
+import ./helpers/wire { Header, answer, damaged, echo, refusal, request }
 
-table Question | header: u8 | asked: [u8] | answer: [u8] {
-  five         | 157        | [1]         | "US0005A"
-  ten          | 157        | [2]         | "US0010A"
-  unused       | 157        | [3]         | "......."
-  yen          | 157        | [4]         | "JP0010A"
-  serial       | 242        | []          | [232, 3, 0]
-  revision     | 4          | []          | [1, 4, 4]
-  us_scale     | 156        | "US"        | [100, 0, 2]
-  jp_scale     | 156        | "JP"        | [100, 0, 0]
-  poll         | 159        | []          | [0, 0, 0, 0, 0, 0, 0, 0, 0, 0, 0]
-  simple_poll  | 254        | []          | []
+table Question | header: Header  | asked: [u8] | answer: [u8] {
+  five         | :bill_id        | [1]         | "US0005A"
+  ten          | :bill_id        | [2]         | "US0010A"
+  unused       | :bill_id        | [3]         | "......."
+  yen          | :bill_id        | [4]         | "JP0010A"
+  serial       | :serial_number  | []          | [232, 3, 0]
+  revision     | :comms_revision | []          | [1, 4, 4]
+  us_scale     | :scale          | "US"        | [100, 0, 2]
+  jp_scale     | :scale          | "JP"        | [100, 0, 0]
+  poll         | :poll           | []          | [0, 0, 0, 0, 0, 0, 0, 0, 0, 0, 0]
+  simple_poll  | :simple_poll    | []          | []
 }
 
 // What each channel's notes are really worth.
@@ -35,9 +35,9 @@ data Attempt {
 
 fn answer_line(attempt: Attempt) -> Text {
   match attempt.outcome {
-    :answered => reply(attempt.question.answer)
-    :damaged => damaged(reply(attempt.question.answer), 0)
-    :refused => frame_line("<", 1, 40, 5, [])
+    :answered => answer(attempt.question.answer)
+    :damaged => damaged(answer(attempt.question.answer), 0)
+    :refused => refusal()
     :lost => ""
   }
 }
@@ -46,7 +46,7 @@ fn noise_line(noise: Noise, question: Question) -> Text {
   match noise {
     :stray_byte => "< FF"
     :half_a_byte => "< F"
-    :damaged_echo => damaged(frame_line("<", 40, 1, question.header, question.asked), 0)
+    :damaged_echo => damaged(echo(question.header, question.asked), 0)
     :byte_too_few => "<" + " FF".repeat(question.answer.size + 4)
     :byte_too_many => "<" + " FF".repeat(question.answer.size + 6)
   }

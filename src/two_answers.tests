@@ -3,20 +3,20 @@
 
 import ./bags { Credit, Finding }
 import ./channels { Value }
-import ./whole_log { ledger_of }
-import ./wire { damaged, frame_line, reply, request, status_reply }
+import ./helpers/whole_log { ledger_of }
+import ./helpers/wire { answer, busy, damaged, echo, refusal, request, status_reply }
 
 type Asked = poll | reset | first_id | second_id | scale | build_code | damaged_poll
 
 fn line_of_request(asked: Asked) -> Text {
   match asked {
-    :poll => request(159, [])
-    :reset => request(1, [])
-    :first_id => request(157, [1])
-    :second_id => request(157, [2])
-    :scale => request(156, "US")
-    :build_code => request(192, [])
-    :damaged_poll => damaged(request(159, []), 0)
+    :poll => request(:poll)
+    :reset => request(:reset)
+    :first_id => request(:bill_id, [1])
+    :second_id => request(:bill_id, [2])
+    :scale => request(:scale, "US")
+    :build_code => request(:build_code)
+    :damaged_poll => damaged(request(:poll), 0)
   }
 }
 
@@ -42,17 +42,17 @@ fn line_of(heard: Heard) -> Text {
   match heard {
     :one_note => status_reply(1, [(1, 0)])
     :two_notes => status_reply(2, [(2, 0), (1, 0)])
-    :acknowledgment => reply([])
-    :five => reply("US0005A")
-    :ten => reply("US0010A")
-    :scale => reply([100, 0, 2])
-    :build_code => reply("AB\0")
-    :refusal => frame_line("<", 1, 40, 5, [])
-    :busy => frame_line("<", 1, 40, 6, [])
+    :acknowledgment => answer()
+    :five => answer("US0005A")
+    :ten => answer("US0010A")
+    :scale => answer([100, 0, 2])
+    :build_code => answer("AB\0")
+    :refusal => refusal()
+    :busy => busy()
     :stray_byte => "< FF"
-    :damaged_id => damaged(reply("US0005A"), 0)
-    :echo => frame_line("<", 40, 1, 159, [])
-    :other_device => frame_line("<", 1, 2, 0, [])
+    :damaged_id => damaged(answer("US0005A"), 0)
+    :echo => echo(:poll)
+    :other_device => answer(from: 2)
     :bag => "bag a"
     :comment => "#"
   }
@@ -87,7 +87,7 @@ fn tidied(turn: Turn) -> Turn {
 data Outcome { credits: List<Credit>, values: List<Value>, warnings: List<(Int, Int, Finding)> }
 
 fn outcome_of(turns: [Turn]) -> Outcome {
-  var log: List<Text> = [request(159, []), status_reply(0, [])]
+  var log: List<Text> = [request(:poll), status_reply(0, [])]
   for turn in turns {
     log.append([line_of_request(turn.asked)][..] + turn.heard.map(line_of))
   }

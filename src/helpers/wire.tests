@@ -1,7 +1,7 @@
 // Writes the lines of an exchange for tests, without using the code that reads them.
 
 import codec
-import ./frame { Checksum }
+import ../frame { Checksum }
 
 // CRC-16/XMODEM, a bit at a time.
 fn slow_crc(bytes: [u8]) -> u16 {
@@ -43,20 +43,52 @@ pub fn frame_line(
   "{marker} {codec.hex(bytes)}"
 }
 
-pub fn request(header: u8, payload: [u8], checksum: Checksum = :sum) -> Text {
-  frame_line(">", 40, 1, header, payload, checksum)
+// The ccTalk requests that the tests make.
+pub table Header | code: u8 {
+  reset          | 1
+  comms_revision | 4
+  scale          | 156
+  bill_id        | 157
+  poll           | 159
+  base_year      | 170
+  build_code     | 192
+  coin_poll      | 229
+  serial_number  | 242
+  product_code   | 244
+  simple_poll    | 254
 }
 
-pub fn reply(payload: [u8], checksum: Checksum = :sum) -> Text {
-  frame_line("<", 1, 40, 0, payload, checksum)
+pub const counter_address = 40
+const host_address = 1
+
+pub fn request(
+  header: Header,
+  payload: [u8] = [],
+  checksum: Checksum = :sum,
+  to: u8 = counter_address,
+) -> Text {
+  frame_line(">", to, host_address, header.code, payload, checksum)
 }
+
+// The host hears its own request.
+pub fn echo(header: Header, payload: [u8] = []) -> Text {
+  frame_line("<", counter_address, host_address, header.code, payload)
+}
+
+pub fn answer(payload: [u8] = [], checksum: Checksum = :sum, from: u8 = counter_address) -> Text {
+  frame_line("<", host_address, from, 0, payload, checksum)
+}
+
+pub fn refusal() -> Text { frame_line("<", host_address, counter_address, 5, []) }
+
+pub fn busy() -> Text { frame_line("<", host_address, counter_address, 6, []) }
 
 // Takes the events as pairs of bytes, newest first, and fills the list with blanks.
 pub fn status_reply(count: u8, events: [(u8, u8)], checksum: Checksum = :sum) -> Text {
   var payload: List<u8> = [count]
   for (channel, code) in events { payload.extend([channel, code]) }
   payload.grow_to(11, 0)
-  reply(payload, checksum)
+  answer(payload, checksum)
 }
 
 // Changes one of the hex digits in a frame's line.
