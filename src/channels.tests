@@ -1,4 +1,4 @@
-const us: Country = ['U', 'S']
+import ./helpers/prices { us }
 
 // The value of channel 1, after these answers about it and about the US.
 fn value_after(ids: [Str], scales: [(u16, u8)]) -> Value {

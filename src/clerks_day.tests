@@ -2,7 +2,7 @@
 // plain model of the clerk's rules. The model shares no code with the program.
 
 import ./report
-import ./helpers/whole_log { ledger_of }
+import ./helpers/ledgers { ledger_of_log }
 import ./helpers/wire { answer, request, status_reply }
 
 type Till = a | b
@@ -220,7 +220,7 @@ fn Office.expected_table(self) -> Text {
 }
 
 fn report_on(log: [Text], layout: report.Layout = :full) -> report.Report {
-  report.write(ledger_of(log), layout)
+  report.write(ledger_of_log(log), layout)
 }
 
 // The headings, totals, slips and uncertain findings, without their padding.

@@ -1,5 +1,5 @@
 import ./bags { Finding }
-import ./helpers/whole_log { ledger_of }
+import ./helpers/ledgers { ledger_of_log }
 import ./helpers/wire { answer, damaged, refusal, request, status_reply }
 
 const late = "it may be a late answer to an earlier request"
@@ -7,7 +7,7 @@ const unpaired = "it follows no readable request"
 
 // The line of each frame that was skipped, and the reason.
 fn skipped_in(log: [Text]) -> List<(Int, Text)> {
-  ledger_of(log).bags.all.flat_map(bag => bag.findings).filter_map(((stretch, finding)) => {
+  ledger_of_log(log).bags.all.flat_map(bag => bag.findings).filter_map(((stretch, finding)) => {
     if finding is :unusable_frame(reason) { (stretch.last, reason) } else { none }
   })
 }
@@ -47,11 +47,11 @@ test "an answer after the host's next frame casts no doubt, even if that's damag
 test "a poll whose replies differ is part of a silence" {
   (poll, idle) = (request(:poll), status_reply(0, []))
   disputed = List.filled(50, [poll, idle, refusal()][..]).flat_map(turn => copy turn)
-  findings = ledger_of([poll, idle][..] + disputed + [poll, idle]).bags.all[0].findings
+  findings = ledger_of_log([poll, idle][..] + disputed + [poll, idle]).bags.all[0].findings
   expect findings.last()?.1 == Finding.silence(50)
 }
 
 test "of two lines that can't be used, the first is reported" {
   log = [request(:poll), status_reply(0, []), "recount a", each("bga", "> bag", "< bag", "#")]
-  expect ledger_of(log) fails LineError { line: 3, .. }
+  expect ledger_of_log(log) fails LineError { line: 3, .. }
 }

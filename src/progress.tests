@@ -1,41 +1,39 @@
-// A reply whose events are notes stacked from these channels, newest first.
-fn reply(count: u8, channels: [u8]) -> Status {
-  var events = [blank; shown]
-  for i, channel in channels { events[i] = Event { channel, code: 0 } }
-  Status { count, events }
-}
+import ./helpers/events { routine, stacked, status_of }
 
-fn full(count: u8) -> Status { reply(count, [5, 4, 3, 2, 1]) }
+// A reply whose events are notes stacked from these channels, newest first.
+fn showing(count: u8, channels: [u8]) -> Status { status_of(count, channels.map(stacked)) }
+
+fn full(count: u8) -> Status { showing(count, [5, 4, 3, 2, 1]) }
 
 fn step(link: Link, new_count: Int) -> Progress { Progress { link, new_count } }
 
 test "a repeated reply has nothing new" {
-  same = each(reply(0, []), reply(2, [2, 1]), full(2), full(255))
+  same = each(showing(0, []), showing(2, [2, 1]), full(2), full(255))
   expect between(same, same) == step(:advanced(0), 0)
 }
 
 test "the count says how many events are new, even if they all look alike" {
-  expect between(reply(0, []), reply(2, [2, 1])) == step(:advanced(0), 2)
-  expect between(full(9), reply(11, [7, 6, 5, 4, 3])) == step(:advanced(0), 2)
-  expect between(reply(9, [1; 5]), reply(12, [1; 5])) == step(:advanced(0), 3)
+  expect between(showing(0, []), showing(2, [2, 1])) == step(:advanced(0), 2)
+  expect between(full(9), showing(11, [7, 6, 5, 4, 3])) == step(:advanced(0), 2)
+  expect between(showing(9, [1; 5]), showing(12, [1; 5])) == step(:advanced(0), 3)
 }
 
 test "the count wraps from 255 to 1" {
-  expect between(full(255), reply(1, [6, 5, 4, 3, 2])) == step(:advanced(0), 1)
-  expect between(full(253), reply(2, [9, 8, 7, 6, 5])) == step(:advanced(0), 4)
+  expect between(full(255), showing(1, [6, 5, 4, 3, 2])) == step(:advanced(0), 1)
+  expect between(full(253), showing(2, [9, 8, 7, 6, 5])) == step(:advanced(0), 4)
 }
 
 test "events beyond the five shown are missing" {
   expect between(full(10), full(15)) == step(:advanced(0), 5)
   expect between(full(10), full(16)) == step(:advanced(1), 5)
-  expect between(reply(0, []), full(255)) == step(:advanced(250), 5)
+  expect between(showing(0, []), full(255)) == step(:advanced(250), 5)
   expect between(full(250), full(3)) == step(:advanced(3), 5)
 }
 
 test "a restart is found, whether or not a poll saw the count at 0" {
-  expect between(full(each(1, 200, 255)), reply(0, [])) == step(:restarted(0), 0)
-  expect between(full(each(1, 2, 200, 255)), reply(2, [7, 6])) == step(:restarted(0), 2)
-  expect between(reply(255, []), reply(1, [7])) == step(:restarted(0), 1)
+  expect between(full(each(1, 200, 255)), showing(0, [])) == step(:restarted(0), 0)
+  expect between(full(each(1, 2, 200, 255)), showing(2, [7, 6])) == step(:restarted(0), 2)
+  expect between(showing(255, []), showing(1, [7])) == step(:restarted(0), 1)
 }
 
 test "a fall to a full list may be a restart or a wraparound" {
@@ -44,29 +42,29 @@ test "a fall to a full list may be a restart or a wraparound" {
 }
 
 test "nothing is new in a reply that contradicts the last" {
-  expect between(full(40), reply(each(40, 41, 44), [9; 5])) == step(:contradicted, 0)
+  expect between(full(40), showing(each(40, 41, 44), [9; 5])) == step(:contradicted, 0)
 }
 
 test "after a reset, the count starts from 0" {
-  expect after_reset(none, reply(2, [2, 1])) == step(:restarted(0), 2)
-  expect after_reset(reply(0, []), reply(1, [1])) == step(:restarted(0), 1)
-  expect after_reset(reply(1, [1]), reply(1, [2])) == step(:restarted(0), 1)
-  expect after_reset(reply(1, [1]), reply(6, [1; 5])) == step(:restarted(1), 5)
+  expect after_reset(none, showing(2, [2, 1])) == step(:restarted(0), 2)
+  expect after_reset(showing(0, []), showing(1, [1])) == step(:restarted(0), 1)
+  expect after_reset(showing(1, [1]), showing(1, [2])) == step(:restarted(0), 1)
+  expect after_reset(showing(1, [1]), showing(6, [1; 5])) == step(:restarted(1), 5)
   expect after_reset(full(250), full(8)) == step(:restarted(3), 5)
 }
 
 test "a reset doesn't make an old reply new" {
   expect after_reset(full(40), full(40)) == step(:contradicted, 0)
-  expect after_reset(reply(1, [1]), each(reply(1, [1]), reply(2, [2, 1]), full(5)))
+  expect after_reset(showing(1, [1]), each(showing(1, [1]), showing(2, [2, 1]), full(5)))
     == step(:contradicted, 0)
 }
 
 test "after a reset, a count of 1 to 4 can't have an event beyond it" {
-  last = each(none, some(reply(0, [])), some(full(40)))
+  last = each(none, some(showing(0, [])), some(full(40)))
   for count in 1..=4 {
     for at in 0..shown {
-      var now = reply(u8(count), [])
-      now.events[at] = Event { channel: 0, code: 10 }
+      var now = showing(u8(count), [])
+      now.events[at] = routine
       expect after_reset(last, now)
         == if at < count { step(:restarted(0), count) } else { step(:contradicted, 0) }
     }
@@ -77,5 +75,5 @@ test "after a reset, a count of 1 to 4 can't have an event beyond it" {
 }
 
 test "a count of 0 never carries on across a reset" {
-  expect after_reset(reply(each(0, 1, 252, 255), []), reply(0, [])) == step(:restarted(0), 0)
+  expect after_reset(showing(each(0, 1, 252, 255), []), showing(0, [])) == step(:restarted(0), 0)
 }

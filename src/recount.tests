@@ -1,6 +1,4 @@
-import ./channels { Country }
-
-const us: Country = ['U', 'S']
+import ./helpers/prices { us }
 
 // Each count's shortfall, or 0 if it has none.
 fn shortfalls_of(counts: [Int]) -> List<Int> {

@@ -1,22 +1,16 @@
 import ./channels { BillId, Scale }
 import ./exchange { Entry }
-import ./status { Event, Status, blank, shown }
-
-const us: Country = ['U', 'S']
-
-fn reply(count: u8, newest_first: [(u8, u8)] = []) -> Entry {
-  var events = [blank; shown]
-  for i, (channel, code) in newest_first { events[i] = Event { channel, code } }
-  :status(Status { count, events })
+import ./helpers/events {
+  held, jam, rejected, reply, returned, routine, stacked, stacker_full, stacker_jam, tampering,
+  unknown_code,
 }
+import ./helpers/ledgers { ledger_of_entries }
+import ./helpers/prices { eu, five_euros, gb, price_entries, twenty, unpriced, us }
 
-// Channel 1 is US 20, which the log says only at its end.
+// The log gives the price of a twenty, but only at its end.
 fn report_of(entries: [Entry], layout: Layout = :full) -> Report {
-  var ledger = Ledger.new()
-  for i, entry in entries { ledger.add(entry, i + 1) }
-  ledger.add(:bill_id(1, BillId { country: us, units: 20 }), entries.size)
-  ledger.add(:scale(us, Scale { factor: 100, places: 2 }), entries.size)
-  ledger.finish(entries.size)
+  var ledger = ledger_of_entries(entries)
+  for entry in price_entries(twenty) { ledger.add(entry, entries.size) }
   write(ledger, layout)
 }
 
@@ -27,9 +21,9 @@ test "gives each bag's total, and the whole log's" {
   report = report_of([
     reply(0),
     :bag("a"),
-    reply(3, [(1, 0), (0, 1), (1, 0)]),
+    reply(3, [stacked(twenty), returned, stacked(twenty)]),
     :bag("b"),
-    reply(3, [(1, 0), (0, 1), (1, 0)]),
+    reply(3, [stacked(twenty), returned, stacked(twenty)]),
   ])
   expect not report.needs_check
   expect report.text == """
@@ -49,23 +43,22 @@ test "gives each bag's total, and the whole log's" {
 }
 
 test "a note with no known value is in no total, and calls for a check" {
-  report = report_of([reply(0), reply(1, [(2, 0)])])
+  report = report_of([reply(0), reply(1, [stacked(unpriced)])])
   expect report.needs_check
   expect report.text.lines()[..2] == [
     "Outside any bag: CHECK",
-    "  In no total: 1 stacked note of channel 2, as the device never said what this channel is",
+    "  In no total: 1 stacked note of channel 9, as the device never said what this channel is",
   ]
 }
 
 test "each country has its own rows and total" {
-  eu: Country = ['E', 'U']
   report = report_of([
-    :bill_id(2, BillId { country: eu, units: 20 }),
-    :bill_id(3, BillId { country: eu, units: 125 }),
+    :bill_id(11, BillId { country: eu, units: 20 }),
+    :bill_id(12, BillId { country: eu, units: 125 }),
     :scale(eu, Scale { factor: 1, places: 2 }),
     reply(0),
     :bag("a"),
-    reply(5, [(1, 0), (3, 0), (9, 0), (2, 0), (3, 0)]),
+    reply(5, [stacked(twenty), stacked(12), stacked(unpriced), stacked(11), stacked(12)]),
   ])
   rows = """
       EU 0.20   x 1   EU 0.20
@@ -92,15 +85,18 @@ fn expect_listed(entries: [Entry], line: Str) {
 
 test "words each finding" {
   start = reply(0)
-  full = reply(200, [(1, 0); 5])
-  expect_listed([start, reply(1, [(0, 15)])], "jam  line 2  the stacker jammed")
-  expect_listed([start, reply(1, [(0, 9)])], "fault  line 2  the device detected tampering")
-  expect_listed([start, reply(1, [(0, 14)])], "remark  line 2  the stacker is full")
-  expect_listed([start, reply(1, [(0, 99)])], "uncertain  line 2  unknown event 0, 99")
-  expect_listed([start, reply(1, [(1, 1)])], "uncertain  line 2  a note is still held (US 20.00)")
+  full = reply(200, [stacked(twenty); 5])
+  expect_listed([start, reply(1, [stacker_jam])], "jam  line 2  the stacker jammed")
+  expect_listed([start, reply(1, [tampering])], "fault  line 2  the device detected tampering")
+  expect_listed([start, reply(1, [stacker_full])], "remark  line 2  the stacker is full")
+  expect_listed([start, reply(1, [unknown_code])], "uncertain  line 2  unknown event 0, 99")
   expect_listed(
-    [start, reply(2, [(1, 0), (2, 1)])],
-    "uncertain  line 2  lost track of a held note (channel 2)",
+    [start, reply(1, [held(twenty)])],
+    "uncertain  line 2  a note is still held (US 20.00)",
+  )
+  expect_listed(
+    [start, reply(2, [stacked(twenty), held(unpriced)])],
+    "uncertain  line 2  lost track of a held note (channel 9)",
   )
   expect_listed([start, full], "uncertain  lines 1-2  195 events missing, value unknown")
   expect_listed(
@@ -112,20 +108,20 @@ test "words each finding" {
     "uncertain  lines 1-3  a reset went unanswered, so the device may have restarted",
   )
   expect_listed(
-    [full, reply(6, [(1, 0); 5])],
+    [full, reply(6, [stacked(twenty); 5])],
     "uncertain  lines 1-2  the device restarted, with 1 event missing since, or its count wrapped, with 56 missing",
   )
   expect_listed(
-    [full, reply(200, [(1, 0)])],
+    [full, reply(200, [stacked(twenty)])],
     "uncertain  lines 1-2  a reply contradicts the one before; stacked but not credited: US 20.00",
   )
-  expect_listed([reply(1, [(0, 10)])], "remark  line 1  the first reply shows earlier events")
+  expect_listed([reply(1, [routine])], "remark  line 1  the first reply shows earlier events")
   expect_listed(
-    [:bag("a"), reply(2, [(2, 0), (1, 0)])],
-    "uncertain  lines 1-2  the first reply shows earlier events; stacked but not credited: US 20.00, channel 2",
+    [:bag("a"), reply(2, [stacked(unpriced), stacked(twenty)])],
+    "uncertain  lines 1-2  the first reply shows earlier events; stacked but not credited: US 20.00, channel 9",
   )
   expect_listed(
-    [start, :poll, :bag("a"), reply(1, [(1, 0)])],
+    [start, :poll, :bag("a"), reply(1, [stacked(twenty)])],
     "uncertain  lines 1-4  the bag changed without a good reply, so notes may be in the wrong bag",
   )
   expect_listed(
@@ -136,16 +132,15 @@ test "words each finding" {
 }
 
 test "a slip gives a row for each country, between the totals and the returned count" {
-  eu: Country = ['E', 'U']
-  report = report_of([
-    :bill_id(2, BillId { country: eu, units: 5 }),
-    :scale(eu, Scale { factor: 100, places: 2 }),
-    reply(0),
-    :bag("a"),
-    :declared(us, 2000),
-    reply(3, [(1, 0), (0, 1), (2, 0)]),
-    :declared(['G', 'B'], 1000),
-  ])
+  report = report_of(
+    price_entries(five_euros) + [
+      reply(0),
+      :bag("a"),
+      :declared(us, 2000),
+      reply(3, [stacked(twenty), returned, stacked(five_euros)]),
+      :declared(gb, 1000),
+    ]
+  )
   expect report.needs_check
   expect report.text.cut_text("\n\n").0 == """
     Bag a (line 4): CHECK
@@ -168,10 +163,10 @@ test "a bag is ok only if it balances to the cent, and its count isn't in doubt"
     (0, "0.00: over US 20.00"),
   )
 
-  // These are a full stacker, which is a remark, a jam, and a note with no price.
+  // A full stacker is only a remark.
   (event, warning) =
-    each(((0, 14), ""), ((0, 6), " (count in doubt)"), ((9, 0), " (count in doubt)"))
-  events = [(1, 0), (u8(event.0), u8(event.1))]
+    each((stacker_full, ""), (jam, " (count in doubt)"), (stacked(unpriced), " (count in doubt)"))
+  events = [stacked(twenty), event]
   report = report_of([reply(0), :bag("a"), :declared(us, cents), reply(2, events)])
   expect report.text.contains("\n  Declared US {row}{warning}\n")
   expect report.needs_check == (cents != 2000 or warning != "")
@@ -179,9 +174,9 @@ test "a bag is ok only if it balances to the cent, and its count isn't in doubt"
 }
 
 test "a count in doubt warns the whole log, even with no slip or outside any bag" {
-  jam = reply(1, [(0, 6)])
+  jammed = reply(1, [jam])
   before = each(Entry.nothing, :bag("a"))
-  report = report_of([reply(0), before, jam, :bag("b"), :declared(us, 0), jam])
+  report = report_of([reply(0), before, jammed, :bag("b"), :declared(us, 0), jammed])
   expect report.text.contains("\n  Declared US 0.00: balanced\n")
   expect report.text.ends_with(
     "\n  Declared US 0.00: over US 0.00, short US 0.00, undeclared US 0.00 (count in doubt)\n"
@@ -189,18 +184,17 @@ test "a count in doubt warns the whole log, even with no slip or outside any bag
 }
 
 test "shortfalls come first in a recount's findings, by country" {
-  eu: Country = ['E', 'U']
-  report = report_of([
-    :bill_id(2, BillId { country: eu, units: 5 }),
-    :scale(eu, Scale { factor: 100, places: 2 }),
-    reply(0),
-    :bag("a"),
-    reply(1, [(1, 0)]),
-    :recount("a"),
-    reply(3, [(2, 0), (1, 0), (1, 0)]),
-    :recount("a"),
-    reply(5, [(0, 15), (0, 2), (2, 0), (1, 0), (1, 0)]),
-  ])
+  report = report_of(
+    price_entries(five_euros) + [
+      reply(0),
+      :bag("a"),
+      reply(1, [stacked(twenty)]),
+      :recount("a"),
+      reply(3, [stacked(five_euros), stacked(twenty), stacked(twenty)]),
+      :recount("a"),
+      reply(5, [stacker_jam, rejected, stacked(five_euros), stacked(twenty), stacked(twenty)]),
+    ]
+  )
   expect report.text.ends_with("""
     Recount a (line 8): CHECK
       No notes credited
@@ -228,7 +222,7 @@ test "a bag's name can't break the table's rows, or control the terminal" {
 }
 
 test "a gap outside any bag is told beside the table" {
-  entries = [reply(0), reply(6, [(0, 2); 5])]
+  entries = [reply(0), reply(6, [rejected; 5])]
   expect report_of(entries, :csv).gaps
     == ["Outside any bag: lines 1-2: 1 event missing, value unknown"]
   expect report_of(entries).gaps == []

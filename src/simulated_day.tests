@@ -5,7 +5,7 @@ import ./exchange
 import ./frame { Checksum }
 import ./ledger { Ledger }
 import ./report
-import ./helpers/whole_log { ledger_of }
+import ./helpers/ledgers { ledger_of_log }
 import ./helpers/wire { Header, damaged }
 
 // The counter's count at the first poll, and how its frames are checked.
@@ -353,7 +353,7 @@ fn read_back_with(counter: Counter, after_line: fn(Int, Ledger)) {
   }
 }
 
-fn read_back(counter: Counter) -> Ledger { ledger_of(counter.log, counter.checksum) }
+fn read_back(counter: Counter) -> Ledger { ledger_of_log(counter.log, counter.checksum) }
 
 fn credited_in(ledger: Ledger) -> List<u8> { ledger.bags.credits.map(credit => u8(credit.channel)) }
 

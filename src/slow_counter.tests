@@ -1,7 +1,7 @@
 // Asks a counter what its channels are worth, on a noisy line, and loses or delays its answers. The
 // counter shares no code with the program.
 
-import ./helpers/whole_log { ledger_of }
+import ./helpers/ledgers { ledger_of_log }
 import ./helpers/wire { Header, answer, damaged, echo, refusal, request }
 
 table Question | header: Header  | asked: [u8] | answer: [u8] {
@@ -64,7 +64,7 @@ fn cents_after(attempts: [Attempt]) -> List<Int?> {
     if attempt.is_late { owed = answer_line(attempt) } else { log.push(answer_line(attempt)) }
   }
 
-  ledger = ledger_of(log)
+  ledger = ledger_of_log(log)
   true_cents.map(((channel, _)) => {
     if ledger.channels.value(channel) is :priced(price) { price.cents } else { none }
   })

@@ -2,7 +2,7 @@
 
 import csv
 import ./report
-import ./helpers/whole_log { ledger_of }
+import ./helpers/ledgers { ledger_of_log }
 import ./helpers/wire { request, status_reply }
 
 table Piece  | text: Str {
@@ -25,7 +25,7 @@ test "whatever a bag is called, no cell is a formula, and its name is only marke
   pieces: List<Piece>,
 ) {
   typed = pieces.map(piece => piece.text).join("") + "1"
-  ledger = ledger_of(["bag {typed}", "declared US 5", request(:poll), status_reply(0, [])])
+  ledger = ledger_of_log(["bag {typed}", "declared US 5", request(:poll), status_reply(0, [])])
   rows = csv.rows(report.write(ledger, :csv).text, ',')
   expect not rows.any(row => row.any(cell => is_formula(cell)))
 

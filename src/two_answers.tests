@@ -3,7 +3,7 @@
 
 import ./bags { Credit, Finding }
 import ./channels { Value }
-import ./helpers/whole_log { ledger_of }
+import ./helpers/ledgers { ledger_of_log }
 import ./helpers/wire { answer, busy, damaged, echo, refusal, request, status_reply }
 
 type Asked = poll | reset | first_id | second_id | scale | build_code | damaged_poll
@@ -92,7 +92,7 @@ fn outcome_of(turns: [Turn]) -> Outcome {
     log.append([line_of_request(turn.asked)][..] + turn.heard.map(line_of))
   }
 
-  ledger = ledger_of(log)
+  ledger = ledger_of_log(log)
 
   var warnings = List<(Int, Int, Finding)>()
   for at, bag in ledger.bags.all {
