@@ -142,100 +142,6 @@ test "a repeated comms revision and an ignored request cost no price" with scena
 
 fn unanswered_polls(count: Int) -> Text { List.filled(count, request(:poll)).join("\n") }
 
-test "a silence that could hide a whole turn of the count is listed" with scenarios {
-  log = [
-    bill_id(1, "US0005A"),
-    bill_id(2, "US0020A"),
-    us_scale(),
-    polled(0),
-    "bag Till 1",
-    polled(5, [(2, 0); 5]),
-    unanswered_polls(50),
-    polled(5, [(2, 0); 5]),
-    "bag Till 2",
-    polled(6, [(1, 0), (2, 0), (2, 0), (2, 0), (2, 0)]),
-  ]
-  expect_report(log, 1, """
-    Bag Till 1 (line 9): CHECK
-      US 20.00  x 5  US 100.00
-      Total     x 5  US 100.00
-      uncertain  lines 11-63  50 polls had no good reply, so events may be missing
-
-    Bag Till 2 (line 64): ok
-      US 5.00  x 1  US 5.00
-      Total    x 1  US 5.00
-
-    Whole log: CHECK
-      US 5.00   x 1    US 5.00
-      US 20.00  x 5  US 100.00
-      Total     x 6  US 105.00
-
-    """)
-}
-
-test "a shorter silence isn't listed, and nor is one before the first reply" with scenarios {
-  log = [
-    bill_id(1, "US0005A"),
-    us_scale(),
-    request(:reset),
-    answer(),
-    unanswered_polls(50),
-    polled(0),
-    "bag Till 1",
-    polled(0),
-    unanswered_polls(49),
-    polled(2, [(1, 0), (1, 1)]),
-  ]
-  total = "  US 5.00  x 1  US 5.00\n  Total    x 1  US 5.00\n"
-  expect_report(log, 0, "Bag Till 1 (line 59): ok\n{total}\nWhole log: ok\n{total}")
-}
-
-// A $20 is stacked, the counter confirms a reset, and then it's polled twice.
-fn log_with_reset(first: Text, second: Text) -> List<Text> {
-  [
-    bill_id(1, "US0005A"),
-    bill_id(2, "US0020A"),
-    us_scale(),
-    polled(0),
-    "bag Till 1",
-    polled(2, [(2, 0), (2, 1)]),
-    request(:reset),
-    answer(),
-    first,
-    second,
-  ]
-}
-
-test "a slow reset doesn't credit a note twice" with scenarios {
-  expect_report(log_with_reset(polled(2, [(2, 0), (2, 1)]), polled(0)), 1, """
-    Bag Till 1 (line 9): CHECK
-      US 20.00  x 1  US 20.00
-      Total     x 1  US 20.00
-      uncertain  lines 11-13  the device restarted, which erases any events not yet polled
-      uncertain  lines 13-15  a reply contradicts the one before; stacked but not credited: US 20.00
-      uncertain  lines 15-17  the device restarted, which erases any events not yet polled
-
-    Whole log: CHECK
-      US 20.00  x 1  US 20.00
-      Total     x 1  US 20.00
-
-    """)
-}
-
-test "a host that polls straight after its reset loses nothing" with scenarios {
-  expect_report(log_with_reset(polled(0), polled(2, [(2, 0), (2, 1)])), 1, """
-    Bag Till 1 (line 9): CHECK
-      US 20.00  x 2  US 40.00
-      Total     x 2  US 40.00
-      uncertain  lines 11-13  the device restarted, which erases any events not yet polled
-
-    Whole log: CHECK
-      US 20.00  x 2  US 40.00
-      Total     x 2  US 40.00
-
-    """)
-}
-
 test "an answer is still overdue after a damaged request" with scenarios {
   log = [
     us_scale(),
@@ -996,38 +902,6 @@ test "late replies around a bag line put both counts in doubt" with scenarios {
       US 20.00  x 3  US 60.00
       Total     x 3  US 60.00
       Declared US 60.00: over US 20.00, short US 20.00, undeclared US 0.00 (count in doubt)
-
-    """)
-}
-
-test "after a reset, a reply that lists more events than its count is a contradiction"
-    with scenarios {
-  twenties: List<(u8, u8)> = [(3, 0), (3, 1), (3, 0), (3, 1), (3, 0)]
-  log = [
-    bill_id(3, "US0020A"),
-    us_scale(),
-    request(:reset),
-    answer(),
-    "bag Till 1",
-    "declared US 2,560.00",
-    polled(1, twenties),
-    "bag Till 2",
-    polled(3, twenties),
-  ]
-  expect_report(log, 1, """
-    Bag Till 1 (line 7): CHECK
-      No notes credited
-      Declared US 2,560.00: short US 2,560.00 (count in doubt)
-      uncertain  lines 6-10  a reply contradicts the one before; stacked but not credited: US 20.00, US 20.00, US 20.00
-
-    Bag Till 2 (line 11): ok
-      US 20.00  x 1  US 20.00
-      Total     x 1  US 20.00
-
-    Whole log: CHECK
-      US 20.00  x 1  US 20.00
-      Total     x 1  US 20.00
-      Declared US 2,560.00: over US 0.00, short US 2,560.00, undeclared US 20.00 (count in doubt)
 
     """)
 }

@@ -1,0 +1,52 @@
+// Events that no reply showed, and silences that could hide them.
+
+import server/scenarios
+import ../helpers/command { expect_report }
+import ../helpers/events { stacked }
+import ../helpers/feeder { Feeder }
+import ../helpers/prices { five, twenty }
+
+test "a silence that could hide a whole turn of the count is listed" with scenarios {
+  var counter = Feeder {}
+  log = [
+    counter.opening(),
+    "bag Till 1",
+    counter.poll([stacked(twenty); 5]),
+    counter.unanswered_polls(50),
+    counter.poll([stacked(twenty); 255]),
+    "bag Till 2",
+    counter.poll([stacked(five)]),
+  ]
+  expect_report(log, 1, """
+    Bag Till 1 (line 9): CHECK
+      US 20.00  x 5  US 100.00
+      Total     x 5  US 100.00
+      uncertain  lines 11-63  50 polls had no good reply, so events may be missing
+
+    Bag Till 2 (line 64): ok
+      US 5.00  x 1  US 5.00
+      Total    x 1  US 5.00
+
+    Whole log: CHECK
+      US 5.00   x 1    US 5.00
+      US 20.00  x 5  US 100.00
+      Total     x 6  US 105.00
+
+    """)
+}
+
+test "a shorter silence isn't listed, and nor is one before the first reply" with scenarios {
+  var counter = Feeder {}
+  log = [
+    counter.prices(),
+    counter.reset(),
+    counter.unanswered_polls(50),
+    counter.poll(),
+    "bag Till 1",
+    counter.poll(),
+    counter.unanswered_polls(49),
+    counter.feed([five]),
+  ]
+  total = "  US 5.00  x 1  US 5.00\n  Total    x 1  US 5.00\n"
+  expect_report(log, 0, "Bag Till 1 (line 61): ok\n{total}\nWhole log: ok\n{total}")
+}
