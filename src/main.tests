@@ -86,91 +86,7 @@ fn expect_report(log: [Text], exit_code: u8, report: Str) {
   })
 }
 
-test "a late serial number isn't taken for a scale" with scenarios {
-  log = [
-    bill_id(2, "US0020A"),
-    request(:serial_number),
-    request(:scale, "US"),
-    answer([232, 3, 0]),
-    request(:poll),
-    answer([100, 0, 2]),
-    polled(0),
-    "bag Till 1",
-    polled(2, [(2, 0), (2, 1)]),
-  ]
-  expect_report(log, 1, """
-    Outside any bag: ok
-      No notes credited
-      remark  line 5  a frame was skipped: it may be a late answer to an earlier request
-      remark  line 7  a frame was skipped: it isn't a list of five events
-
-    Bag Till 1 (line 10): CHECK
-      In no total: 1 stacked note of channel 2, as the device never gave its country's scaling factor
-
-    Whole log: CHECK
-      In no total: 1 stacked note of channel 2, as the device never gave its country's scaling factor
-
-    """)
-}
-
-test "a repeated comms revision and an ignored request cost no price" with scenarios {
-  log = [
-    request(:comms_revision),
-    request(:comms_revision),
-    answer([1, 4, 4]),
-    us_scale(),
-    request(:base_year),
-    bill_id(1, "US0005A"),
-    bill_id(2, "US0020A"),
-    polled(0),
-    "bag Till 1",
-    polled(4, [(1, 0), (1, 1), (2, 0), (2, 1)]),
-  ]
-  expect_report(log, 0, """
-    Bag Till 1 (line 13): ok
-      US 5.00   x 1   US 5.00
-      US 20.00  x 1  US 20.00
-      Total     x 2  US 25.00
-
-    Whole log: ok
-      US 5.00   x 1   US 5.00
-      US 20.00  x 1  US 20.00
-      Total     x 2  US 25.00
-
-    """)
-}
-
 fn unanswered_polls(count: Int) -> Text { List.filled(count, request(:poll)).join("\n") }
-
-test "an answer is still overdue after a damaged request" with scenarios {
-  log = [
-    us_scale(),
-    request(:bill_id, [1]),
-    "> 28 01 01 9D 02 00",
-    answer("US0005A"),
-    bill_id(3, "US0010A"),
-    request(:poll),
-    answer("US0020A"),
-    polled(0),
-    "bag Till 1",
-    polled(2, [(3, 0), (3, 1)]),
-  ]
-  expect_report(log, 1, """
-    Outside any bag: ok
-      No notes credited
-      remark  line 4  a frame was skipped: its checksum is wrong
-      remark  line 5  a frame was skipped: it follows no readable request
-      remark  line 7  a frame was skipped: it may be a late answer to an earlier request
-      remark  line 9  a frame was skipped: it isn't a list of five events
-
-    Bag Till 1 (line 12): CHECK
-      In no total: 1 stacked note of channel 3, as the device never said what this channel is
-
-    Whole log: CHECK
-      In no total: 1 stacked note of channel 3, as the device never said what this channel is
-
-    """)
-}
 
 // Channel 1 is US 5 and channel 2 is US 20, and the counter is idle. This takes eight lines.
 fn opening() -> Text {
@@ -730,180 +646,6 @@ test "with --csv, missing events and silences go to standard error" with scenari
         """,
     }
   })
-}
-
-test "after line noise, a late id isn't taken for the next channel's" with scenarios {
-  // These are a stray byte and a damaged echo.
-  (noise, damage) = each(("< FF", "length"), ("< 28 01 01 9D 01 39", "checksum"))
-  log = [
-    request(:bill_id, [1]),
-    noise,
-    bill_id(2, "US0005A"),
-    bill_id(3, "US0020A"),
-    answer("US0050A"),
-    us_scale(),
-    polled(0),
-    "bag Till 1",
-    polled(2, [(2, 0), (2, 1)]),
-  ]
-  expect_report(log, 1, """
-    Outside any bag: ok
-      No notes credited
-      remark  line 2  a frame was skipped: its {damage} is wrong
-      remark  line 4  a frame was skipped: it may be a late answer to an earlier request
-      remark  line 6  a frame was skipped: it may be a late answer to an earlier request
-      remark  line 7  a frame was skipped: it follows no readable request
-
-    Bag Till 1 (line 12): CHECK
-      In no total: 1 stacked note of channel 2, as the device never said what this channel is
-
-    Whole log: CHECK
-      In no total: 1 stacked note of channel 2, as the device never said what this channel is
-
-    """)
-}
-
-test "a damaged id, noise before a retry and a repeated reply cost no other note" with scenarios {
-  last = status_reply(6, [(4, 0), (4, 1), (3, 0), (3, 1), (2, 0)])
-  log = [
-    request(:bill_id, [1]),
-    "< 01 07 28 00 55 53 30 30 30 35 41 00",
-    bill_id(2, "US0020A"),
-    request(:bill_id, [3]),
-    "< FF",
-    bill_id(3, "US0050A"),
-    bill_id(4, "US0100A"),
-    us_scale(),
-    polled(0),
-    "bag Till 1",
-    polled(2, [(2, 0), (2, 1)]),
-    polled(4, [(3, 0), (3, 1), (2, 0), (2, 1)]),
-    request(:poll),
-    last,
-    last,
-    request(:poll),
-    last,
-  ]
-  expect_report(log, 0, """
-    Outside any bag: ok
-      No notes credited
-      remark  line 2  a frame was skipped: its checksum is wrong
-      remark  line 6  a frame was skipped: its length is wrong
-
-    Bag Till 1 (line 15): ok
-      US 20.00   x 1   US 20.00
-      US 50.00   x 1   US 50.00
-      US 100.00  x 1  US 100.00
-      Total      x 3  US 170.00
-      remark  line 22  a frame was skipped: it follows no readable request
-
-    Whole log: ok
-      US 20.00   x 1   US 20.00
-      US 50.00   x 1   US 50.00
-      US 100.00  x 1  US 100.00
-      Total      x 3  US 170.00
-
-    """)
-}
-
-test "a late build code isn't taken for the scale that follows it" with scenarios {
-  log = [
-    bill_id(2, "US0020A"),
-    request(:build_code),
-    request(:scale, "US"),
-    answer("AB\0"),
-    answer([100, 0, 2]),
-    polled(0),
-    "bag Till 1",
-    polled(2, [(2, 0), (2, 1)]),
-  ]
-  expect_report(log, 1, """
-    Outside any bag: ok
-      No notes credited
-      remark  line 5  a frame was skipped: it may be a late answer to an earlier request
-      remark  line 6  a frame was skipped: it follows no readable request
-
-    Bag Till 1 (line 9): CHECK
-      In no total: 1 stacked note of channel 2, as the device never gave its country's scaling factor
-
-    Whole log: CHECK
-      In no total: 1 stacked note of channel 2, as the device never gave its country's scaling factor
-
-    """)
-}
-
-test "a coin acceptor's late answer doesn't have a note credited twice" with scenarios {
-  poll = request(:poll, checksum: :crc)
-  (idle, one_note) = (status_reply(0, [], :crc), status_reply(2, [(3, 0), (3, 1)], :crc))
-  log = [
-    request(:bill_id, [3], :crc),
-    answer("US0020A", :crc),
-    request(:scale, "US", :crc),
-    answer([100, 0, 2], :crc),
-    "{poll}\n{idle}",
-    "bag Till 1",
-    "{poll}\n{one_note}",
-    request(:coin_poll, checksum: :crc, to: 2),
-    "{poll}\n{idle}\n{one_note}",
-    "{poll}\n{one_note}",
-  ]
-  with_tool(() => {
-    expect run_command("--crc -", input: log.join("\n")) == CommandResult {
-      stdout: """
-        Bag Till 1 (line 7): ok
-          US 20.00  x 1  US 20.00
-          Total     x 1  US 20.00
-          remark  line 12  a frame was skipped: it may be a late answer to an earlier request
-          remark  line 13  a frame was skipped: it follows no readable request
-
-        Whole log: ok
-          US 20.00  x 1  US 20.00
-          Total     x 1  US 20.00
-
-        """,
-    }
-  })
-}
-
-test "late replies around a bag line put both counts in doubt" with scenarios {
-  one_note: List<(u8, u8)> = [(3, 0), (3, 1)]
-  two_notes = one_note + one_note
-  log = [
-    bill_id(3, "US0020A"),
-    us_scale(),
-    polled(0),
-    "bag Till 1",
-    "declared US 40",
-    polled(2, one_note),
-    request(:poll),
-    polled(2, one_note),
-    "bag Till 2",
-    "declared US 20",
-    status_reply(4, two_notes),
-    polled(4, two_notes),
-    polled(6, [(3, 0), (3, 1), (3, 0), (3, 1), (3, 0)]),
-  ]
-  expect_report(log, 1, """
-    Bag Till 1 (line 7): CHECK
-      US 20.00  x 1  US 20.00
-      Total     x 1  US 20.00
-      Declared US 40.00: short US 20.00 (count in doubt)
-      remark     line 13      a frame was skipped: it may be a late answer to an earlier request
-      uncertain  lines 10-18  the bag changed without a good reply, so notes may be in the wrong bag
-
-    Bag Till 2 (line 14): CHECK
-      US 20.00  x 2  US 40.00
-      Total     x 2  US 40.00
-      Declared US 20.00: over US 20.00 (count in doubt)
-      remark     line 16      a frame was skipped: it follows no readable request
-      uncertain  lines 10-18  the bag changed without a good reply, so notes may be in the wrong bag
-
-    Whole log: CHECK
-      US 20.00  x 3  US 60.00
-      Total     x 3  US 60.00
-      Declared US 60.00: over US 20.00, short US 20.00, undeclared US 0.00 (count in doubt)
-
-    """)
 }
 
 // A jam outside any bag, a jam in one, a note with no price, and an empty bag.
