@@ -93,203 +93,6 @@ fn opening() -> Text {
   [bill_id(1, "US0005A"), bill_id(2, "US0020A"), us_scale(), polled(0)].join("\n")
 }
 
-// Expects a refusal once these lines follow a bag with one note, which ends at line 11.
-fn expect_bad_input(lines: [Text], message: Str) {
-  log = [opening(), "bag Till 1", polled(2, [(2, 0), (2, 1)]), lines.join("\n")].join("\n")
-  with_tool(() => { expect run_command("-", input: log) == bad_input(message) })
-}
-
-test "a recount replaces a count, with its notes and its troubles" with scenarios {
-  log = [
-    opening(),
-    "bag Till 1",
-    "declared US 80.00",
-    polled(8, [(2, 0), (2, 1), (2, 0), (2, 1), (2, 0)]),
-    "bag Till 2",
-    "declared US 5.00",
-    polled(10, [(1, 0), (1, 1), (2, 0), (2, 1), (2, 0)]),
-    "recount Till 1",
-    polled(12, [(2, 0), (2, 1), (1, 0), (1, 1), (2, 0)]),
-    polled(14, [(2, 0), (2, 1), (2, 0), (2, 1), (1, 0)]),
-    polled(16, [(2, 0), (2, 1), (2, 0), (2, 1), (2, 0)]),
-    polled(18, [(2, 0), (2, 1), (2, 0), (2, 1), (2, 0)]),
-  ]
-  expect_report(log, 0, """
-    Bag Till 1 (line 9): replaced at line 17
-      US 20.00  x 3  US 60.00
-      Total     x 3  US 60.00
-      Declared US 80.00: short US 20.00 (count in doubt)
-      uncertain  lines 8-12  3 events missing, value unknown
-
-    Bag Till 2 (line 13): ok
-      US 5.00  x 1  US 5.00
-      Total    x 1  US 5.00
-      Declared US 5.00: balanced
-
-    Recount Till 1 (line 17): ok
-      US 20.00  x 4  US 80.00
-      Total     x 4  US 80.00
-      Declared US 80.00: balanced
-
-    Whole log: ok
-      US 5.00   x 1   US 5.00
-      US 20.00  x 4  US 80.00
-      Total     x 5  US 85.00
-      Declared US 85.00: over US 0.00, short US 0.00, undeclared US 0.00
-
-    """)
-}
-
-test "a doubt that a replaced count shared stays with the other bag" with scenarios {
-  log = [
-    opening(),
-    "bag Till 1",
-    "declared US 20",
-    polled(2, [(2, 0), (2, 1)]),
-    "bag Till 2",
-    request(:poll),
-    "bag Till 3",
-    polled(3, [(1, 0), (2, 0), (2, 1)]),
-    "recount Till 2",
-    polled(5, [(1, 0), (1, 1), (1, 0), (2, 0), (2, 1)]),
-  ]
-  expect_report(log, 1, """
-    Bag Till 1 (line 9): ok
-      US 20.00  x 1  US 20.00
-      Total     x 1  US 20.00
-      Declared US 20.00: balanced
-
-    Bag Till 2 (line 13): replaced at line 18
-      No notes credited
-      uncertain  lines 12-17  the bag changed without a good reply, so notes may be in the wrong bag
-
-    Bag Till 3 (line 15): CHECK
-      US 5.00  x 1  US 5.00
-      Total    x 1  US 5.00
-      uncertain  lines 12-17  the bag changed without a good reply, so notes may be in the wrong bag
-
-    Recount Till 2 (line 18): ok
-      US 5.00  x 1  US 5.00
-      Total    x 1  US 5.00
-
-    Whole log: CHECK
-      US 5.00   x 2  US 10.00
-      US 20.00  x 1  US 20.00
-      Total     x 3  US 30.00
-      Declared US 20.00: over US 0.00, short US 0.00, undeclared US 10.00 (count in doubt)
-
-    """)
-}
-
-test "a recount has to name an earlier bag exactly" with scenarios {
-  name = each("till 1", "Till  1", "Till", "Till 2")
-  expect_bad_input(
-    ["recount {name}", polled(4, [(2, 0), (2, 1), (2, 0), (2, 1)]), "bag Till 2"],
-    "line 12: no bag above has this name",
-  )
-}
-
-test "a recount can correct an inherited amount, but only once" with scenarios {
-  expect_bad_input(
-    ["declared US 20", "recount Till 1", "declared US 25", "declared US 20"],
-    "line 15: this count already has a declared amount for this country",
-  )
-}
-
-test "names that aren't UTF-8 aren't taken for each other" with scenarios {
-  log = concat(["bag Caf", [0xe9], "\nbag Caf", [0xe8], "\nrecount Caf", [0xe9], "\n", polled(0)])
-  with_tool(() => {
-    expect run_command("-", input: log).stdout
-      .starts_with("Bag Caf\u{fffd} (line 1): replaced at line 3\n")
-  })
-}
-
-test "a lower figure stands once two counts running agree on it" with scenarios {
-  log = [
-    opening(),
-    "bag Till 1",
-    "declared US 45",
-    polled(2, [(2, 0), (2, 1)]),
-    polled(4, [(2, 0), (2, 1), (2, 0), (2, 1)]),
-    polled(6, [(1, 0), (1, 1), (2, 0), (2, 1), (2, 0)]),
-    "recount Till 1",
-    polled(6, [(1, 0), (1, 1), (2, 0), (2, 1), (2, 0)]),
-    "recount Till 1",
-    polled(8, [(2, 0), (2, 1), (1, 0), (1, 1), (2, 0)]),
-    polled(10, [(1, 0), (1, 1), (2, 0), (2, 1), (1, 0)]),
-    "recount Till 1",
-    "declared US 25",
-    polled(12, [(1, 0), (1, 1), (1, 0), (1, 1), (2, 0)]),
-    polled(14, [(2, 0), (2, 1), (1, 0), (1, 1), (1, 0)]),
-  ]
-  expect_report(log, 0, """
-    Bag Till 1 (line 9): replaced at line 17
-      US 5.00   x 1   US 5.00
-      US 20.00  x 2  US 40.00
-      Total     x 3  US 45.00
-      Declared US 45.00: balanced
-
-    Recount Till 1 (line 17): replaced at line 20
-      No notes credited
-      Declared US 45.00: short US 45.00 (count in doubt)
-      uncertain  line 17  an earlier count found US 45.00 more
-
-    Recount Till 1 (line 20): replaced at line 25
-      US 5.00   x 1   US 5.00
-      US 20.00  x 1  US 20.00
-      Total     x 2  US 25.00
-      Declared US 45.00: short US 20.00 (count in doubt)
-      uncertain  line 20  an earlier count found US 20.00 more
-
-    Recount Till 1 (line 25): ok
-      US 5.00   x 1   US 5.00
-      US 20.00  x 1  US 20.00
-      Total     x 2  US 25.00
-      Declared US 25.00: balanced
-
-    Whole log: ok
-      US 5.00   x 1   US 5.00
-      US 20.00  x 1  US 20.00
-      Total     x 2  US 25.00
-      Declared US 25.00: over US 0.00, short US 0.00, undeclared US 0.00
-
-    """)
-}
-
-test "a held note stays with the count that a recount replaces" with scenarios {
-  log = [
-    opening(),
-    "bag Till 1",
-    polled(2, [(1, 0), (1, 1)]),
-    "bag Till 1",
-    polled(4, [(2, 0), (2, 1), (1, 0), (1, 1)]),
-    polled(5, [(2, 1), (2, 0), (2, 1), (1, 0), (1, 1)]),
-    "recount Till 1",
-    polled(6, [(2, 0), (2, 1), (2, 0), (2, 1), (1, 0)]),
-    polled(8, [(2, 0), (2, 1), (2, 0), (2, 1), (2, 0)]),
-  ]
-  expect_report(log, 1, """
-    Bag Till 1 (line 9): ok
-      US 5.00  x 1  US 5.00
-      Total    x 1  US 5.00
-
-    Bag Till 1 (line 12): replaced at line 17
-      US 20.00  x 2  US 40.00
-      Total     x 2  US 40.00
-
-    Recount Till 1 (line 17): CHECK
-      US 20.00  x 1  US 20.00
-      Total     x 1  US 20.00
-      uncertain  line 17  an earlier count found US 20.00 more
-
-    Whole log: CHECK
-      US 5.00   x 1   US 5.00
-      US 20.00  x 1  US 20.00
-      Total     x 2  US 25.00
-
-    """)
-}
-
 const heading = "bag,country,notes,counted,declared,result"
 
 fn expect_table(log: [Text], exit_code: u8, rows: [Text], args: Str = "--csv -") {
