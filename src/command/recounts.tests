@@ -1,7 +1,7 @@
 // Bags that are counted again.
 
 import server/scenarios { CommandResult }
-import ../helpers/command { expect_bad_input, expect_report, expect_result }
+import ../helpers/command { expect_bad_input, expect_report, result_of }
 import ../helpers/events { held, stacked }
 import ../helpers/feeder { Feeder, fed }
 import ../helpers/prices { five, twenty }
@@ -216,5 +216,6 @@ test "names that aren't UTF-8 aren't taken for each other" with scenarios {
       No notes credited
 
     """
-  expect_result("-", concat([counter.opening(), names, counter.poll()]), CommandResult { stdout })
+  log = concat([counter.opening(), names, counter.poll()])
+  expect result_of("-", log) == CommandResult { stdout }
 }

@@ -1,4 +1,5 @@
-// Runs the real command on a simulated machine, and expects all that it prints and its exit code.
+// Runs the real command on a simulated machine. Each `expect_` checks all that it prints, and its
+// exit code.
 
 import server/scenarios { CommandResult, run_command }
 import ../main
@@ -6,16 +7,19 @@ import ../main
 const examples = embed "../../examples/"
 
 // The machine has the project's examples/ folder.
-pub fn expect_result(args: Str, input: [u8], expected: CommandResult) {
+pub fn result_of(args: Str, input: [u8] = []) -> CommandResult {
   paths = examples.map(((name, _)) => "examples/{name}")
   files = List.filled_by(examples.size, at => (paths[at][..], examples[at].1[..]))
+  var ended: CommandResult? = none
   scenarios.run(main.main, autostart: false, files: files, () => {
-    expect run_command(args, input: input) == expected
+    ended = run_command(args, input: input)
   })
+
+  ended else panic("the scene didn't run")
 }
 
 pub fn expect_report(log: [Text], exit_code: u8, report: Str, args: Str = "-") {
-  expect_result(args, log.join("\n"), CommandResult { exit_code, stdout: report })
+  expect result_of(args, log.join("\n")) == CommandResult { exit_code, stdout: report }
 }
 
 // `told` is the lines on standard error.
@@ -28,10 +32,10 @@ pub fn expect_table(
 ) {
   stdout = "bag,country,notes,counted,declared,result\n{rows.join("\n")}\n"
   stderr = told.map(line => "notecount: {line}\n").join("")
-  expect_result(args, log.join("\n"), CommandResult { exit_code, stdout, stderr })
+  expect result_of(args, log.join("\n")) == CommandResult { exit_code, stdout, stderr }
 }
 
 pub fn expect_bad_input(log: [Text], message: Str, args: Str = "-") {
   expected = CommandResult { exit_code: 2, stderr: "notecount: {message}\n" }
-  expect_result(args, log.join("\n"), expected)
+  expect result_of(args, log.join("\n")) == expected
 }

@@ -98,3 +98,6 @@ pub fn damaged(line: Str, digit: u8) -> Text {
   bytes[at] = if bytes[at] == '1' { '2' } else { '1' }
   bytes.utf8_lossy()
 }
+
+// Drops the last byte of a frame's line.
+pub fn cut_short(line: Str) -> Text { line[..line.size - 2] }
