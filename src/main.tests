@@ -3,7 +3,7 @@
 import server/scenarios { CommandResult }
 import ./helpers/command { expect_bad_input, expect_report, result_of }
 import ./helpers/feeder { Feeder }
-import ./helpers/prices { eu, five_euros }
+import ./helpers/prices { eu, five_euros, twenty }
 
 const morning: [u8] = embed "../examples/morning.log"
 const morning_report: [u8] = embed "../examples/morning.txt"
@@ -52,4 +52,10 @@ test "input that can't be used gives no totals" with scenarios {
   expect_bad_input([], `"none": no such file or folder`, args: "none")
   expect_bad_input([], no_reply)
   expect result_of(each("", "--address 1 examples/morning.log")).exit_code == 2
+}
+
+test "of two lines that can't be used, the first is reported, even within a turn" with scenarios {
+  var counter = Feeder {}
+  log = [counter.opening(), "bag Till 1", counter.feed([twenty]), "recount Till 9", "bga Till 2"]
+  expect_bad_input(log, "line 12: no bag above has this name")
 }

@@ -1,10 +1,10 @@
 // Answers that come after the host has gone on, and noise that comes in their place.
 
 import server/scenarios
-import ../helpers/command { expect_report }
+import ../helpers/command { expect_report, expect_table }
 import ../helpers/feeder { Feeder, fed }
 import ../helpers/prices { fifty, five, hundred, ten, twenty, us }
-import ../helpers/wire { answer, damaged, echo, request }
+import ../helpers/wire { answer, busy, damaged, echo, request }
 
 // A stray byte, which is too short to be any answer.
 const noise = "< FF"
@@ -266,4 +266,21 @@ test "late replies around a bag line put both counts in doubt" with scenarios {
       Declared US 60.00: over US 20.00, short US 20.00, undeclared US 0.00 (count in doubt)
 
     """)
+}
+
+test "a reply isn't used if a refusal follows it, even after a bag line" with scenarios {
+  var counter = Feeder {}
+  log = [
+    counter.opening(),
+    "bag Till 1",
+    "declared US 20",
+    counter.feed([twenty, five]),
+    "bag Till 2",
+    "declared US 0",
+    busy(),
+  ]
+  expect_table(log, 1, [
+    "Till 1,US,1,20.00,20.00,balanced (count in doubt)",
+    "Till 2,US,0,0.00,0.00,balanced (count in doubt)",
+  ])
 }
