@@ -1,8 +1,8 @@
 // Runs generated days on a simulated note counter, reads the logs that they leave, and compares the
 // credits with what the counter really stacked. The counter shares no code with the program.
 
-import ./exchange
 import ./frame { Checksum }
+import ./intake { Intake }
 import ./ledger { Ledger }
 import ./report
 import ./helpers/ledgers { ledger_of_log }
@@ -344,12 +344,13 @@ fn counter_after(setup: Setup, day: [Trouble]) -> Counter {
   counter
 }
 
-// Calls `after_line` with each line's number, and the ledger so far.
+// Calls `after_line` with each line's number, and the ledger that the command would have if the log
+// ended there.
 fn read_back_with(counter: Counter, after_line: fn(Int, Ledger)) {
-  var reader = exchange.Reader.new(40, counter.checksum), ledger = Ledger.new()
+  var intake = Intake.new(wire.counter_address, counter.checksum)
   for i, line in counter.log {
-    ledger.add(reader.read(line), i + 1)
-    after_line(i + 1, ledger)
+    intake.read(line)
+    after_line(i + 1, intake.finish())
   }
 }
 
