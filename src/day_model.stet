@@ -2,7 +2,7 @@
 // program's code.
 
 import ./bags { Bags }
-import ./exchange { Entry }
+import ./entry { Entry }
 import ./progress { shows }
 import ./status { Channel, Event, Status }
 

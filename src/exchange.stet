@@ -4,10 +4,10 @@
 // A *turn* is one of the host's frames, even a damaged one, and the lines up to its next. An answer
 // can't be trusted until its turn has ended with no different one.
 
-import ./bags { Name }
 import ./channels { BillId, Country, Scale }
+import ./clerk
+import ./entry { Entry }
 import ./frame { Checksum, Frame }
-import ./slip { Cents }
 import ./status { Channel, Status }
 
 const broadcast_address = 0
@@ -24,39 +24,15 @@ const request_bill_id = 157
 const read_buffered_bill_events = 159
 const request_serial_number = 242
 
-// What a line tells us.
-pub type Entry =
-  | bag(Name)
-  | recount(Name)
-  | declared(Country, Cents)
-  | poll
-  | status(Status)
-  | reset_requested
-  | reset_confirmed
-  | bill_id(Channel, BillId)
-  | scale(Country, Scale)
-  | unusable(reason: Text)
-  | nothing
-
 const may_be_late_remark = "it may be a late answer to an earlier request"
 
 // What the entry comes to if its turn's answers differ.
-pub fn Entry.without_answer(self) -> Entry {
-  match self {
+pub fn without_answer(entry: Entry) -> Entry {
+  match entry {
     :status(_) | :reset_confirmed | :bill_id(_, _) | :scale(_, _) => :unusable(may_be_late_remark)
     :bag(_) | :recount(_) | :declared(_, _) | :poll | :reset_requested | :unusable(_) | :nothing =>
-      self
+      entry
   }
-}
-
-// A line that can't be skipped, since it may have been meant to begin a bag or give its slip.
-pub table BadLine  | message: LogLine {
-  unknown          | "expected a line that begins with >, <, #, bag, recount or declared"
-  bag_in_frame     | "a bag line seems to be joined to this frame"
-  recount_in_frame | "a recount line seems to be joined to this frame"
-  slip_in_frame    | "a declared line seems to be joined to this frame"
-  unnamed_bag      | "this bag has no name"
-  bad_slip         | "expected a country and an amount under a billion, as in declared US 1,250.00"
 }
 
 type Request =
@@ -443,30 +419,14 @@ pub fn Reader.read(edit self, line: [u8]) -> Entry {
   text = line.trim()
   marker = text.first() else return :nothing
   if marker == '#' { return :nothing }
-  if marker is not '>' | '<' { return read_clerks_line(text) }
+  if marker is not '>' | '<' { return clerk.read(text) }
 
   checked = frame.parse(text[1..], @checksum) catch damage {
     // This may have been a new request, so the next reply can't be paired with an older one.
     if marker == '>' { @end_turn() } else { @read_damaged_reply(text[1..]) }
-    if text.contains("bag") { fail BadLine.bag_in_frame }
-    if text.contains("recount") { fail BadLine.recount_in_frame }
-    if text.contains("declared") { fail BadLine.slip_in_frame }
+    clerk.refuse_if_joined(text)
     return :unusable(damage.message)
   }
 
   if marker == '>' { @read_request(checked) } else { @read_reply(checked) }
-}
-
-fn read_clerks_line(text: [u8]) -> Entry {
-  keyword = text[..text.find_where(byte => byte.is_space()) else text.size]
-  rest = text[keyword.size..].trim()
-  if keyword == "declared" { return declaration(rest) else fail BadLine.bad_slip }
-  if keyword != "bag" and keyword != "recount" { fail BadLine.unknown }
-  if rest.is_empty() { fail BadLine.unnamed_bag }
-  if keyword == "bag" { :bag(rest) } else { :recount(rest) }
-}
-
-fn declaration(text: [u8]) -> Entry? {
-  [country, amount] = text.words().list() else return none
-  :declared(try channels.decode_country(country), try slip.parse_amount(amount))
 }

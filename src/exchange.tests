@@ -1,3 +1,4 @@
+import ./clerk { BadLine }
 import ./helpers/wire { answer, busy, echo, refusal, request, status_reply }
 
 // What the last of these lines tells us.
@@ -11,11 +12,17 @@ fn poll() -> Text { request(:poll) }
 
 fn idle() -> Text { status_reply(0, []) }
 
-test "reads bags, comments and blank lines" {
-  expect last_entry([" bag  Till 3 "]) == :bag("Till 3")
+test "comments and blank lines tell us nothing" {
   expect last_entry([each("", "  ", "# bag 3")]) == :nothing
-  expect last_entry([each("bga 3", "baggage", "28 00 01 9F 38")]) fails BadLine.unknown
-  expect last_entry(["bag "]) fails BadLine.unnamed_bag
+}
+
+test "a clerk's line may have spaces around it, and a frame has to have its marker" {
+  expect last_entry([" bag  Till 3 "]) == :bag("Till 3")
+  expect last_entry([" recount\t Till 3 "]) == :recount("Till 3")
+  expect last_entry([" declared\tUS  1250 "]) == :declared(['U', 'S'], 125_000)
+  expect last_entry([each("bag ", "recount ")]) fails BadLine.unnamed_bag
+  expect last_entry(["declared "]) fails BadLine.bad_slip
+  expect last_entry(["28 00 01 9F 38"]) fails BadLine.unknown
 }
 
 test "a reply means what its request asked" {
@@ -94,22 +101,8 @@ test "wherever a frame's line is cut off, a bag line after it begins a bag or st
   }
 }
 
-test "reads a declared amount" {
-  expect last_entry([each("declared US 1,250.00", " declared\tUS  1250 ")])
-    == :declared(['U', 'S'], 125_000)
-  expect last_entry([each("declaredUS 5", "Declared US 5")]) fails BadLine.unknown
-  rest = each("", "US", "5", "US5", "us 5", "USA 5", "5 US", "US 5 EU 5", "US 5 # a", "US 20,00")
-  expect last_entry(["declared {rest}"]) fails BadLine.bad_slip
-}
-
 test "a declared line doesn't come between a request and its answer" {
   expect last_entry([request(:bill_id, [3]), "declared US 5", answer("US0020A")]) is :bill_id(3, _)
-}
-
-test "reads a recount" {
-  expect last_entry([" recount\t Till 3 "]) == :recount("Till 3")
-  expect last_entry([each("recounted", "Recount Till 3")]) fails BadLine.unknown
-  expect last_entry(["recount "]) fails BadLine.unnamed_bag
 }
 
 test "a declared line or a recount that was joined to a frame isn't skipped" {

@@ -1,7 +1,8 @@
 // Takes a log's lines in order, and passes what each tells us on to the ledger. That's held back
 // until the host's next frame, since a second answer may put the first in doubt.
 
-import ./exchange { Address, Entry, Reader }
+import ./entry { Entry }
+import ./exchange { Address, Reader }
 import ./frame { Checksum }
 import ./ledger { Ledger }
 
@@ -40,7 +41,7 @@ fn Intake.end_turn(edit self) {
 
   answers_differ = @reader.answers_differ()
   for (line, held) in @turn {
-    entry = if answers_differ { held.without_answer() } else { held }
+    entry = if answers_differ { exchange.without_answer(held) } else { held }
     @ledger.add(entry, line) catch refusal { fail LineError { line, message: refusal.message } }
   }
 

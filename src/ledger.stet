@@ -6,7 +6,7 @@ part ledger_proofs
 import ./bags { Bags, Finding, Stretch }
 import ./channels { BillId, Channels, Country, Scale }
 import ./day_model { Day, Step, Upset, day_after, notes_in }
-import ./exchange { Entry }
+import ./entry { Entry }
 import ./progress { Link, Progress, shows }
 import ./status { Channel, Event, Status }
 

@@ -1,5 +1,5 @@
 import ./channels { BillId, Scale }
-import ./exchange { Entry }
+import ./entry { Entry }
 import ./helpers/events {
   held, jam, rejected, reply, returned, routine, stacked, stacker_full, stacker_jam, tampering,
   unknown_code,

@@ -1,6 +1,6 @@
 // The events that the tests use, and the replies that show them.
 
-import ../exchange { Entry }
+import ../entry { Entry }
 import ../status { Event, Status, blank, shown }
 
 pub fn held(channel: u8) -> Event { Event { channel, code: 1 } }

@@ -1,7 +1,7 @@
 // Builds ledgers for tests.
 
 import ../channels { Channels }
-import ../exchange { Entry }
+import ../entry { Entry }
 import ../frame { Checksum }
 import ../intake { Intake }
 import ../ledger { Ledger }

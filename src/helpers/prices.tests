@@ -1,7 +1,7 @@
 // What each channel's notes are worth, in every test that doesn't simulate a counter of its own.
 
 import ../channels { BillId, Country, Scale }
-import ../exchange { Entry }
+import ../entry { Entry }
 import ../status { Channel }
 
 pub const eu: Country = ['E', 'U']
