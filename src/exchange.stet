@@ -8,6 +8,8 @@ import ./channels { BillId, Country, Scale }
 import ./clerk
 import ./entry { Entry }
 import ./frame { Checksum, Frame }
+import ./overdue { Overdue }
+import ./requests { Request }
 import ./status { Channel, Status }
 
 const broadcast_address = 0
@@ -15,14 +17,7 @@ const host_address = 1
 
 pub type Address = u8 where it >= 2  // any other
 
-// The ccTalk headers that matter here.
 const answer_header = 0
-const reset_device = 1
-const request_comms_revision = 4
-const request_country_scaling_factor = 156
-const request_bill_id = 157
-const read_buffered_bill_events = 159
-const request_serial_number = 242
 
 const may_be_late_remark = "it may be a late answer to an earlier request"
 
@@ -33,24 +28,6 @@ pub fn without_answer(entry: Entry) -> Entry {
     :bag(_) | :recount(_) | :declared(_, _) | :poll | :reset_requested | :unusable(_) | :nothing =>
       entry
   }
-}
-
-type Request =
-  | poll
-  | reset
-  | bill_id(Channel)
-  | scale(Country)
-  // These two matter only because their answers can pass for a scale.
-  | serial_number
-  | comms_revision
-  | other
-
-table answer_size(request: Request) -> Int? {
-  :poll                             => 11
-  :bill_id(_)                       => 7
-  :scale(_)                         => 3
-  :serial_number or :comms_revision => 3
-  :reset or :other                  => none
 }
 
 // A request and its first answer. The payload is none for a refusal or a damaged frame.
@@ -66,9 +43,7 @@ pub type Reader {
   answered: Answered? = none,
   answers: List<Frame> = [],
 
-  // Earlier requests whose answers may still come. If one was repeated and has been answered once,
-  // this has the data that a second answer would hold.
-  overdue: Map<Request, List<u8>?> = Map(),
+  overdue: Overdue = Overdue.new(),
 }
   claim @unanswered is none or @answered is none
 
@@ -84,25 +59,10 @@ pub fn Reader.answers_differ(self) -> Bool {
   @answers.any(received => received != @answers[0])
 }
 
-fn request_in(sent: Frame) -> Request? {
-  match sent.header {
-    exchange.read_buffered_bill_events => :poll
-    exchange.reset_device => :reset
-    exchange.request_bill_id => {
-      [channel] = sent.payload else return none
-      :bill_id(try Channel.of(channel))
-    }
-    exchange.request_country_scaling_factor => :scale(try channels.decode_country(sent.payload))
-    exchange.request_serial_number => :serial_number
-    exchange.request_comms_revision => :comms_revision
-    else => none
-  }
-}
-
 // Call this when the open request's answer may still be to come, and can no longer be used.
 fn Reader.give_up(edit self) {
   request = @unanswered.take() else return
-  @overdue[request] = none
+  @overdue.add(request)
 }
 
 // Call this at the open request's first answer.
@@ -115,17 +75,15 @@ fn Reader.close(edit self, take payload: List<u8>?) {
 fn Reader.settle(edit self, first: Answered) {
   request = first.request
   if @answers_differ() {
-    @overdue[request] = none
+    @overdue.add(request)
     return
   }
 
   if @overdue.is_empty() { return }
-  if first.payload is some(payload) and not @may_be_late(request, payload) {
-    was_repeated = @overdue.has(request)
-    @overdue.clear()  // Answers come in order.
-    if was_repeated { @overdue[request] = payload }
+  if first.payload is some(payload) and not @overdue.may_be_late(request, payload) {
+    @overdue.catch_up(request, payload)
   } else {
-    @overdue[request] = none
+    @overdue.add(request)
   }
 }
 
@@ -135,18 +93,10 @@ fn Reader.end_turn(edit self) {
   @answers.clear()
 }
 
-fn Reader.may_be_late(self, request: Request, payload: [u8]) -> Bool {
-  answer_size(request) != payload.size or @overdue.any((earlier, expected) => {
-    earlier != request
-      and answer_size(earlier) == payload.size
-      and (expected is none or expected is some(known) and known == payload)
-  })
-}
-
 // A damaged line may be noise, so it stands for the answer only if it has the answer's size.
 fn Reader.read_damaged_reply(edit self, text: [u8]) {
   request = @unanswered else return
-  if answer_size(request) is some(size) and frame.has_size_for(text, size) {
+  if request.answer_size() is some(size) and frame.has_size_for(text, size) {
     @close(none)
   } else {
     @give_up()
@@ -155,14 +105,14 @@ fn Reader.read_damaged_reply(edit self, text: [u8]) {
 
 fn Reader.read_request(edit self, sent: Frame) -> Entry {
   @end_turn()
-  if sent.destination == broadcast_address and sent.header == reset_device {
+  if sent.destination == broadcast_address and sent.header == requests.reset_device {
     // Any device may answer, and a frame with a CRC doesn't say which.
     @unanswered = if @checksum is :sum { Request.reset } else { Request.other }
     return :reset_requested
   }
 
   request: Request = if sent.destination == @address {
-    request_in(sent) else :other
+    requests.decode(sent) else :other
   } else {
     :other
   }
@@ -172,20 +122,6 @@ fn Reader.read_request(edit self, sent: Frame) -> Entry {
     :poll => :poll
     :reset => :reset_requested
     :bill_id(_) | :scale(_) | :serial_number | :comms_revision | :other => :nothing
-  }
-}
-
-fn answer_to(request: Request, payload: [u8]) -> Entry {
-  match request {
-    :poll => :status(status.decode(payload) else return :unusable("it isn't a list of five events"))
-    :reset => if payload.is_empty() {
-      :reset_confirmed
-    } else {
-      :unusable("it doesn't fit a reset")
-    }
-    :bill_id(channel) => :bill_id(channel, channels.decode_id(payload) else return :nothing)
-    :scale(country) => :scale(country, channels.decode_scale(payload) else return :nothing)
-    :serial_number | :comms_revision | :other => :nothing
   }
 }
 
@@ -214,8 +150,8 @@ fn Reader.read_first_answer(edit self, request: Request, received: Frame) -> Ent
   @close(received.payload)
 
   // A late list of events is still true, and the next reply carries on from it.
-  entry = answer_to(request, received.payload)
-  if entry is :bill_id(_, _) | :scale(_, _) and @may_be_late(request, received.payload) {
+  entry = request.read_answer(received.payload)
+  if entry is :bill_id(_, _) | :scale(_, _) and @overdue.may_be_late(request, received.payload) {
     return :unusable(may_be_late_remark)
   }
 
@@ -272,12 +208,6 @@ spec fn Reader.is_told(self, line: [u8], entry: Entry) -> Bool {
   }
 }
 
-// Whether this data may still arrive as a late answer to the request.
-spec fn Reader.awaits(self, request: Request, payload: [u8]) -> Bool {
-  @overdue.get(request) is some(expected)
-    and (expected is none or expected is some(known) and known == payload)
-}
-
 // Whether the line was received damaged, and can't be this request's answer, going by its size.
 spec fn Reader.is_noise(self, line: [u8], request: Request) -> Bool {
   text = line.trim()
@@ -327,19 +257,19 @@ pub fn Reader.read(edit self, line: [u8]) -> Entry {
 
   // If it goes on, the answer is overdue whatever it may hold, even if the next request is damaged.
   claim if old @unanswered is some(request) and line.trim().starts_with(">") {
-    every payload: [u8] { @awaits(request, payload) }
+    every payload: [u8] { @overdue.awaits(request, payload) }
   }
 
   // Noise is no answer, so the real one may still come.
   claim if old @unanswered is some(request) and @is_noise(line, request) {
-    every payload: [u8] { @awaits(request, payload) }
+    every payload: [u8] { @overdue.awaits(request, payload) }
   }
 
   // So it may after answers that differ.
   claim if old @answered is some(first)
       and (old self).answers_differ()
       and line.trim().starts_with(">") {
-    every payload: [u8] { @awaits(first.request, payload) }
+    every payload: [u8] { @overdue.awaits(first.request, payload) }
   }
 
   // It stays overdue until a turn ends in which the counter gave a good answer to the open request,
@@ -349,7 +279,7 @@ pub fn Reader.read(edit self, line: [u8]) -> Entry {
       or (old self).answers_differ() {
     every request: Request {
       every payload: [u8] {
-        if (old self).awaits(request, payload) { @awaits(request, payload) }
+        if (old @overdue).awaits(request, payload) { @overdue.awaits(request, payload) }
       }
     }
   }
@@ -383,7 +313,7 @@ pub fn Reader.read(edit self, line: [u8]) -> Entry {
   // No id or scale is kept if it could be an overdue answer about something else.
   claim if succeeds and @answer_on(line) is some(payload) {
     every request: Request {
-      not (can_pass_for(request, result) and (old self).awaits(request, payload))
+      not (can_pass_for(request, result) and (old @overdue).awaits(request, payload))
     }
   }
 
