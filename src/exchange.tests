@@ -1,11 +1,19 @@
+import ./bus { Bus }
+import ./channels { BillId, Scale }
 import ./clerk { BadLine }
+import ./frame { Checksum }
 import ./helpers/wire { answer, busy, echo, refusal, request, status_reply }
+import ./status { Status }
 
-// What the last of these lines tells us.
+// What the last of these lines tells us, if the log ends with it.
 fn last_entry(lines: [Text], checksum: Checksum = :sum) -> Entry {
-  var reader = Reader.new(wire.counter_address, checksum), entry = Entry.nothing
-  for line in lines { entry = reader.read(line) }
-  entry
+  bus = Bus { counter: wire.counter_address, checksum }
+  var reader = Reader.new()
+  for at, text in lines {
+    if bus.read(text) is some(line) { _ = reader.read(at, line) }
+  }
+
+  reader.end_turn().first_where(((at, _)) => at == lines.size - 1)?.1 else :nothing
 }
 
 fn poll() -> Text { request(:poll) }
@@ -23,6 +31,17 @@ test "a clerk's line may have spaces around it, and a frame has to have its mark
   expect last_entry([each("bag ", "recount ")]) fails BadLine.unnamed_bag
   expect last_entry(["declared "]) fails BadLine.bad_slip
   expect last_entry(["28 00 01 9F 38"]) fails BadLine.unknown
+}
+
+test "nothing comes out of a turn until the host's next frame" {
+  bus = Bus { counter: wire.counter_address, checksum: :sum }
+  var reader = Reader.new(), given = List<List<Int>>()
+  for at, text in [poll(), idle(), "bag a", each(poll(), "> 28"), idle()] {
+    given.push(reader.read(at, try bus.read(text)).map(((number, _)) => number))
+  }
+
+  expect given == [[], [], [], [0, 1, 2], []]
+  expect reader.end_turn().map(((number, _)) => number) == [3, 4]
 }
 
 test "a reply means what its request asked" {

@@ -15,10 +15,19 @@ pub data Frame {
   payload: List<u8>,
 }
 
-pub table Damage | message: Str {
-  not_hex        | "it isn't a row of hex bytes"
-  wrong_size     | "its length is wrong"
-  wrong_checksum | "its checksum is wrong"
+// `size` is the number of bytes on the line.
+pub type Damage = not_hex | wrong_size(size: Size) | wrong_checksum(size: Size)
+
+pub fn Damage.message(self) -> Str {
+  match self {
+    :not_hex => "it isn't a row of hex bytes"
+    :wrong_size(_) => "its length is wrong"
+    :wrong_checksum(_) => "its checksum is wrong"
+  }
+}
+
+pub fn Damage.size(self) -> Size? {
+  if self is :wrong_size(size) | :wrong_checksum(size) { size } else { none }
 }
 
 // The bytes of a frame that aren't data.
@@ -66,14 +75,18 @@ pub spec fn Frame.is_read_from(self, bytes: [u8], checksum: Checksum) -> Bool {
 pub fn decode(bytes: [u8], checksum: Checksum) -> Frame {
   claim succeeds == is_intact(bytes, checksum)
   claim if succeeds { result.is_read_from(bytes, checksum) }
+  claim if fails Damage(damage) { damage.size() == bytes.size }
 
-  if bytes.size < overhead or bytes.size - overhead != bytes[1] { fail Damage.wrong_size }
+  if bytes.size < overhead or bytes.size - overhead != bytes[1] {
+    fail Damage.wrong_size(bytes.size)
+  }
+
   is_intact = match checksum {
     :sum => has_valid_sum(bytes)
     :crc => has_valid_crc(bytes)
   }
 
-  if not is_intact { fail Damage.wrong_checksum }
+  if not is_intact { fail Damage.wrong_checksum(bytes.size) }
   Frame {
     destination: bytes[0],
     source: if checksum is :sum { bytes[2] } else { none },
@@ -109,9 +122,9 @@ fn hex_bytes(text: [u8]) -> List<u8>? {
   bytes
 }
 
-// Whether the text is a row of as many hex bytes as a frame with this much data has.
-pub fn has_size_for(text: [u8], data_size: Int) -> Bool {
-  hex_bytes(text) is some(bytes) and bytes.size - overhead == data_size
+// Whether the line had as many hex bytes as a frame with this much data has.
+pub fn Damage.has_size_for(self, data_size: Int) -> Bool {
+  @size() is some(size) and size - overhead == data_size
 }
 
 // Reads a frame that's written as in "28 00 01 9F 38". The spaces are optional.
@@ -119,7 +132,7 @@ pub fn parse(text: [u8], checksum: Checksum) -> Frame {
   claim if checked_bytes(text, checksum) is some(bytes) {
     succeeds and result.is_read_from(bytes, checksum)
   } else {
-    fails
+    fails Damage(damage) and damage.size() == spelled_bytes(text)?.size
   }
 
   decode(hex_bytes(text) else fail Damage.not_hex, checksum)

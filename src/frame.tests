@@ -10,7 +10,7 @@ test "reads a frame with a CRC" {
   expect parse("28 00 46 01 3F", :crc)
     == Frame { destination: 40, source: none, header: 1, payload: [] }
   expect parse("01 00 30 00 37", :crc).header == 0
-  expect parse("28 00 01 9F 38", :crc) fails Damage.wrong_checksum
+  expect parse("28 00 01 9F 38", :crc) fails Damage.wrong_checksum(5)
 }
 
 test "says how a frame is damaged" {
@@ -18,8 +18,10 @@ test "says how a frame is damaged" {
     each("28 00 01 9F 3", "28 00 01 9F ZZ", "2 8 00 01 9F 38"),
     :sum,
   ) fails Damage.not_hex
-  expect parse(each("", "28 00 01 9F", "28 00 01 9F 38 00"), :sum) fails Damage.wrong_size
-  expect parse("28 00 01 9F 39", :sum) fails Damage.wrong_checksum
+  expect parse("", :sum) fails Damage.wrong_size(0)
+  expect parse("28 00 01 9F", :sum) fails Damage.wrong_size(4)
+  expect parse("28 00 01 9F 38 00", :sum) fails Damage.wrong_size(6)
+  expect parse("28 00 01 9F 39", :sum) fails Damage.wrong_checksum(5)
 }
 
 test "no frame survives a change to one of its bytes" {

@@ -1,6 +1,6 @@
 import cli
 import io
-import ./exchange { Address }
+import ./bus { Address, Bus }
 import ./intake { Intake, LineError }
 import ./ledger { Ledger }
 import ./report
@@ -23,11 +23,12 @@ const exit_output_lost = 3
 type NoReplies {}
 
 fn read_log(options: Options) -> Ledger {
-  // The ledger gets nothing until its turn has ended.
-  claim never uses Ledger.add except [Intake.end_turn]
+  // The ledger gets only the entries of turns that have ended.
+  claim never uses Ledger.add except [Intake.pass_on]
   claim if succeeds { Ledger.finish called }
 
-  var intake = Intake.new(options.address, if options.crc { :crc } else { :sum })
+  bus = Bus { counter: options.address, checksum: if options.crc { :crc } else { :sum } }
+  var intake = Intake.new(bus)
   io.reader_or_stdin(options.log.path()).each_line(text => intake.read(text))
   ledger = intake.finish()
 

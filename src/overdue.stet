@@ -11,7 +11,17 @@ pub type Overdue { requests: Map<Request, Expected> = Map() }
 
 pub fn Overdue.new() -> Overdue { Overdue {} }
 
-pub fn Overdue.is_empty(self) -> Bool { @requests.is_empty() }
+pub fn Overdue.is_empty(self) -> Bool {
+  claim result == every request: Request {
+    every payload: [u8] { not @awaits(request, payload) }
+  }
+
+  prove every request, expected in @requests {
+    @awaits(request, if expected is :repeat_of(known) { known } else { [] })
+  }
+
+  @requests.is_empty()
+}
 
 // Whether this data may still arrive as a late answer to the request.
 pub spec fn Overdue.awaits(self, request: Request, payload: [u8]) -> Bool {

@@ -16,6 +16,7 @@ const request_serial_number = 242
 pub type Request =
   | poll
   | reset
+  | unconfirmable_reset  // It's a broadcast, and an answer wouldn't say who sent it.
   | bill_id(Channel)
   | scale(Country)
   // These two matter only because their answers can pass for a scale.
@@ -39,13 +40,22 @@ pub fn decode(sent: Frame) -> Request? {
   }
 }
 
+// What the request tells us by itself.
+pub fn Request.entry(self) -> Entry {
+  match self {
+    :poll => :poll
+    :reset | :unconfirmable_reset => :reset_requested
+    :bill_id(_) | :scale(_) | :serial_number | :comms_revision | :other => :nothing
+  }
+}
+
 // How many bytes of data its answer has. It's none if the size can't tell the answer from an echo.
 pub fn Request.answer_size(self) -> Int? {
   match self {
     :poll => 11
     :bill_id(_) => 7
     :scale(_) | :serial_number | :comms_revision => 3
-    :reset | :other => none
+    :reset | :unconfirmable_reset | :other => none
   }
 }
 
@@ -60,6 +70,6 @@ pub fn Request.read_answer(self, payload: [u8]) -> Entry {
     }
     :bill_id(channel) => :bill_id(channel, channels.decode_id(payload) else return :nothing)
     :scale(country) => :scale(country, channels.decode_scale(payload) else return :nothing)
-    :serial_number | :comms_revision | :other => :nothing
+    :unconfirmable_reset | :serial_number | :comms_revision | :other => :nothing
   }
 }

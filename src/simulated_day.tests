@@ -1,6 +1,7 @@
 // Runs generated days on a simulated note counter, reads the logs that they leave, and compares the
 // credits with what the counter really stacked. The counter shares no code with the program.
 
+import ./bus { Bus }
 import ./frame { Checksum }
 import ./intake { Intake }
 import ./ledger { Ledger }
@@ -347,7 +348,7 @@ fn counter_after(setup: Setup, day: [Trouble]) -> Counter {
 // Calls `after_line` with each line's number, and the ledger that the command would have if the log
 // ended there.
 fn read_back_with(counter: Counter, after_line: fn(Int, Ledger)) {
-  var intake = Intake.new(wire.counter_address, counter.checksum)
+  var intake = Intake.new(Bus { counter: wire.counter_address, checksum: counter.checksum })
   for i, line in counter.log {
     intake.read(line)
     after_line(i + 1, intake.finish())

@@ -1,5 +1,6 @@
 // Builds ledgers for tests.
 
+import ../bus { Bus }
 import ../channels { Channels }
 import ../entry { Entry }
 import ../frame { Checksum }
@@ -11,7 +12,7 @@ import ./wire { counter_address }
 
 // Reads a log as the command does.
 pub fn ledger_of_log(log: [Text], checksum: Checksum = :sum) -> Ledger {
-  var intake = Intake.new(counter_address, checksum)
+  var intake = Intake.new(Bus { counter: counter_address, checksum })
   for line in log { intake.read(line) }
   intake.finish()
 }
