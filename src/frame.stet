@@ -118,7 +118,15 @@ fn hex_bytes(text: [u8]) -> List<u8>? {
   }
 
   var bytes = List<u8>()
-  for word in text.words() { bytes.append(try codec.from_hex(word)) }
+  for word in text.words() {
+    // Most words are one byte, which needs no list of its own.
+    if word is [high, low] {
+      bytes.push(u8(16 * (try high.to_digit(16)) + (try low.to_digit(16))))
+    } else {
+      bytes.append(try codec.from_hex(word))
+    }
+  }
+
   bytes
 }
 
