@@ -10,7 +10,7 @@ import ./status { Channel, Event, Status }
 // it's slow. Then the log gains the same line, and the restart is a later step, or never comes.
 pub type Step = event(Event) | restart | line(number: Int, Entry) | slow_reset(line: Int)
 
-// What the clerk has to be told of. Each number is a count of events that no reply showed.
+// What the clerk has to be told of. Each number is of events that no reply showed.
 pub type Trouble =
   | gap(missing: Size)
   | gap_after_reset(missing: Size)
@@ -54,7 +54,7 @@ pub spec data Day {
   shown: List<Event> = [],
   upsets: List<Upset> = [],
 
-  is_truthful: Bool = true,  // Each reply gave the device's real count and list.
+  is_truthful: Bool = true,  // Each reply gave the device's real event count and list.
   is_steady: Bool = true,    // No restart, no slow reset, and under 255 events between replies.
 }
 
@@ -66,8 +66,8 @@ pub spec fn notes_in(events: [Event], channel: Int) -> Int {
   events.count(event => event.channel == channel and event.code == 0)
 }
 
-// What the clerk has to be told at this reply. Only the polls can show a whole turn of the count,
-// and a restart that catches up with the old count may not show at all.
+// What the clerk has to be told at this reply. Only the polls can show a whole turn of the event
+// count, and a restart that catches up with the old event count may not show at all.
 pub spec fn Day.trouble_at(self, reply: Status) -> Trouble? {
   events = @unpolled.size
   if not @has_begun() { return none }
@@ -84,15 +84,15 @@ pub spec fn Day.trouble_at(self, reply: Status) -> Trouble? {
     return if @has_restarted and events > 5 { :gap_after_reset(events - 5) } else { none }
   }
 
-  has_fallen = @last_reply is some(last) and reply.count < last.count
+  has_fallen = @last_reply is some(last) and reply.event_count < last.event_count
   if @has_restarted {
     if not has_fallen { return none }
     return if events < 5 { :restart } else { :restart_and_full_list(events - 5) }
   }
 
-  // A count that wraps to a list which a restart could have left is taken for a restart.
-  is_list_short = reply.count < 5
-    and every i in Int(reply.count)..5 { reply.events[i] == Event { channel: 0, code: 0 } }
+  // An event count that wraps to a list which a restart could have left is taken for a restart.
+  is_list_short = reply.event_count < 5
+    and every i in Int(reply.event_count)..5 { reply.events[i] == Event { channel: 0, code: 0 } }
 
   if has_fallen and is_list_short { return :restart }
   if events > 5 { :gap(events - 5) } else { none }

@@ -35,16 +35,16 @@ pub spec fn Deposit.total(self, country: Country) -> Int {
   @piles.sum(pile => if pile.price.country == country { pile.price.cents * pile.notes } else { 0 })
 }
 
-fn count_by_channel(credits: [Credit]) -> Map<Channel, Int> {
+fn notes_by_channel(credits: [Credit]) -> Map<Channel, Int> {
   claim every channel: Channel {
     (result.get(channel) else 0) == credits.count(credit => credit.channel == channel)
   }
 
   claim every _, notes in result { notes > 0 }
 
-  var counts = Map<Channel, Int>()
-  for credit in credits { counts.increment(credit.channel) }
-  counts
+  var tallies = Map<Channel, Int>()
+  for credit in credits { tallies.increment(credit.channel) }
+  tallies
 }
 
 pub spec fn Deposit.is_sum_of(self, credits: [Credit], channels: Channels) -> Bool {
@@ -76,39 +76,39 @@ pub fn add_up(credits: [Credit], channels: Channels) -> Deposit {
   claim result.unpriced.is_empty()
     == credits.all(credit => channels.value(credit.channel) is :priced(_))
 
-  by_channel = count_by_channel(credits)
-  counts = by_channel.entry_list()
+  by_channel = notes_by_channel(credits)
+  tallies = by_channel.entry_list()
   var by_price = Map<Price, Int>(), unpriced = List<UnpricedPile>()
-  for at, count in counts {
+  for at, tally in tallies {
     invariant every country: Country {
       by_price.entry_list().sum(entry => if entry.key.country == country {
         entry.key.cents * entry.value
       } else {
         0
-      }) == counts[..at].sum(done => worth(done.key, country, channels) * done.value)
+      }) == tallies[..at].sum(done => worth(done.key, country, channels) * done.value)
     }
 
     invariant every price: Price {
       (by_price.get(price) else 0)
-        == counts[..at].sum(done => Int(channels.value(done.key) == :priced(price)) * done.value)
+        == tallies[..at].sum(done => Int(channels.value(done.key) == :priced(price)) * done.value)
     }
 
     invariant every channel: Channel {
       unpriced.sum(pile => if pile.channel == channel { pile.notes } else { 0 })
         == if channels.value(channel) is :unpriced(_) {
-          counts[..at].sum(done => if done.key == channel { done.value } else { 0 })
+          tallies[..at].sum(done => if done.key == channel { done.value } else { 0 })
         } else {
           0
         }
     }
 
     invariant unpriced.is_empty()
-      == counts[..at].all(done => channels.value(done.key) is :priced(_))
+      == tallies[..at].all(done => channels.value(done.key) is :priced(_))
 
-    match channels.value(count.key) {
-      :priced(price) => by_price.get_or_insert(price, 0) += count.value
+    match channels.value(tally.key) {
+      :priced(price) => by_price.get_or_insert(price, 0) += tally.value
       :unpriced(reason) =>
-        unpriced.push(UnpricedPile { channel: count.key, reason, notes: count.value })
+        unpriced.push(UnpricedPile { channel: tally.key, reason, notes: tally.value })
     }
   }
 
@@ -131,14 +131,14 @@ pub fn add_up(credits: [Credit], channels: Channels) -> Deposit {
   }
 
   prove every channel: Channel {
-    counts.sum(done => if done.key == channel { done.value } else { 0 })
+    tallies.sum(done => if done.key == channel { done.value } else { 0 })
       == credits.count(credit => credit.channel == channel)
   } by {
     sum_of_one_key(by_channel, channel, notes => notes)
   }
 
   prove every credit in credits { by_channel.has(credit.channel) }
-  prove every count in counts { credits.any(credit => credit.channel == count.key) }
+  prove every tally in tallies { credits.any(credit => credit.channel == tally.key) }
 
   Deposit {
     piles: piles.sorted_by(pile => (pile.price.country, pile.price.cents)),

@@ -1,4 +1,4 @@
-// Lemmas for adding up notes by their counts.
+// Lemmas for adding up notes channel by channel.
 
 part of deposit
 
@@ -13,27 +13,28 @@ proof fn sum_of_one_channel(credits: [Credit], channel: Channel, weight: fn(Chan
     == weight(channel) * credits.count(credit => credit.channel == channel)
 }
 
-// Adding up each channel's count, times its weight, is the same as adding up note by note.
-proof fn sum_by_channel(credits: [Credit], counts: Map<Channel, Int>, weight: fn(Channel) -> Int) {
+// Adding up each channel's number of notes, times its weight, is the same as adding up note by
+// note.
+proof fn sum_by_channel(credits: [Credit], tallies: Map<Channel, Int>, weight: fn(Channel) -> Int) {
   require every channel: Channel {
-    (counts.get(channel) else 0) == credits.count(credit => credit.channel == channel)
+    (tallies.get(channel) else 0) == credits.count(credit => credit.channel == channel)
   }
 
-  claim counts.entry_list().sum(count => weight(count.key) * count.value)
+  claim tallies.entry_list().sum(tally => weight(tally.key) * tally.value)
     == credits.sum(credit => weight(credit.channel))
 
-  prove every count in counts.entry_list() {
-    weight(count.key) * count.value
-      == credits.sum(credit => if credit.channel == count.key { weight(credit.channel) } else { 0 })
+  prove every tally in tallies.entry_list() {
+    weight(tally.key) * tally.value
+      == credits.sum(credit => if credit.channel == tally.key { weight(credit.channel) } else { 0 })
   } by {
-    sum_of_one_channel(credits, count.key, weight)
+    sum_of_one_channel(credits, tally.key, weight)
   }
 
   sum_by_rows_or_columns(
-    counts.entry_list(),
+    tallies.entry_list(),
     credits,
-    (count, credit) => if credit.channel == count.key { weight(credit.channel) } else { 0 },
-    count => weight(count.key) * count.value,
+    (tally, credit) => if credit.channel == tally.key { weight(credit.channel) } else { 0 },
+    tally => weight(tally.key) * tally.value,
     credit => weight(credit.channel),
   )
 }

@@ -46,7 +46,7 @@ test "nothing comes out of a turn until the host's next frame" {
 
 test "a reply means what its request asked" {
   expect last_entry([poll()]) == :poll
-  expect last_entry([poll(), status_reply(3, [])]) is :status(Status { count: 3, .. })
+  expect last_entry([poll(), status_reply(3, [])]) is :status(Status { event_count: 3, .. })
   expect last_entry([request(:reset)]) == :reset_requested
   expect last_entry([request(:reset), answer()]) == :reset_confirmed
   expect last_entry([request(:bill_id, [3]), answer("US0020A")])

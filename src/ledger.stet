@@ -10,7 +10,7 @@ import ./entry { Entry }
 import ./progress { Link, Progress, shows }
 import ./status { Channel, Event, Status }
 
-// A host that keeps up sees at most five events a poll, so a whole turn of the count takes 51
+// A host that keeps up sees at most five events a poll, so a whole turn of the event count takes 51
 // polls, of which this many get no good reply.
 const long_silence = 50
 
@@ -129,7 +129,8 @@ fn Ledger.list_doubts(edit self, reply: Status, progress: Progress, line: Int) {
     :restarted(missing) => {
       if not @was_reset { @list_gap(line, :restart) }
 
-      // A count that starts again may be the confirmed reset's doing, and can't show a second one.
+      // An event count that starts again may be the confirmed reset's doing, and can't show a
+      // second one.
       if @was_reset and @is_reset_unconfirmed { @list_since_checkpoint(line, :unconfirmed_reset) }
       if missing > 0 { @list_gap(line, :missing(missing)) }
     }
@@ -142,14 +143,14 @@ fn Ledger.list_doubts(edit self, reply: Status, progress: Progress, line: Int) {
   }
 
   spans_bags = @checkpoint.bag < @bags.current()
-  if spans_bags and reply.events[..progress.new_count].any(event => event.affects_bag()) {
+  if spans_bags and reply.events[..progress.new_events].any(event => event.affects_bag()) {
     @list_since_checkpoint(line, :unclear_bag)
   }
 }
 
 // The events in the log's first reply may have been counted in an earlier log.
 fn Ledger.list_earlier_events(edit self, reply: Status, line: Int) {
-  if reply.count == 0 and reply.events.all(event => event == status.blank) { return }
+  if reply.event_count == 0 and reply.events.all(event => event == status.blank) { return }
   notes = stacked_in(reply)
   is_in_bag = @bags.current() > 0
   finding: Finding = if is_in_bag { :before_first_reply(notes) } else { :before_first_bag(notes) }
@@ -167,7 +168,7 @@ fn Ledger.add_reply(edit self, reply: Status, line: Int) {
   @list_silence(line)
   if @progress_to(reply) is some(progress) {
     @list_doubts(reply, progress, line)
-    @bags.apply_all(reply.events[..progress.new_count], line)
+    @bags.apply_all(reply.events[..progress.new_events], line)
   } else {
     if @is_reset_unconfirmed and not @is_at_start() {
       @list_since_checkpoint(line, :unconfirmed_reset)
@@ -194,12 +195,12 @@ fn Ledger.open_bag(edit self, name: [u8], is_recount: Bool, line: Int) {
 }
 
 // How many of a reply's events are new to this ledger.
-spec fn new_count(ledger: Ledger, reply: Status) -> Int {
+spec fn new_events(ledger: Ledger, reply: Status) -> Int {
   if ledger.was_reset {
-    return progress.after_reset(ledger.last_reply, reply).new_count
+    return progress.after_reset(ledger.last_reply, reply).new_events
   }
 
-  if ledger.last_reply is some(last) { progress.between(last, reply).new_count } else { 0 }
+  if ledger.last_reply is some(last) { progress.between(last, reply).new_events } else { 0 }
 }
 
 pub fn Ledger.add(edit self, entry: Entry, line: Int) {
@@ -208,7 +209,7 @@ pub fn Ledger.add(edit self, entry: Entry, line: Int) {
     bags.credits_exactly(
       old @bags.credits,
       @bags.credits,
-      reply.events[..new_count(old self, reply)],
+      reply.events[..new_events(old self, reply)],
     )
       and @last_reply == reply
       and not @was_reset
@@ -227,7 +228,7 @@ pub fn Ledger.add(edit self, entry: Entry, line: Int) {
   // its new jams under the open one.
   claim if entry is :status(reply) and (old self).progress_to(reply) is some(progress) {
     lists_doubts(@bags, old self, progress.link, line)
-      and every event in reply.events[..progress.new_count] { @bags.lists_jam(event, line) }
+      and every event in reply.events[..progress.new_events] { @bags.lists_jam(event, line) }
   }
 
   // So are the polls that got no good reply, if there were 50 or more and this isn't the first.

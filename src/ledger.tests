@@ -88,7 +88,7 @@ test "before the first reply, a reset is listed under each bag that's waiting fo
     == [(1, 1, line, finding), (2, 1, line, finding)]
 }
 
-test "a fall that may be a restart credits the shown notes, and gives both counts" {
+test "a fall that may be a restart credits the shown notes, and gives both numbers" {
   ledger = ledger_of_entries([reply(200, [stacked(fifty); 5]), reply(7, [stacked(ten); 5])])
   expect ledger.credited().size == 5
   expect ledger.listed()[1..] == [(0, 1, 2, :restart_or_wrap(2, 57))]
@@ -195,7 +195,7 @@ test "a note that's still held after a reset with no answer stays with its bag" 
     == [1]
 }
 
-test "a note that's shown with a count of 0 isn't passed over" {
+test "a note that's shown with an event count of 0 isn't passed over" {
   odd = reply(0, [stacked(ten), held(ten)])
   expect ledger_of_entries([reply(0), odd]).listed() == [(0, 1, 2, :contradiction([ten]))]
   expect ledger_of_entries([:bag("a"), odd]).listed() == [(1, 1, 2, :before_first_reply([ten]))]
@@ -209,7 +209,7 @@ test "a jam or a fault is listed, even in a bag's reply that earns no credit" {
     == [(1, 3, 3, :notice(:transport_jam)), (1, 3, 3, :notice(:tampering))]
 }
 
-fn polls(count: Int) -> List<Entry> { List.filled(count, Entry.poll) }
+fn polls(number: Int) -> List<Entry> { List.filled(number, Entry.poll) }
 
 test "a silence is listed first, under each bag that was waiting, and costs no credit" {
   start = [reply(0), :bag("a"), reply(0), :bag("b")][..] + polls(30) + [:bag("c"), :reset_requested]

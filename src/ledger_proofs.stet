@@ -174,7 +174,7 @@ proof fn new_events_are_shown(ledger: Ledger, day: Day, reply: Status) {
   require is_in_step(ledger, day), day.has_begun(), shows(reply, day.history, day.history.size)
 
   spec newest = day.unpolled[max(day.unpolled.size - 5, 0)..]
-  spec new = reply.events[..new_count(ledger, reply)]
+  spec new = reply.events[..new_events(ledger, reply)]
   claim every channel in 1..=255 { notes_in(new, channel) <= notes_in(newest, channel) }
   claim if day.is_steady and day.unpolled.size < 255 {
     every channel in 1..=255 { notes_in(new, channel) == notes_in(newest, channel) }

@@ -51,7 +51,7 @@ fn describe(finding: Finding, channels: Channels) -> Text {
     :unknown_event(event) => "unknown event {event.channel}, {event.code}"
     :lost_note(channel) => "lost track of a held note ({note_name(channel, channels)})"
     :still_held(channel) => "a note is still held ({note_name(channel, channels)})"
-    :missing(count) => "{count.with_noun("event", "events")} missing, value unknown"
+    :missing(events) => "{events.with_noun("event", "events")} missing, value unknown"
     :silence(polls) => "{polls} polls had no good reply, so events may be missing"
     :restart => "the device restarted, which erases any events not yet polled"
     :restart_or_wrap(fewer, more) =>

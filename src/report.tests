@@ -131,7 +131,7 @@ test "words each finding" {
   expect_listed([:unusable("it's cut"), start], "remark  line 1  a frame was skipped: it's cut")
 }
 
-test "a slip gives a row for each country, between the totals and the returned count" {
+test "a slip gives a row for each country, between the totals and the returned notes" {
   report = report_of(
     price_entries(five_euros) + [
       reply(0),

@@ -9,7 +9,7 @@ import ./report
 import ./helpers/ledgers { ledger_of_log }
 import ./helpers/wire { Header, damaged }
 
-// The counter's count at the first poll, and how its frames are checked.
+// The counter's event count at the first poll, and how its frames are checked.
 data Setup { start: u8, checksum: Checksum }
 
 type Note = u8 where 1 <= it <= 3
@@ -57,20 +57,20 @@ data Poll {
   notes: List<u8>,
   missed: Int,
   follows_restart: Bool,
-  may_pass_for_old: Bool,  // A restart has caught up with the old count, or is still to come.
-  is_contradiction: Bool,  // It carries on from a count above 0, despite a confirmed reset.
+  may_pass_for_old: Bool,  // A restart has caught up with the old event count, or is still to come.
+  is_contradiction: Bool,  // It carries on from an event count above 0, despite a confirmed reset.
 }
 
 type Counter {
   checksum: Checksum,
-  count: u8 = 0,
+  event_count: u8 = 0,
   recent: List<(u8, u8)> = [],     // newest first
   unpolled: List<Happening> = [],  // oldest first
   log: List<Text> = [],
   bag: Int = 0,
 
   // What the host knows.
-  polled_count: u8 = 0,
+  polled_event_count: u8 = 0,
   polled_events: List<(u8, u8)> = [],
   was_reset: Bool = false,  // since the last good reply to a poll
   is_reset_unanswered: Bool = false,
@@ -96,7 +96,7 @@ fn Counter.request(self, header: Header, payload: [u8] = []) -> Text {
 
 fn Counter.answer(self, payload: [u8] = []) -> Text { wire.answer(payload, @checksum) }
 
-fn Counter.status(self) -> Text { wire.status_reply(@count, @recent, @checksum) }
+fn Counter.status(self) -> Text { wire.status_reply(@event_count, @recent, @checksum) }
 
 fn Counter.ask(edit self, lines: [Text]) {
   @log.extend(lines)
@@ -111,7 +111,7 @@ fn Counter.poll_in_vain(edit self) {
 
 fn Counter.happen_for(edit self, bag: Int, channel: u8, code: u8) {
   @is_asked = false
-  @count = if @count == 255 { 1 } else { @count + 1 }
+  @event_count = if @event_count == 255 { 1 } else { @event_count + 1 }
   @recent.insert(0, (channel, code))
   @recent.truncate(5)
   @unpolled.push(Happening { bag, channel, code })
@@ -142,18 +142,18 @@ fn Counter.fits_last_reply(self, advance: Int) -> Bool {
 }
 
 // Whether the log gives no hint of the latest restart: no reset is waiting for an answer, and the
-// counter could have got to this count and list without one.
+// counter could have got to this event count and list without one.
 fn Counter.hides_restart(self) -> Bool {
   if @restarted_bags.is_empty() or @is_reset_unanswered { return false }
   if @was_reset { return true }
-  advance = Int(@count) - Int(@polled_count)
+  advance = Int(@event_count) - Int(@polled_event_count)
   advance >= 0 and @fits_last_reply(advance)
 }
 
-// Whether a reply would repeat one whose count was above 0, or add up to four events to it.
+// Whether a reply would repeat one whose event count was above 0, or add up to four events to it.
 fn Counter.carries_on(self) -> Bool {
-  @polled_count > 0 and any advance in 0..5 {
-    @count == (Int(@polled_count) + advance - 1) % 255 + 1 and @fits_last_reply(advance)
+  @polled_event_count > 0 and any advance in 0..5 {
+    @event_count == (Int(@polled_event_count) + advance - 1) % 255 + 1 and @fits_last_reply(advance)
   }
 }
 
@@ -167,7 +167,9 @@ fn Counter.poll(edit self) {
   missed = max(@unpolled.size - 5, 0)
   notes = @unpolled[missed..].filter(event => event.channel > 0 and event.code == 0)
   follows_restart = @was_reset or not @restarted_bags.is_empty()
-  may_pass_for_old = follows_restart and @count >= @polled_count and (@count >= 5 or not @was_reset)
+  may_pass_for_old = follows_restart
+    and @event_count >= @polled_event_count
+    and (@event_count >= 5 or not @was_reset)
   is_contradiction = @was_reset and @carries_on()
   @polls.push(Poll {
     line: @log.size,
@@ -195,13 +197,13 @@ fn Counter.poll(edit self) {
     for bag in @first_open_bag..=@bag { @troubled_bags.add(bag) }
   }
 
-  may_have_restarted = not @restarted_bags.is_empty() or 5 <= @count < @polled_count
+  may_have_restarted = not @restarted_bags.is_empty() or 5 <= @event_count < @polled_event_count
   spans_bags = @first_open_bag < @bag and not @unpolled.is_empty()
   if missed > 0 or may_have_restarted or may_pass_for_old or spans_bags or @is_reset_unanswered {
     @doubt_open_bags()
   }
 
-  @polled_count = @count
+  @polled_event_count = @event_count
   @polled_events = @recent
   @was_reset = false
   @catch_up()
@@ -215,12 +217,12 @@ fn Counter.restart(edit self) {
 
   @doubt_open_bags()
   @is_asked = false
-  @count = 0
+  @event_count = 0
   @recent.clear()
   @unpolled.clear()
 }
 
-// In a generated day, the host gets a reply before the count can make a whole turn.
+// In a generated day, the host gets a reply before the event count can make a whole turn.
 fn Counter.make_room(edit self, events: Int) {
   if @unpolled.size + events >= 255 { @poll() }
 }
@@ -256,7 +258,7 @@ fn Counter.run(edit self, step: Step) {
     }
     :reject => @happen(0, 2)
     :mishap(mishap) => @happen(0, mishap.code)
-    :routine_events(count) => for _ in 0..count {
+    :routine_events(events) => for _ in 0..events {
       @make_room(1)
       @happen(0, 10)
     }
@@ -363,7 +365,9 @@ fn missing_in(ledger: Ledger) -> Int {
   var by_line = Map<Int, Int>()  // A gap may be listed under several bags.
   for bag in ledger.bags.all {
     for (stretch, finding) in bag.findings {
-      if finding is :missing(count) | :restart_or_wrap(_, count) { by_line[stretch.last] = count }
+      if finding is :missing(events) | :restart_or_wrap(_, events) {
+        by_line[stretch.last] = events
+      }
     }
   }
 
@@ -419,9 +423,9 @@ fn expect_true_report(counter: Counter) {
 fn expect_same_in_table(full: report.Report, sheet: report.Report) {
   var totals = List<Text>(), notes = 0, cents = 0
   for row in sheet.text.lines()[1..] {
-    [_, "US", count, counted, "", "" | "(count in doubt)"] = row.split(',').list() else continue
-    totals.push("Total x {count} US {counted}")
-    notes += count.to_int() else panic("not a count")
+    [_, "US", number, counted, "", "" | "(count in doubt)"] = row.split(',').list() else continue
+    totals.push("Total x {number} US {counted}")
+    notes += number.to_int() else panic("not a number")
     cents += counted.replace(".", "").to_int() else panic("not an amount")
   }
 
@@ -499,7 +503,7 @@ test "if the host keeps up, a whole turn of like notes never leaves an ok bag sh
 fn missing_before(poll: Poll, ledger: Ledger) -> Int {
   for (stretch, finding) in ledger.bags.all[ledger.bags.current()].findings {
     if stretch.last != poll.line { continue }
-    if finding is :missing(count) { return count }
+    if finding is :missing(events) { return events }
     if finding is :restart_or_wrap(if_restarted, if_wrapped) {
       return if poll.follows_restart { if_restarted } else { if_wrapped }
     }

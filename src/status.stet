@@ -12,13 +12,13 @@ pub const blank = Event { channel: 0, code: 0 }
 
 pub const shown = 5
 
-// The count is 0 only after a restart, and goes from 255 to 1. The newest event comes first.
-pub data Status { count: u8, events: [Event; shown] }
+// The event count is 0 only after a restart, and goes from 255 to 1. The newest event comes first.
+pub data Status { event_count: u8, events: [Event; shown] }
 
 pub fn decode(payload: [u8]) -> Status? {
   claim (result is not none) == (payload.size == 11)
   claim if result is some(status) {
-    status.count == payload[0] and every i in 0..5 {
+    status.event_count == payload[0] and every i in 0..5 {
       status.events[i] == Event { channel: payload[1 + 2 * i], code: payload[2 + 2 * i] }
     }
   }
@@ -29,7 +29,7 @@ pub fn decode(payload: [u8]) -> Status? {
     events[i] = Event { channel: payload[1 + 2 * i], code: payload[2 + 2 * i] }
   }
 
-  Status { count: payload[0], events }
+  Status { event_count: payload[0], events }
 }
 
 pub type Meaning =

@@ -1,6 +1,6 @@
-test "reads the count and five events" {
+test "reads the event count and five events" {
   status = decode([7, 3, 0, 3, 1, 0, 1, 2, 1, 0, 10]) else panic("that's a status")
-  expect status.count == 7
+  expect status.event_count == 7
   expect status.events.map(event => (event.channel, event.code))
     == [(3, 0), (3, 1), (0, 1), (2, 1), (0, 10)]
 }

@@ -3,10 +3,10 @@
 # then on 100,000 more recounts of one of them. Each count has one $5 note.
 set -eu
 
-awk 'function stack_note(  count, line, sum, event) {
-  count = notes == 0 ? 0 : (notes - 1) % 255 + 1
-  line = sprintf("< 01 0B 28 00 %02X", count)
-  sum = 1 + 11 + 40 + count
+awk 'function stack_note(  event_count, line, sum, event) {
+  event_count = notes == 0 ? 0 : (notes - 1) % 255 + 1
+  line = sprintf("< 01 0B 28 00 %02X", event_count)
+  sum = 1 + 11 + 40 + event_count
   for (event = notes; event > notes - 5; event--) {
     line = line (event > 0 ? " 01 00" : " 00 00")
     sum += (event > 0)

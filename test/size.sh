@@ -8,9 +8,9 @@ awk 'BEGIN {
   print "> 28 02 01 9C 55 53 91\n< 01 03 28 00 64 00 02 6E"
   for (n = 0; n <= 1000000; n++) {
     if (n % 100 == 1) print "bag " n
-    count = n == 0 ? 0 : (n - 1) % 255 + 1
-    line = sprintf("< 01 0B 28 00 %02X", count)
-    sum = 1 + 11 + 40 + count
+    event_count = n == 0 ? 0 : (n - 1) % 255 + 1
+    line = sprintf("< 01 0B 28 00 %02X", event_count)
+    sum = 1 + 11 + 40 + event_count
     for (event = n; event > n - 5; event--) {
       channel = event > 0 ? 1 : 0
       code = event > 0 ? event % 2 : 0

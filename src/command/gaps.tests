@@ -6,7 +6,7 @@ import ../helpers/events { routine, stacked }
 import ../helpers/feeder { Feeder, fed }
 import ../helpers/prices { five, twenty }
 
-test "a silence that could hide a whole turn of the count is listed" with scenarios {
+test "a silence that could hide a whole turn of the event count is listed" with scenarios {
   var counter = Feeder {}
   log = [
     counter.opening(),

@@ -54,7 +54,7 @@ test "a slow reset doesn't credit a note twice" with scenarios {
     """)
 }
 
-test "after a reset, a reply that lists more events than its count is a contradiction"
+test "after a reset, a reply that lists more events than its event count is a contradiction"
     with scenarios {
   var counter = Feeder {}
   log = [

@@ -21,12 +21,12 @@ pub const unknown_note = coded(21)
 pub const unknown_code = coded(99)
 
 // The rest of the list is blank.
-pub fn status_of(count: u8, newest_first: [Event] = []) -> Status {
+pub fn status_of(event_count: u8, newest_first: [Event] = []) -> Status {
   var events = [blank; shown]
   for i, event in newest_first { events[i] = event }
-  Status { count, events }
+  Status { event_count, events }
 }
 
-pub fn reply(count: u8, newest_first: [Event] = []) -> Entry {
-  :status(status_of(count, newest_first))
+pub fn reply(event_count: u8, newest_first: [Event] = []) -> Entry {
+  :status(status_of(event_count, newest_first))
 }
