@@ -1,9 +1,9 @@
 // Runs generated days of bags, slips and recounts, and compares the report and the table with a
 // plain model of the clerk's rules. The model shares no code with the program.
 
-import ./report
 import ./helpers/ledgers { ledger_of_log }
 import ./helpers/wire { answer, request, status_reply }
+import ./report
 
 type Till = a | b
 type Tens = Int where 0 <= it <= 3

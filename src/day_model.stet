@@ -1,7 +1,7 @@
 // Describes what really happens in a day, for the proofs about a whole log. It calls none of the
 // program's code.
 
-import ./bags { Bags }
+import ./counts { Counts }
 import ./entry { Entry }
 import ./progress { shows }
 import ./status { Channel, Event, Status }
@@ -18,19 +18,20 @@ pub type Trouble =
   | restart_and_full_list(missing: Size)
   | whole_turn
 
-pub spec data Upset { bag: Int, line: Int, trouble: Trouble }
+pub spec data Upset { count_id: Int, line: Int, trouble: Trouble }
 
-pub spec fn Upset.is_listed(self, bags: Bags) -> Bool {
+pub spec fn Upset.is_listed(self, counts: Counts) -> Bool {
   match @trouble {
-    :gap(missing) => bags.lists(@bag, @line, :missing(missing))
-      or any other: Size { bags.lists(@bag, @line, :restart_or_wrap(other, missing)) }
-    :gap_after_reset(missing) => bags.lists(@bag, @line, :missing(missing))
-      or any notes: List<Channel> { bags.lists(@bag, @line, :contradiction(notes)) }
-    :restart => bags.lists(@bag, @line, :restart)
-    :restart_and_full_list(missing) => any other: Size {
-      bags.lists(@bag, @line, :restart_or_wrap(missing, other))
+    :gap(missing) => counts.lists(@count_id, @line, :missing(missing)) or any other: Size {
+      counts.lists(@count_id, @line, :restart_or_wrap(other, missing))
     }
-    :whole_turn => any polls: Int { bags.lists(@bag, @line, :silence(polls)) }
+    :gap_after_reset(missing) => counts.lists(@count_id, @line, :missing(missing))
+      or any notes: List<Channel> { counts.lists(@count_id, @line, :contradiction(notes)) }
+    :restart => counts.lists(@count_id, @line, :restart)
+    :restart_and_full_list(missing) => any other: Size {
+      counts.lists(@count_id, @line, :restart_or_wrap(missing, other))
+    }
+    :whole_turn => any polls: Int { counts.lists(@count_id, @line, :silence(polls)) }
   }
 }
 
@@ -42,7 +43,7 @@ pub spec data Day {
   last_reply: Status? = none,
   has_restarted: Bool = false,  // since that reply
   was_reset: Bool = false,      // the same, with a confirmation in the log
-  bag: Int = 0,
+  count_id: Int = 0,
 
   // The host keeps up if the log shows a poll at least every five events, and a reply shows the
   // device as its poll found it.
@@ -100,7 +101,7 @@ pub spec fn Day.trouble_at(self, reply: Status) -> Trouble? {
 
 pub spec fn Day.upset_by(self, trouble: Trouble?, line: Int) -> List<Upset> {
   if trouble is some(found) {
-    @upsets + [Upset { bag: @bag, line, trouble: found }]
+    @upsets + [Upset { count_id: @count_id, line, trouble: found }]
   } else {
     @upsets
   }
@@ -122,7 +123,7 @@ pub spec fn Day.after_confirmation(self, line: Int) -> Day {
     ..self,
     was_reset: true,
     happened: if @has_begun() { @happened } else { @happened + @unpolled },
-    upsets: @upset_by(if @has_begun() or @bag > 0 { :restart } else { none }, line),
+    upsets: @upset_by(if @has_begun() or @count_id > 0 { :restart } else { none }, line),
   }
 }
 
@@ -161,7 +162,7 @@ pub spec fn Day.after(self, step: Step) -> Day {
     :line(number, :status(reply)) => @after_reply(reply, number)
     :line(number, :reset_confirmed) => @after_restart().after_confirmation(number)
     :slow_reset(number) => Day { ..@after_confirmation(number), is_steady: false }
-    :line(_, :bag(_) | :recount(_)) => Day { ..self, bag: @bag + 1 }
+    :line(_, :bag(_) | :recount(_)) => Day { ..self, count_id: @count_id + 1 }
     :line(_, _) => self
   }
 }

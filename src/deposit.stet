@@ -3,8 +3,8 @@
 
 part deposit_proofs
 
-import ./bags { Credit }
 import ./channels { Channels, Country, Price, Unpriced }
+import ./counts { Credit }
 import ./status { Channel }
 
 pub data Pile { price: Price, notes: Int }

@@ -3,7 +3,7 @@ import ./helpers/prices { eu, five, five_euros, new_twenty, ten, twenty, unprice
 
 fn deposit_of(notes: [Channel]) -> Deposit {
   known = with_prices([five, twenty, new_twenty, five_euros])
-  add_up(notes.map(channel => Credit { bag: 0, channel }), known)
+  add_up(notes.map(channel => Credit { count_id: 0, channel }), known)
 }
 
 test "notes are piled by price, in order" {

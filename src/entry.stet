@@ -1,5 +1,5 @@
-import ./bags { Name }
 import ./channels { BillId, Country, Scale }
+import ./counts { Name }
 import ./slip { Cents }
 import ./status { Channel, Status }
 

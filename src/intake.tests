@@ -1,4 +1,4 @@
-import ./bags { Finding }
+import ./counts { Finding }
 import ./helpers/ledgers { ledger_of_log }
 import ./helpers/wire { answer, damaged, refusal, request, status_reply }
 
@@ -7,9 +7,11 @@ const unpaired = "it follows no readable request"
 
 // The line of each frame that was skipped, and the reason.
 fn skipped_in(log: [Text]) -> List<(Int, Text)> {
-  ledger_of_log(log).bags.all.flat_map(bag => bag.findings).filter_map(((stretch, finding)) => {
-    if finding is :unusable_frame(reason) { (stretch.last, reason) } else { none }
-  })
+  ledger_of_log(log).counts.all
+    .flat_map(count => count.findings)
+    .filter_map(((stretch, finding)) => {
+      if finding is :unusable_frame(reason) { (stretch.last, reason) } else { none }
+    })
 }
 
 test "an answer that would have been used gets the remark that it may be late" {
@@ -47,7 +49,7 @@ test "an answer after the host's next frame casts no doubt, even if that's damag
 test "a poll whose replies differ is part of a silence" {
   (poll, idle) = (request(:poll), status_reply(0, []))
   disputed = List.filled(50, [poll, idle, refusal()][..]).flat_map(turn => copy turn)
-  findings = ledger_of_log([poll, idle][..] + disputed + [poll, idle]).bags.all[0].findings
+  findings = ledger_of_log([poll, idle][..] + disputed + [poll, idle]).counts.all[0].findings
   expect findings.last()?.1 == Finding.silence(50)
 }
 

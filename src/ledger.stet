@@ -1,10 +1,10 @@
-// Takes a log's entries in order, passes each new event on to the bags, and lists the stretches
+// Takes a log's entries in order, passes each new event on to the counts, and lists the stretches
 // where the log doesn't show what happened.
 
 part ledger_proofs
 
-import ./bags { Bags, Finding, Stretch }
 import ./channels { BillId, Channels, Country, Scale }
+import ./counts { CountId, Counts, Finding, Stretch }
 import ./day_model { Day, Step, Upset, day_after, notes_in }
 import ./entry { Entry }
 import ./progress { Link, Progress, shows }
@@ -14,15 +14,15 @@ import ./status { Channel, Event, Status }
 // polls, of which this many get no good reply.
 const long_silence = 50
 
-// The last point at which the device's events were all accounted for. `bag` is the earliest bag
-// that a later event could belong to.
-type Checkpoint { line: Int, bag: Size }
+// The last point at which the device's events were all accounted for. `count_id` is the earliest
+// count that a later event could belong to.
+type Checkpoint { line: Int, count_id: CountId }
 
 pub type Ledger {
-  pub readonly bags: Bags,
+  pub readonly counts: Counts,
   pub readonly channels: Channels,
   pub readonly last_reply: Status? = none,
-  checkpoint: Checkpoint = Checkpoint { line: 1, bag: 0 },
+  checkpoint: Checkpoint = Checkpoint { line: 1, count_id: 0 },
 
   // These say what has happened since the last reply.
   was_reset: Bool = false,
@@ -30,41 +30,44 @@ pub type Ledger {
 
   polls: Int = 0,  // since the last reply or confirmed reset
 
-  // Whether the open bag may have events that no reply has shown yet.
+  // Whether the open count may have events that no reply has shown yet.
   is_behind: Bool = false,
 }
-  claim @checkpoint.bag < @bags.all.size
+  claim @checkpoint.count_id < @counts.all.size
 
-pub fn Ledger.new() -> Ledger { Ledger { bags: Bags.new(), channels: Channels.new() } }
+pub fn Ledger.new() -> Ledger { Ledger { counts: Counts.new(), channels: Channels.new() } }
 
-// Whether the finding is listed under this bag and each one after it.
-spec fn lists_from(bags: Bags, first: Int, line: Int, finding: Finding) -> Bool {
-  every bag in first..bags.all.size { bags.lists(bag, line, finding) }
+// Whether the finding is listed under this count and each one after it.
+spec fn lists_from(counts: Counts, first: Int, line: Int, finding: Finding) -> Bool {
+  every count_id in first..counts.all.size { counts.lists(count_id, line, finding) }
 }
 
-// Lists a finding under every bag that it could affect. Its stretch runs from the checkpoint.
+// Lists a finding under every count that it could affect. Its stretch runs from the checkpoint.
 fn Ledger.list_since_checkpoint(edit self, line: Int, finding: Finding) {
-  claim lists_from(@bags, @checkpoint.bag, line, finding)
-  claim @bags.keeps_bags(old @bags)
+  claim lists_from(@counts, @checkpoint.count_id, line, finding)
+  claim @counts.keeps_counts(old @counts)
 
   stretch = Stretch { first: @checkpoint.line, last: line }
-  for bag in @checkpoint.bag..@bags.all.size { @bags.list(bag, stretch, finding) }
+  for count_id in @checkpoint.count_id..@counts.all.size {
+    @counts.list(count_id, stretch, finding)
+  }
 }
 
 // The same, for a stretch in which a held note may have left unseen.
 fn Ledger.list_gap(edit self, line: Int, finding: Finding) {
-  claim lists_from(@bags, @checkpoint.bag, line, finding)
-  claim @bags.keeps_bags(old @bags)
+  claim lists_from(@counts, @checkpoint.count_id, line, finding)
+  claim @counts.keeps_counts(old @counts)
 
   @list_since_checkpoint(line, finding)
-  @bags.lose_track(line)
+  @counts.lose_track(line)
 }
 
-// A held note may have left in the reset, or be there still, so it's followed and its bag is told.
+// A held note may have left in the reset, or be there still, so it's followed and its count is
+// told.
 fn Ledger.list_unconfirmed_reset(edit self, line: Int) {
   @list_since_checkpoint(line, :unconfirmed_reset)
-  if @bags.holding_bag() is some(bag) and bag < @checkpoint.bag {
-    @bags.list(bag, Stretch { first: @checkpoint.line, last: line }, :unconfirmed_reset)
+  if @counts.holding_count() is some(count_id) and count_id < @checkpoint.count_id {
+    @counts.list(count_id, Stretch { first: @checkpoint.line, last: line }, :unconfirmed_reset)
   }
 }
 
@@ -77,7 +80,7 @@ fn Ledger.list_silence(edit self, line: Int) {
 }
 
 fn Ledger.catch_up(edit self, line: Int) {
-  @checkpoint = Checkpoint { line, bag: @bags.current() }
+  @checkpoint = Checkpoint { line, count_id: @counts.current() }
   @is_behind = false
   @is_reset_unconfirmed = false
   @polls = 0
@@ -96,30 +99,31 @@ fn Ledger.progress_to(self, reply: Status) -> Progress? {
   progress.between(try @last_reply, reply)
 }
 
-// Whether each bag that was waiting for a reply now lists what this one left in doubt.
-spec fn lists_doubts(bags: Bags, before: Ledger, link: Link, line: Int) -> Bool {
-  first = before.checkpoint.bag
-  lists_reset = not before.is_reset_unconfirmed or lists_from(bags, first, line, :unconfirmed_reset)
+// Whether each count that was waiting for a reply now lists what this one left in doubt.
+spec fn lists_doubts(counts: Counts, before: Ledger, link: Link, line: Int) -> Bool {
+  first = before.checkpoint.count_id
+  lists_reset =
+    not before.is_reset_unconfirmed or lists_from(counts, first, line, :unconfirmed_reset)
   match link {
     :advanced(missing) =>
-      (missing == 0 or lists_from(bags, first, line, :missing(missing))) and lists_reset
-    :restarted(missing) => (missing == 0 or lists_from(bags, first, line, :missing(missing)))
-      and if before.was_reset { lists_reset } else { lists_from(bags, first, line, :restart) }
+      (missing == 0 or lists_from(counts, first, line, :missing(missing))) and lists_reset
+    :restarted(missing) => (missing == 0 or lists_from(counts, first, line, :missing(missing)))
+      and if before.was_reset { lists_reset } else { lists_from(counts, first, line, :restart) }
     :restarted_or_wrapped(fewer, more) =>
-      lists_from(bags, first, line, :restart_or_wrap(fewer, more))
+      lists_from(counts, first, line, :restart_or_wrap(fewer, more))
     :contradicted => any notes: List<Channel> {
-      lists_from(bags, first, line, :contradiction(notes))
+      lists_from(counts, first, line, :contradiction(notes))
     }
   }
 }
 
 fn Ledger.list_doubts(edit self, reply: Status, progress: Progress, line: Int) {
-  claim lists_doubts(@bags, old self, progress.link, line)
+  claim lists_doubts(@counts, old self, progress.link, line)
   claim if progress.link is :contradicted {
-    every event in reply.events { @bags.lists_jam(event, line) }
+    every event in reply.events { @counts.lists_jam(event, line) }
   }
 
-  claim @bags.keeps_bags(old @bags)
+  claim @counts.keeps_counts(old @counts)
 
   match progress.link {
     :advanced(missing) => {
@@ -137,13 +141,13 @@ fn Ledger.list_doubts(edit self, reply: Status, progress: Progress, line: Int) {
     :restarted_or_wrapped(fewer, more) => @list_gap(line, :restart_or_wrap(fewer, more))
     :contradicted => {
       @list_gap(line, :contradiction(stacked_in(reply)))
-      @bags.follow_hold(reply.events, line)
-      @bags.list_jams_and_faults(reply.events, line)
+      @counts.follow_hold(reply.events, line)
+      @counts.list_jams_and_faults(reply.events, line)
     }
   }
 
-  spans_bags = @checkpoint.bag < @bags.current()
-  if spans_bags and reply.events[..progress.new_events].any(event => event.affects_bag()) {
+  spans_counts = @checkpoint.count_id < @counts.current()
+  if spans_counts and reply.events[..progress.new_events].any(event => event.affects_count()) {
     @list_since_checkpoint(line, :unclear_bag)
   }
 }
@@ -152,23 +156,23 @@ fn Ledger.list_doubts(edit self, reply: Status, progress: Progress, line: Int) {
 fn Ledger.list_earlier_events(edit self, reply: Status, line: Int) {
   if reply.event_count == 0 and reply.events.all(event => event == status.blank) { return }
   notes = stacked_in(reply)
-  is_in_bag = @bags.current() > 0
+  is_in_bag = @counts.current() > 0
   finding: Finding = if is_in_bag { :before_first_reply(notes) } else { :before_first_bag(notes) }
   @list_since_checkpoint(line, finding)
-  @bags.follow_hold(reply.events, line)
-  if is_in_bag { @bags.list_jams_and_faults(reply.events, line) }
+  @counts.follow_hold(reply.events, line)
+  if is_in_bag { @counts.list_jams_and_faults(reply.events, line) }
 }
 
 // A reset at the start of the log can't have erased anything that the log is about.
 fn Ledger.is_at_start(self) -> Bool {
-  @last_reply is none and not @was_reset and @bags.current() == 0
+  @last_reply is none and not @was_reset and @counts.current() == 0
 }
 
 fn Ledger.add_reply(edit self, reply: Status, line: Int) {
   @list_silence(line)
   if @progress_to(reply) is some(progress) {
     @list_doubts(reply, progress, line)
-    @bags.apply_all(reply.events[..progress.new_events], line)
+    @counts.apply_all(reply.events[..progress.new_events], line)
   } else {
     if @is_reset_unconfirmed and not @is_at_start() {
       @list_since_checkpoint(line, :unconfirmed_reset)
@@ -189,8 +193,8 @@ fn Ledger.add_reset(edit self, line: Int) {
 }
 
 fn Ledger.open_bag(edit self, name: [u8], is_recount: Bool, line: Int) {
-  if is_recount { @bags.open_again(name, line) } else { @bags.open(name, line) }
-  if not @is_behind { @checkpoint.bag = @bags.current() }
+  if is_recount { @counts.open_again(name, line) } else { @counts.open(name, line) }
+  if not @is_behind { @checkpoint.count_id = @counts.current() }
   @is_behind = true
 }
 
@@ -206,34 +210,34 @@ spec fn new_events(ledger: Ledger, reply: Status) -> Int {
 pub fn Ledger.add(edit self, entry: Entry, line: Int) {
   // Only a reply's new events earn credits, and the next reply is compared with this one.
   claim if entry is :status(reply) {
-    bags.credits_exactly(
-      old @bags.credits,
-      @bags.credits,
+    counts.credits_exactly(
+      old @counts.credits,
+      @counts.credits,
       reply.events[..new_events(old self, reply)],
     )
       and @last_reply == reply
       and not @was_reset
   } else {
-    @bags.credits == old @bags.credits
+    @counts.credits == old @counts.credits
       and @last_reply == old @last_reply
       and @was_reset == (old @was_reset or entry is :reset_confirmed)
   }
 
   // The same reply twice in a row never earns a second credit.
   claim if entry is :status(reply) and old @last_reply == reply and not old @was_reset {
-    @bags.credits == old @bags.credits
+    @counts.credits == old @counts.credits
   }
 
-  // A reply's gap, restart or contradiction is listed under every bag that was waiting for it, and
-  // its new jams under the open one.
+  // A reply's gap, restart or contradiction is listed under every count that was waiting for it,
+  // and its new jams under the open one.
   claim if entry is :status(reply) and (old self).progress_to(reply) is some(progress) {
-    lists_doubts(@bags, old self, progress.link, line)
-      and every event in reply.events[..progress.new_events] { @bags.lists_jam(event, line) }
+    lists_doubts(@counts, old self, progress.link, line)
+      and every event in reply.events[..progress.new_events] { @counts.lists_jam(event, line) }
   }
 
   // So are the polls that got no good reply, if there were 50 or more and this isn't the first.
   claim if entry is :status(_) and old @last_reply is not none and old @polls > 50 {
-    lists_from(@bags, old @checkpoint.bag, line, :silence(old @polls - 1))
+    lists_from(@counts, old @checkpoint.count_id, line, :silence(old @polls - 1))
   }
 
   claim @polls
@@ -245,23 +249,24 @@ pub fn Ledger.add(edit self, entry: Entry, line: Int) {
       and (if (old self).progress_to(reply) is some(progress) {
         progress.link is :contradicted
       } else {
-        @bags.all.size > 1
+        @counts.all.size > 1
       }) {
-    every event in reply.events { @bags.lists_jam(event, line) }
+    every event in reply.events { @counts.lists_jam(event, line) }
   }
 
   // A confirmed reset is listed, once the log has a bag, a reply or a reset before it.
   claim if entry is :reset_confirmed
-      and (@bags.all.size > 1 or old @last_reply is not none or old @was_reset) {
-    lists_from(@bags, old @checkpoint.bag, line, :restart)
+      and (@counts.all.size > 1 or old @last_reply is not none or old @was_reset) {
+    lists_from(@counts, old @checkpoint.count_id, line, :restart)
   }
 
-  claim @bags.keeps_findings(old @bags)
-  claim @bags.all.size == (old @bags.all).size + Int(succeeds and entry is :bag(_) | :recount(_))
+  claim @counts.keeps_findings(old @counts)
+  claim @counts.all.size
+    == (old @counts.all).size + Int(succeeds and entry is :bag(_) | :recount(_))
 
   // A bag line begins a first count, and a recount line begins a recount.
-  claim if entry is :bag(name) { @bags.has_open(name, is_recount: false) }
-  claim if succeeds and entry is :recount(name) { @bags.has_open(name, is_recount: true) }
+  claim if entry is :bag(name) { @counts.has_open(name, is_recount: false) }
+  claim if succeeds and entry is :recount(name) { @counts.has_open(name, is_recount: true) }
   claim if fails { entry is :recount(_) | :declared(_, _) }
 
   // Prices come from the device's answers, and from nothing else.
@@ -282,7 +287,7 @@ pub fn Ledger.add(edit self, entry: Entry, line: Int) {
   match entry {
     :bag(name) => @open_bag(name, is_recount: false, line)
     :recount(name) => @open_bag(name, is_recount: true, line)
-    :declared(country, cents) => @bags.declare(country, cents)
+    :declared(country, cents) => @counts.declare(country, cents)
     :poll => {
       @polls += 1
       @is_behind = true
@@ -296,7 +301,7 @@ pub fn Ledger.add(edit self, entry: Entry, line: Int) {
     :bill_id(channel, id) => @channels.learn_id(channel, id)
     :scale(country, scale) => @channels.learn_scale(country, scale)
     :unusable(reason) => {
-      @bags.list_here(line, :unusable_frame(reason))
+      @counts.list_here(line, :unusable_frame(reason))
       @is_behind = true
     }
     :nothing => {}
@@ -305,10 +310,12 @@ pub fn Ledger.add(edit self, entry: Entry, line: Int) {
 
 // Call this after the log's last line.
 pub fn Ledger.finish(edit self, line: Int) {
-  claim @bags.credits == old @bags.credits and identical(@channels, old @channels)
-  claim @bags.keeps_bags(old @bags)
-  claim if old @is_behind { lists_from(@bags, old @checkpoint.bag, line, :unclear_end) }
+  claim @counts.credits == old @counts.credits and identical(@channels, old @channels)
+  claim @counts.keeps_counts(old @counts)
+  claim if old @is_behind {
+    lists_from(@counts, old @checkpoint.count_id, line, :unclear_end)
+  }
 
   if @is_behind { @list_since_checkpoint(line, :unclear_end) }
-  @bags.finish(line)
+  @counts.finish(line)
 }

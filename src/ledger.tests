@@ -2,14 +2,16 @@ import ./helpers/events { coded, held, jam, reply, returned, stacked, tampering,
 import ./helpers/ledgers { ledger_of_entries }
 import ./helpers/prices { fifty, ten, us }
 
-// The bag of each credited note.
-fn Ledger.credited(self) -> List<Size> { @bags.credits.map(credit => credit.bag) }
+// The count of each credited note.
+fn Ledger.credited(self) -> List<Size> { @counts.credits.map(credit => credit.count_id) }
 
-// Each finding, after its bag and its first and last lines.
+// Each finding, after its count and its first and last lines.
 fn Ledger.listed(self) -> List<(Int, Int, Int, Finding)> {
   var rows = List<(Int, Int, Int, Finding)>()
-  for i, bag in @bags.all {
-    for (stretch, finding) in bag.findings { rows.push((i, stretch.first, stretch.last, finding)) }
+  for i, count in @counts.all {
+    for (stretch, finding) in count.findings {
+      rows.push((i, stretch.first, stretch.last, finding))
+    }
   }
 
   rows
@@ -180,7 +182,7 @@ test "a bag is never ok if the counter was told to reset while it was open" (
   before = accepted([Entry.bag("a")][..] + earlier)
   ledger =
     ledger_of_entries(accepted(before + [each(Entry.reset_requested, :reset_confirmed)] + later))
-  expect ledger.bags.all[before.count(entry => entry is :bag(_) | :recount(_))].has_warning()
+  expect ledger.counts.all[before.count(entry => entry is :bag(_) | :recount(_))].has_warning()
 }
 
 test "a reset with no answer may have ended an earlier bag's hold" {
@@ -216,7 +218,8 @@ test "a silence is listed first, under each bag that was waiting, and costs no c
   ledger = ledger_of_entries(start + polls(31) + [reply(6, [stacked(fifty); 5])])
   expect ledger.credited() == [3; 5]
   findings: List<Finding> = [Finding.silence(60), :unconfirmed_reset, :missing(1), :unclear_bag]
-  expect ledger.listed() == [2, 3].flat_map(bag => findings.map(finding => (bag, 3, 68, finding)))
+  expect ledger.listed()
+    == [2, 3].flat_map(count_id => findings.map(finding => (count_id, 3, 68, finding)))
 }
 
 test "a held note is followed through a silence" {
@@ -252,7 +255,7 @@ test "a declared amount goes to the open bag, and disturbs nothing" {
     reply(2, [stacked(ten), held(ten)]),
     declared,
   ])
-  expect ledger.bags.all.map(bag => bag.slip.size) == [0, 1, 0, 1]
+  expect ledger.counts.all.map(count => count.slip.size) == [0, 1, 0, 1]
   expect ledger.credited() == [1]
   expect ledger.listed().is_empty()
 }
@@ -260,8 +263,8 @@ test "a declared amount goes to the open bag, and disturbs nothing" {
 test "a recount replaces the latest count of the latest bag with its name" {
   (a, again) = (Entry.bag("a"), Entry.recount("a"))
   ledger = ledger_of_entries([a, again, a, :bag("b"), again, again])
-  expect ledger.bags.all[1..].map(bag => bag.replaced_by else 0) == [2, 0, 5, 0, 6, 0]
-  expect ledger.bags.all[1..].map(bag => bag.replaces else 0) == [0, 1, 0, 0, 3, 5]
+  expect ledger.counts.all[1..].map(count => count.replaced_by else 0) == [2, 0, 5, 0, 6, 0]
+  expect ledger.counts.all[1..].map(count => count.replaces else 0) == [0, 1, 0, 0, 3, 5]
 }
 
 test "for notes and doubts, a recount acts as a bag line does" (entries: List<Entry>) {
@@ -269,6 +272,6 @@ test "for notes and doubts, a recount acts as a bag line does" (entries: List<En
   as_recounts = log.map(entry => if entry is :bag(_) { Entry.recount("a") } else { entry })
   plain = ledger_of_entries([Entry.bag("a")][..] + log)
   recounted = ledger_of_entries([Entry.bag("a")][..] + as_recounts)
-  expect recounted.bags.credits == plain.bags.credits
+  expect recounted.counts.credits == plain.counts.credits
   expect recounted.listed() == plain.listed()
 }

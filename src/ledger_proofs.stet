@@ -3,7 +3,7 @@
 part of ledger
 
 spec fn credited(ledger: Ledger, channel: Int) -> Int {
-  ledger.bags.credits.count(credit => credit.channel == channel)
+  ledger.counts.credits.count(credit => credit.channel == channel)
 }
 
 // Reads a day's log as the command does. The ledger sees only the lines.
@@ -28,22 +28,22 @@ pub fn ledger_after(steps: [Step], last_line: Int) -> Ledger {
     every channel in 1..=255 { credited(result, channel) == notes_in(day.shown, channel) }
   }
 
-  // And if no bag has a warning, no note was lost before the last reply.
+  // And if no count has a warning, no note was lost before the last reply.
   claim if succeeds
       and day.is_truthful
       and day.is_steady
       and day.has_begun()
-      and not result.bags.all.any(bag => bag.has_warning()) {
+      and not result.counts.all.any(count => count.has_warning()) {
     every channel in 1..=255 {
       credited(result, channel) + notes_in(day.unpolled, channel) == notes_in(day.happened, channel)
     }
   }
 
-  // Each gap, restart and whole turn is listed under the bag that was open, which then has a
+  // Each gap, restart and whole turn is listed under the count that was open, which then has a
   // warning.
   claim if succeeds and day.is_truthful {
     every upset in day.upsets {
-      upset.is_listed(result.bags) and result.bags.all[upset.bag].has_warning()
+      upset.is_listed(result.counts) and result.counts.all[upset.count_id].has_warning()
     }
   }
 
@@ -55,15 +55,15 @@ pub fn ledger_after(steps: [Step], last_line: Int) -> Ledger {
     prove identical(day_after(steps[..at + 1]), day_after(steps[..at]).after(step))
   }
 
-  spec before = ledger.bags
+  spec before = ledger.counts
   ledger.finish(last_line)
   prove if day_after(steps).is_truthful {
     every upset in day_after(steps).upsets {
-      upset.is_listed(ledger.bags) and ledger.bags.all[upset.bag].has_warning()
+      upset.is_listed(ledger.counts) and ledger.counts.all[upset.count_id].has_warning()
     }
   } by {
-    stay_listed(day_after(steps).upsets, before, ledger.bags)
-    warn(day_after(steps).upsets, ledger.bags)
+    stay_listed(day_after(steps).upsets, before, ledger.counts)
+    warn(day_after(steps).upsets, ledger.counts)
   }
 
   ledger
@@ -76,7 +76,7 @@ spec fn is_in_step(ledger: Ledger, day: Day) -> Bool {
     and day.unpolled == day.history[seen..]
     and ledger.last_reply == day.last_reply
     and ledger.was_reset == day.was_reset
-    and ledger.bags.all.size == day.bag + 1
+    and ledger.counts.all.size == day.count_id + 1
     and (day.has_restarted or not day.was_reset or not day.is_steady)
     and (not day.is_steady or not day.has_restarted or day.last_reply is none)
     and if not day.has_restarted and day.last_reply is some(last) {
@@ -117,7 +117,7 @@ spec fn follows(ledger: Ledger, day: Day) -> Bool {
     and has_counted_polls(ledger, day)
     and has_right_credits(ledger, day)
     and is_accounted_for(day)
-    and every upset in day.upsets { upset.is_listed(ledger.bags) }
+    and every upset in day.upsets { upset.is_listed(ledger.counts) }
 }
 
 // One step of the induction: a ledger that has followed the day so far follows it a step further.
@@ -130,14 +130,14 @@ fn Ledger.take_step(edit self, step: Step, day: ProofOnly<Day>) {
   claim if next.is_truthful { has_right_credits(self, next) }
   claim if next.is_truthful { is_accounted_for(next) }
   claim if next.is_truthful {
-    every upset in next.upsets { upset.is_listed(@bags) }
+    every upset in next.upsets { upset.is_listed(@counts) }
   }
 
   spec before = self
   if step is :line(number, entry) { @add(entry, number) }
   if step is :slow_reset(number) { @add(:reset_confirmed, number) }
   proof if day.after(step).is_truthful {
-    stay_listed(day.upsets, before.bags, @bags)
+    stay_listed(day.upsets, before.counts, @counts)
     stays_accounted_for(before, day, step)
     if step is :line(number, :status(reply)) and day.has_begun() {
       new_events_are_shown(before, day, reply)
@@ -150,15 +150,15 @@ proof fn stays_accounted_for(ledger: Ledger, day: Day, step: Step) {
   claim is_accounted_for(day.after(step))
 }
 
-proof fn stay_listed(upsets: [Upset], before: Bags, after: Bags) {
+proof fn stay_listed(upsets: [Upset], before: Counts, after: Counts) {
   require after.keeps_findings(before), every upset in upsets { upset.is_listed(before) }
   claim every upset in upsets { upset.is_listed(after) }
 }
 
-proof fn warn(upsets: [Upset], bags: Bags) {
-  require every upset in upsets { upset.is_listed(bags) }
+proof fn warn(upsets: [Upset], counts: Counts) {
+  require every upset in upsets { upset.is_listed(counts) }
   claim every upset in upsets {
-    0 <= upset.bag < bags.all.size and bags.all[upset.bag].has_warning()
+    0 <= upset.count_id < counts.all.size and counts.all[upset.count_id].has_warning()
   }
 }
 

@@ -5,8 +5,8 @@ part report_csv
 import printf
 import unicode
 import ./balance { Balance }
-import ./bags { Bag, Finding, Stretch }
 import ./channels { Channels, Country }
+import ./counts { Count, Finding, Stretch }
 import ./deposit { Deposit }
 import ./ledger { Ledger }
 import ./sheet { Row }
@@ -125,36 +125,36 @@ fn add_balances(edit text: Text, section: Section, wording: fn(Country, Balance)
   }
 }
 
-fn name_of(bag: Bag) -> Text {
-  name = bag.name else return "Outside any bag"
+fn name_of(count: Count) -> Text {
+  name = count.name else return "Outside any bag"
   printf.replace_control_chars(name.utf8_lossy())
 }
 
-fn title(bag: Bag) -> Text {
-  if bag.name is none { return name_of(bag) }
-  kind = if bag.replaces is none { "Bag" } else { "Recount" }
-  "{kind} {name_of(bag)} (line {bag.line})"
+fn title(count: Count) -> Text {
+  if count.name is none { return name_of(count) }
+  kind = if count.replaces is none { "Bag" } else { "Recount" }
+  "{kind} {name_of(count)} (line {count.line})"
 }
 
-fn add_bag(edit text: Text, bag: Bag, section: Section, ledger: Ledger) {
-  match bag.replaced_by {
-    some(next) => text.add("{title(bag)}: replaced at line {ledger.bags.all[next].line}\n")
-    none => text.add("{title(bag)}: {verdict(section)}\n")
+fn add_count(edit text: Text, count: Count, section: Section, ledger: Ledger) {
+  match count.replaced_by {
+    some(next) => text.add("{title(count)}: replaced at line {ledger.counts.all[next].line}\n")
+    none => text.add("{title(count)}: {verdict(section)}\n")
   }
 
   add_deposit(edit text, section.deposit)
-  if not bag.slip.is_empty() { add_balances(edit text, section, outcome) }
-  if bag.returned > 0 or bag.rejected > 0 {
-    text.add("  {bag.returned} returned, {bag.rejected} rejected\n")
+  if not count.slip.is_empty() { add_balances(edit text, section, outcome) }
+  if count.returned > 0 or count.rejected > 0 {
+    text.add("  {count.returned} returned, {count.rejected} rejected\n")
   }
 
   var rows = List<List<Text>>()
   for shortfall in section.shortfalls.entry_list().sorted_by(entry => entry.key) {
     message = "an earlier count found {money(shortfall.key, shortfall.value)} more"
-    rows.push([Label.uncertain.name, "line {bag.line}", message])
+    rows.push([Label.uncertain.name, "line {count.line}", message])
   }
 
-  for (stretch, finding) in bag.findings {
+  for (stretch, finding) in count.findings {
     rows.push([finding.label().name, place(stretch), describe(finding, ledger.channels)])
   }
 
@@ -164,10 +164,10 @@ fn add_bag(edit text: Text, bag: Bag, section: Section, ledger: Ledger) {
 
 fn full_text(figures: Statement, ledger: Ledger) -> Text {
   var text = ""
-  for i, bag in ledger.bags.all {
-    section = figures.bags[i]
-    if bag == Bag { name: none, line: 0 } and section.deposit.is_empty() { continue }
-    add_bag(edit text, bag, section, ledger)
+  for i, count in ledger.counts.all {
+    section = figures.sections[i]
+    if count == Count { name: none, line: 0 } and section.deposit.is_empty() { continue }
+    add_count(edit text, count, section, ledger)
   }
 
   text.add("Whole log: {verdict(figures.whole_log)}\n")
@@ -177,9 +177,9 @@ fn full_text(figures: Statement, ledger: Ledger) -> Text {
 }
 
 pub fn write(ledger: Ledger, layout: Layout = :full) -> Report {
-  claim result.needs_check == statement.is_check_due(ledger.bags, ledger.channels)
+  claim result.needs_check == statement.is_check_due(ledger.counts, ledger.channels)
 
-  figures = statement.draw_up(ledger.bags, ledger.channels)
+  figures = statement.draw_up(ledger.counts, ledger.channels)
   needs_check = figures.whole_log.needs_check
   match layout {
     :full => Report { text: full_text(figures, ledger), needs_check }

@@ -15,7 +15,7 @@ fn name_cell(name: Str) -> Text {
   "\"{name.replace(`"`, `""`)}\""
 }
 
-// The balance is none if the bag has no slip.
+// The balance is none if the count has no slip.
 fn result_cell(balance: Balance?, section: Section) -> Text {
   claim if section.is_in_doubt {
     if balance is none {
@@ -29,35 +29,35 @@ fn result_cell(balance: Balance?, section: Section) -> Text {
   outcome_in(figures, plain_amount) + warning(section)
 }
 
-fn csv_line(row: Row, bag: Bag, section: Section) -> Text {
+fn csv_line(row: Row, count: Count, section: Section) -> Text {
   country = row.country?.utf8_lossy() else ""
   declared = row.balance.map(figures => plain_amount(figures.declared)) else ""
   outcome = result_cell(row.balance, section)
-  name = name_cell(as_plain_text(name_of(bag)))
+  name = name_cell(as_plain_text(name_of(count)))
   "{name},{country},{row.notes},{plain_amount(row.counted)},{declared},{outcome}\n"
 }
 
 fn csv_text(figures: Statement, ledger: Ledger) -> Text {
   var text = "bag,country,notes,counted,declared,result\n"
-  for row in sheet.rows_of(figures, ledger.bags) {
-    text.add(csv_line(row, ledger.bags.all[row.bag], figures.bags[row.bag]))
+  for row in sheet.rows_of(figures, ledger.counts) {
+    text.add(csv_line(row, ledger.counts.all[row.count_id], figures.sections[row.count_id]))
   }
 
   text
 }
 
-fn gap_line(bag: Bag, stretch: Stretch, finding: Finding, channels: Channels) -> Text {
-  replaced = if bag.stands() { "" } else { ", since replaced" }
-  "{title(bag)}{replaced}: {place(stretch)}: {describe(finding, channels)}"
+fn gap_line(count: Count, stretch: Stretch, finding: Finding, channels: Channels) -> Text {
+  replaced = if count.stands() { "" } else { ", since replaced" }
+  "{title(count)}{replaced}: {place(stretch)}: {describe(finding, channels)}"
 }
 
 // The clerk is always told of missing events, and of a silence that could hide them.
 fn gaps_in(ledger: Ledger) -> List<Text> {
   var gaps = List<Text>()
-  for bag in ledger.bags.all {
-    for (stretch, finding) in bag.findings {
+  for count in ledger.counts.all {
+    for (stretch, finding) in count.findings {
       if finding is :missing(_) | :restart_or_wrap(_, _) | :silence(_) {
-        gaps.push(gap_line(bag, stretch, finding, ledger.channels))
+        gaps.push(gap_line(count, stretch, finding, ledger.channels))
       }
     }
   }

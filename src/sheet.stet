@@ -3,22 +3,25 @@
 part sheet_proofs
 
 import ./balance { Balance, Balances }
-import ./bags { Bags }
 import ./channels { Channels, Country }
+import ./counts { CountId, Counts }
 import ./deposit { cents_in }
 import ./slip { Slip }
 import ./statement { Section, Statement, stands, sum_standing }
 
 pub data Row {
-  bag: Size,          // a position in the list of bags
-  country: Country?,  // It's none if the bag has no total and no slip.
+  count_id: CountId,
+  country: Country?,  // It's none if the count has no total and no slip.
   notes: Int = 0,
   counted: i128 = 0,
-  balance: Balance? = none,  // It's none if the bag has no slip.
+  balance: Balance? = none,  // It's none if the count has no slip.
 }
 
-fn rows_of_count(bag: Size, section: Section, slip: Slip) -> List<Row> {
-  claim every row in result { row.bag == bag and row.has_figures_of(section, slip) }
+fn rows_of_count(count_id: CountId, section: Section, slip: Slip) -> List<Row> {
+  claim every row in result {
+    row.count_id == count_id and row.has_figures_of(section, slip)
+  }
+
   claim every country: Country {
     column_sum(result, country) == section.deposit.total(country)
   }
@@ -44,14 +47,17 @@ fn rows_of_count(bag: Size, section: Section, slip: Slip) -> List<Row> {
   prove every country, _ in slip { entries.any(entry => entry.key == country) }
 
   rows = entries.map(entry => Row {
-    bag,
+    count_id,
     country: entry.key,
     notes: section.deposit.notes_from(entry.key),
     counted: totals.get(entry.key) else 0,
     balance: if slip.is_empty() { none } else { entry.value },
   })
 
-  prove every row in rows { row.bag == bag and row.has_figures_of(section, slip) }
+  prove every row in rows {
+    row.count_id == count_id and row.has_figures_of(section, slip)
+  }
+
   prove every country, _ in slip { rows.any(row => row.country == country) }
 
   // A country has at most one row, and has one if it has a total.
@@ -67,29 +73,29 @@ fn rows_of_count(bag: Size, section: Section, slip: Slip) -> List<Row> {
   rows
 }
 
-pub fn rows_of(figures: Statement, bags: Bags) -> List<Row> {
-  require figures.bags.size == bags.all.size
+pub fn rows_of(figures: Statement, counts: Counts) -> List<Row> {
+  require figures.sections.size == counts.all.size
 
   // No row is of a count that was replaced, or has a figure that isn't its count's.
-  claim every row in result { row.is_true_of(figures, bags) }
+  claim every row in result { row.is_true_of(figures, counts) }
 
   // No bag or doubt is left out, and nor is anything that was declared or counted.
-  claim every at in 0..bags.all.size { has_rows_for(at, result, figures, bags) }
+  claim every at in 0..counts.all.size { has_rows_for(at, result, figures, counts) }
 
   claim every country: Country {
     column_sum(result, country)
-      == sum_standing(figures.bags, bags, section => section.deposit.total(country))
+      == sum_standing(figures.sections, counts, section => section.deposit.total(country))
   }
 
   var rows = List<Row>()
-  for at, bag in bags.all {
-    invariant every done in 0..at { has_rows_for(done, rows, figures, bags) }
+  for at, count in counts.all {
+    invariant every done in 0..at { has_rows_for(done, rows, figures, counts) }
 
-    if not bag.stands() { continue }
-    section = figures.bags[at]
-    own = rows_of_count(at, section, bag.slip)
-    if own.is_empty() and (bag.name is not none or section.is_in_doubt) {
-      rows.push(Row { bag: at, country: none })
+    if not count.stands() { continue }
+    section = figures.sections[at]
+    own = rows_of_count(at, section, count.slip)
+    if own.is_empty() and (count.name is not none or section.is_in_doubt) {
+      rows.push(Row { count_id: at, country: none })
     }
 
     rows.append(own)

@@ -14,22 +14,22 @@ spec fn Row.has_figures_of(self, section: Section, slip: Slip) -> Bool {
     }
 }
 
-spec fn Row.is_true_of(self, figures: Statement, bags: Bags) -> Bool {
-  stands(@bag, bags)
-    and @bag < figures.bags.size
-    and @has_figures_of(figures.bags[@bag], bags.all[@bag].slip)
+spec fn Row.is_true_of(self, figures: Statement, counts: Counts) -> Bool {
+  stands(@count_id, counts)
+    and @count_id < figures.sections.size
+    and @has_figures_of(figures.sections[@count_id], counts.all[@count_id].slip)
 }
 
 // Whether the count, if it stands, has a row, and one for each country that's on its slip or has a
 // total. What's outside any bag needs none but those, unless it's in doubt.
-spec fn has_rows_for(bag: Int, rows: [Row], figures: Statement, bags: Bags) -> Bool {
-  if not stands(bag, bags) { return true }
-  count = bags.all[bag]
-  section = figures.bags.get(bag) else return false
+spec fn has_rows_for(count_id: Int, rows: [Row], figures: Statement, counts: Counts) -> Bool {
+  if not stands(count_id, counts) { return true }
+  count = counts.all[count_id]
+  section = figures.sections.get(count_id) else return false
   needs_row = count.name is not none or section.is_in_doubt
-  (not needs_row or rows.any(row => row.bag == bag)) and every country: Country {
+  (not needs_row or rows.any(row => row.count_id == count_id)) and every country: Country {
     if count.slip.has(country) or section.deposit.total(country) != 0 {
-      rows.any(row => row.bag == bag and row.country == country)
+      rows.any(row => row.count_id == count_id and row.country == country)
     }
   }
 }
@@ -45,20 +45,20 @@ proof fn sum_of_one_country(balances: Balances, country: Country, cents: Int) {
 }
 
 // The spreadsheet's sum is the deposit, so no money is left out of it or is in it twice.
-pub proof fn adds_up_to_whole_log(bags: Bags, channels: Channels, country: Country) {
-  claim column_sum(rows_of(statement.draw_up(bags, channels), bags), country)
-    == statement.draw_up(bags, channels).whole_log.deposit.total(country)
+pub proof fn adds_up_to_whole_log(counts: Counts, channels: Channels, country: Country) {
+  claim column_sum(rows_of(statement.draw_up(counts, channels), counts), country)
+    == statement.draw_up(counts, channels).whole_log.deposit.total(country)
 }
 
 // Whether the row is over, short or in doubt.
 spec fn Row.shows_trouble(self, figures: Statement) -> Bool {
   (@balance is some(own) and (own.over > 0 or own.short > 0))
-    or (figures.bags.get(@bag) is some(section) and section.is_in_doubt)
+    or (figures.sections.get(@count_id) is some(section) and section.is_in_doubt)
 }
 
 // The table shows every reason for a check, and raises no false alarm.
-pub proof fn shows_when_check_is_due(bags: Bags, channels: Channels) {
-  spec figures = statement.draw_up(bags, channels)
-  claim rows_of(figures, bags).any(row => row.shows_trouble(figures))
-    == statement.is_check_due(bags, channels)
+pub proof fn shows_when_check_is_due(counts: Counts, channels: Channels) {
+  spec figures = statement.draw_up(counts, channels)
+  claim rows_of(figures, counts).any(row => row.shows_trouble(figures))
+    == statement.is_check_due(counts, channels)
 }

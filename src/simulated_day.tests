@@ -3,11 +3,11 @@
 
 import ./bus { Bus }
 import ./frame { Checksum }
+import ./helpers/ledgers { ledger_of_log }
+import ./helpers/wire { Header, damaged }
 import ./intake { Intake }
 import ./ledger { Ledger }
 import ./report
-import ./helpers/ledgers { ledger_of_log }
-import ./helpers/wire { Header, damaged }
 
 // The counter's event count at the first poll, and how its frames are checked.
 data Setup { start: u8, checksum: Checksum }
@@ -359,12 +359,14 @@ fn read_back_with(counter: Counter, after_line: fn(Int, Ledger)) {
 
 fn read_back(counter: Counter) -> Ledger { ledger_of_log(counter.log, counter.checksum) }
 
-fn credited_in(ledger: Ledger) -> List<u8> { ledger.bags.credits.map(credit => u8(credit.channel)) }
+fn credited_in(ledger: Ledger) -> List<u8> {
+  ledger.counts.credits.map(credit => u8(credit.channel))
+}
 
 fn missing_in(ledger: Ledger) -> Int {
   var by_line = Map<Int, Int>()  // A gap may be listed under several bags.
-  for bag in ledger.bags.all {
-    for (stretch, finding) in bag.findings {
+  for count in ledger.counts.all {
+    for (stretch, finding) in count.findings {
       if finding is :missing(events) | :restart_or_wrap(_, events) {
         by_line[stretch.last] = events
       }
@@ -496,12 +498,12 @@ test "if the host keeps up, a whole turn of like notes never leaves an ok bag sh
   }
 
   counter.poll()
-  expect read_back(counter).bags.all[counter.bag].has_warning()
+  expect read_back(counter).counts.all[counter.bag].has_warning()
 }
 
 // How many events the open bag lists as missing just before this poll.
 fn missing_before(poll: Poll, ledger: Ledger) -> Int {
-  for (stretch, finding) in ledger.bags.all[ledger.bags.current()].findings {
+  for (stretch, finding) in ledger.counts.all[ledger.counts.current()].findings {
     if stretch.last != poll.line { continue }
     if finding is :missing(events) { return events }
     if finding is :restart_or_wrap(if_restarted, if_wrapped) {

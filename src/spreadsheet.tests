@@ -1,9 +1,9 @@
 // Reads the table back with the csv library, as a spreadsheet would.
 
 import csv
-import ./report
 import ./helpers/ledgers { ledger_of_log }
 import ./helpers/wire { request, status_reply }
+import ./report
 
 table Piece  | text: Str {
   equals     | "="

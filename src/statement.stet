@@ -3,8 +3,8 @@
 part statement_proofs
 
 import ./balance { Balances, row }
-import ./bags { Bags, Credit }
 import ./channels { Channels, Country }
+import ./counts { CountId, Counts, Credit }
 import ./deposit { Deposit, Totals, add_up, cents_in, worth }
 import ./recount { History }
 
@@ -16,63 +16,72 @@ pub data Section {
   needs_check: Bool,
 }
 
-// There's one section for each bag, in the same order.
-pub data Statement { bags: List<Section>, whole_log: Section }
+// There's one section for each count, in the same order.
+pub data Statement { sections: List<Section>, whole_log: Section }
 
-fn credits_by_bag(bags: Bags) -> List<List<Credit>> {
-  claim result.size == bags.all.size
-  claim every bag, credits in result { credits == bags.credits.filter(credit => credit.bag == bag) }
+fn credits_by_count(counts: Counts) -> List<List<Credit>> {
+  claim result.size == counts.all.size
+  claim every count_id, credits in result {
+    credits == counts.credits.filter(credit => credit.count_id == count_id)
+  }
 
-  var by_bag = List.filled(bags.all.size, List<Credit>())
-  for credit in bags.credits { by_bag[credit.bag].push(credit) }
-  by_bag
+  var by_count = List.filled(counts.all.size, List<Credit>())
+  for credit in counts.credits { by_count[credit.count_id].push(credit) }
+  by_count
 }
 
 // `history` is what the bag's earlier counts found.
 fn section_of(
-  bag: Size,
+  count_id: CountId,
   credits: [Credit],
   history: History,
   has_slips: Bool,
-  bags: Bags,
+  counts: Counts,
   channels: Channels,
 ) -> Section {
-  proved require bag < bags.all.size and credits == credits_of(bag, bags)
-  proved require is_history_of(history, bag, bags, channels) and has_slips == any_slip(bags)
-  claim result.has_notes_of(bag, bags, channels)
-  claim result.has_figures_of(bag, bags, channels)
-  claim result.is_in_doubt == is_in_doubt(bag, bags, channels)
-  claim result.needs_check == (result.is_in_doubt or is_off(bag, bags, channels))
+  proved require count_id < counts.all.size and credits == credits_of(count_id, counts)
+  proved require is_history_of(history, count_id, counts, channels)
+    and has_slips == any_slip(counts)
+  claim result.has_notes_of(count_id, counts, channels)
+  claim result.has_figures_of(count_id, counts, channels)
+  claim result.is_in_doubt == is_in_doubt(count_id, counts, channels)
+  claim result.needs_check == (result.is_in_doubt or is_off(count_id, counts, channels))
 
   counted = add_up(credits, channels)
   totals = counted.cents_by_country()
   shortfalls = history.shortfalls(totals)
-  balances = if has_slips { balance.of_count(totals, bags.all[bag].slip) } else { Balances() }
-  is_in_doubt =
-    bags.all[bag].has_warning() or not counted.unpriced.is_empty() or not shortfalls.is_empty()
+  balances = if has_slips {
+    balance.of_count(totals, counts.all[count_id].slip)
+  } else {
+    Balances()
+  }
+
+  is_in_doubt = counts.all[count_id].has_warning()
+    or not counted.unpriced.is_empty()
+    or not shortfalls.is_empty()
   needs_check = is_in_doubt or balances.any((_, figures) => figures.is_off())
   Section { deposit: counted, balances, shortfalls, is_in_doubt, needs_check }
 }
 
-fn sections_of(bags: Bags, channels: Channels) -> List<Section> {
-  claim result.size == bags.all.size
-  claim every bag, section in result { section.is_true_of(bag, bags, channels) }
+fn sections_of(counts: Counts, channels: Channels) -> List<Section> {
+  claim result.size == counts.all.size
+  claim every count_id, section in result { section.is_true_of(count_id, counts, channels) }
 
-  has_slips = bags.all.any(bag => not bag.slip.is_empty())
+  has_slips = counts.all.any(count => not count.slip.is_empty())
   var sections = List<Section>()
-  var histories = Map<Size, History>()  // for each recount that's still to come
-  for bag, credits in credits_by_bag(bags) {
-    invariant sections.size == bag
-    invariant every done, section in sections { section.is_true_of(done, bags, channels) }
-    invariant every later in bag..bags.all.size {
-      histories.has(later) == (bags.all[later].replaces is some(earlier) and earlier < bag)
+  var histories = Map<CountId, History>()  // for each recount that's still to come
+  for count_id, credits in credits_by_count(counts) {
+    invariant sections.size == count_id
+    invariant every done, section in sections { section.is_true_of(done, counts, channels) }
+    invariant every later in count_id..counts.all.size {
+      histories.has(later) == (counts.all[later].replaces is some(earlier) and earlier < count_id)
     }
 
-    invariant every later, history in histories { is_history_of(history, later, bags, channels) }
+    invariant every later, history in histories { is_history_of(history, later, counts, channels) }
 
-    var history = histories.swap_remove(bag) else History {}
-    section = section_of(bag, credits, history, has_slips, bags, channels)
-    if bags.all[bag].replaced_by is some(next) {
+    var history = histories.swap_remove(count_id) else History {}
+    section = section_of(count_id, credits, history, has_slips, counts, channels)
+    if counts.all[count_id].replaced_by is some(next) {
       history.add(section.deposit.cents_by_country())
       histories[next] = history
     }
@@ -83,46 +92,50 @@ fn sections_of(bags: Bags, channels: Channels) -> List<Section> {
   sections
 }
 
-fn sum_of_balances(sections: [Section], bags: Bags) -> Balances {
-  proved require sections.size == bags.all.size
+fn sum_of_balances(sections: [Section], counts: Counts) -> Balances {
+  proved require sections.size == counts.all.size
   claim every country: Country {
-    is_sum_of_rows(row(result, country), country, sections, bags)
+    is_sum_of_rows(row(result, country), country, sections, counts)
   }
 
   var sums = Balances()
-  for bag, section in sections {
-    if bags.all[bag].stands() { balance.add(edit sums, section.balances) }
+  for count_id, section in sections {
+    if counts.all[count_id].stands() { balance.add(edit sums, section.balances) }
   }
 
   sums
 }
 
-pub fn draw_up(bags: Bags, channels: Channels) -> Statement {
-  claim result.bags.size == bags.all.size
-  claim every bag, section in result.bags { section.is_true_of(bag, bags, channels) }
-  claim result.whole_log.needs_check == is_check_due(bags, channels)
-  claim result.whole_log.is_in_doubt
-    == any bag in 0..bags.all.size { stands(bag, bags) and is_in_doubt(bag, bags, channels) }
+pub fn draw_up(counts: Counts, channels: Channels) -> Statement {
+  claim result.sections.size == counts.all.size
+  claim every count_id, section in result.sections {
+    section.is_true_of(count_id, counts, channels)
+  }
+
+  claim result.whole_log.needs_check == is_check_due(counts, channels)
+  claim result.whole_log.is_in_doubt == any count_id in 0..counts.all.size {
+    stands(count_id, counts) and is_in_doubt(count_id, counts, channels)
+  }
 
   // However often a bag is counted, only its last count is in the deposit.
   claim result.whole_log.deposit.is_sum_of(
-    bags.credits.filter(credit => stands(credit.bag, bags)),
+    counts.credits.filter(credit => stands(credit.count_id, counts)),
     channels,
   )
 
   // No money is lost or gained between the counts that stand and the whole log.
   claim every country: Country {
-    sum_standing(result.bags, bags, section => section.deposit.total(country))
+    sum_standing(result.sections, counts, section => section.deposit.total(country))
       == result.whole_log.deposit.total(country)
   }
 
   // One till's over never cancels another's short.
   claim every country: Country {
-    is_sum_of_rows(row(result.whole_log.balances, country), country, result.bags, bags)
+    is_sum_of_rows(row(result.whole_log.balances, country), country, result.sections, counts)
   }
 
   // All of the money is accounted for.
-  claim if any_slip(bags) {
+  claim if any_slip(counts) {
     every country: Country {
       sums = row(result.whole_log.balances, country)
       result.whole_log.deposit.total(country)
@@ -131,35 +144,42 @@ pub fn draw_up(bags: Bags, channels: Channels) -> Statement {
   }
 
   // A last count that finds less than the one it replaces never passes without a warning.
-  claim every bag, section in result.bags {
+  claim every count_id, section in result.sections {
     every country: Country {
-      if stands(bag, bags)
-          and bags.all[bag].replaces is some(earlier)
-          and section.deposit.total(country) < result.bags[earlier].deposit.total(country) {
+      if stands(count_id, counts)
+          and counts.all[count_id].replaces is some(earlier)
+          and section.deposit.total(country) < result.sections[earlier].deposit.total(country) {
         section.is_in_doubt and result.whole_log.is_in_doubt and result.whole_log.needs_check
       }
     }
   }
 
-  sections = sections_of(bags, channels)
+  sections = sections_of(counts, channels)
   whole_log = Section {
-    deposit: add_up(bags.credits.filter(credit => bags.all[credit.bag].stands()), channels),
-    balances: sum_of_balances(sections, bags),
-    is_in_doubt: any bag, section in sections { bags.all[bag].stands() and section.is_in_doubt },
-    needs_check: any bag, section in sections { bags.all[bag].stands() and section.needs_check },
+    deposit: add_up(
+      counts.credits.filter(credit => counts.all[credit.count_id].stands()),
+      channels,
+    ),
+    balances: sum_of_balances(sections, counts),
+    is_in_doubt: any count_id, section in sections {
+      counts.all[count_id].stands() and section.is_in_doubt
+    },
+    needs_check: any count_id, section in sections {
+      counts.all[count_id].stands() and section.needs_check
+    },
   }
 
   prove every country: Country {
-    sum_standing(sections, bags, section => section.deposit.total(country))
+    sum_standing(sections, counts, section => section.deposit.total(country))
       == whole_log.deposit.total(country)
   } by {
-    sum_by_bag(
+    sum_by_count(
       sections,
-      bags,
+      counts,
       credit => worth(credit.channel, country, channels),
       section => section.deposit.total(country),
     )
   }
 
-  Statement { bags: sections, whole_log }
+  Statement { sections, whole_log }
 }

@@ -88,8 +88,8 @@ pub fn Event.meaning(self) -> Meaning {
   }
 }
 
-// Whether the event could change a bag's total, or mark it CHECK.
-pub fn Event.affects_bag(self) -> Bool {
+// Whether the event could change a count's total, or mark it CHECK.
+pub fn Event.affects_count(self) -> Bool {
   match @meaning() {
     :held(_) | :stacked(_) | :unknown => true
     :notice(notice) => notice.label is not :remark

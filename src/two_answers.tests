@@ -1,8 +1,8 @@
 // Gives each request any number of answers, and compares the outcome with that of a tidied log, in
 // which a request has its one answer or none. The tidying shares no code with the program.
 
-import ./bags { Credit, Finding }
 import ./channels { Value }
+import ./counts { Credit, Finding }
 import ./helpers/ledgers { ledger_of_log }
 import ./helpers/wire { answer, busy, damaged, echo, refusal, request, status_reply }
 
@@ -95,14 +95,14 @@ fn outcome_of(turns: [Turn]) -> Outcome {
   ledger = ledger_of_log(log)
 
   var warnings = List<(Int, Int, Finding)>()
-  for at, bag in ledger.bags.all {
-    for (stretch, finding) in bag.findings {
+  for at, count in ledger.counts.all {
+    for (stretch, finding) in count.findings {
       if finding.label() is not :remark { warnings.push((at, stretch.last, finding)) }
     }
   }
 
   values = [ledger.channels.value(1), ledger.channels.value(2)]
-  Outcome { credits: ledger.bags.credits, values, warnings }
+  Outcome { credits: ledger.counts.credits, values, warnings }
 }
 
 test "answers that differ count as none, and one that's repeated as one" (turns: List<Turn>) {

@@ -1,4 +1,4 @@
-// Follows each note from being held to being stacked or returned, and keeps each bag's record.
+// Follows each note from being held to being stacked or returned, and keeps each count's record.
 
 import ./channels { Country }
 import ./slip { Cents, Slip }
@@ -7,7 +7,7 @@ import ./status { Channel, Event, Label, Notice }
 // A run of the log's lines.
 pub data Stretch { first: Int, last: Int }
 
-// Something that the report lists under a bag.
+// Something that the report lists under a count.
 pub type Finding =
   | notice(Notice)
   | unknown_event(Event)
@@ -45,14 +45,17 @@ pub fn Finding.label(self) -> Label {
 // It's kept as bytes, so that two names which aren't UTF-8 can still be told apart.
 pub type Name = List<u8>
 
-// One count of a till bag. A recount is a Bag of its own.
-pub data Bag {
+// A position in the list of counts.
+pub type CountId = Size
+
+// One pass of a till bag through the counter. A recount is a Count of its own.
+pub data Count {
   name: Name?,  // The first has none, and takes whatever comes before the first bag line.
   line: Int,
 
-  // The same bag's counts just before and after this one, as positions in the list of bags.
-  replaces: Size? = none,
-  replaced_by: Size? = none,
+  // The same bag's counts just before and after this one.
+  replaces: CountId? = none,
+  replaced_by: CountId? = none,
 
   slip: Slip = Map(),
   returned: Size = 0,
@@ -61,10 +64,10 @@ pub data Bag {
 }
 
 // Whether this count is in the deposit.
-pub fn Bag.stands(self) -> Bool { @replaced_by is none }
+pub fn Count.stands(self) -> Bool { @replaced_by is none }
 
-// Whether a jam, a fault or an uncertain stretch is listed under the bag.
-pub fn Bag.has_warning(self) -> Bool {
+// Whether a jam, a fault or an uncertain stretch is listed under the count.
+pub fn Count.has_warning(self) -> Bool {
   claim result == @findings.any(((_, finding)) => finding.label() is :jam | :fault | :uncertain)
 
   @findings.any(((_, finding)) => finding.label() is not :remark)
@@ -77,139 +80,141 @@ pub table Refusal | message: LogLine {
   no_such_bag     | "no bag above has this name"
 }
 
-// One stacked note. `bag` is a position in the list of bags.
-pub data Credit { bag: Size, channel: Channel }
+// One stacked note.
+pub data Credit { count_id: CountId, channel: Channel }
 
-type HeldNote { bag: Size, channel: Channel, line: Int }
+type HeldNote { count_id: CountId, channel: Channel, line: Int }
 
-pub type Bags {
-  pub readonly all: List<Bag> where it.size > 0,
+pub type Counts {
+  pub readonly all: List<Count> where it.size > 0,
   pub readonly credits: List<Credit> = [],
-  held: HeldNote? = none,           // The device holds one note at a time.
-  latest: Map<Name, Size> = Map(),  // the last count with each name
-  declared: Set<Country> = Set(),   // in the open count's own lines, and not inherited
+  held: HeldNote? = none,              // The device holds one note at a time.
+  latest: Map<Name, CountId> = Map(),  // the last count with each name
+  declared: Set<Country> = Set(),      // in the open count's own lines, and not inherited
 }
-  // Every note is in a bag that exists.
-  claim every credit in @credits { credit.bag < @all.size }
-  claim if @held is some(note) { note.bag < @all.size }
+  // Every note is in a count that exists.
+  claim every credit in @credits { credit.count_id < @all.size }
+  claim if @held is some(note) { note.count_id < @all.size }
 
   // A recount replaces the last count above it with its name, and nothing else replaces a count.
-  claim every at, bag in @all {
-    if bag.replaces is some(earlier) {
+  claim every at, count in @all {
+    if count.replaces is some(earlier) {
       earlier < at
         and @all[earlier].replaced_by == at
-        and @all[earlier].name == bag.name
-        and every between in earlier + 1..at { @all[between].name != bag.name }
+        and @all[earlier].name == count.name
+        and every between in earlier + 1..at { @all[between].name != count.name }
     }
   }
 
-  claim every at, bag in @all {
-    if bag.replaced_by is some(later) { at < later < @all.size and @all[later].replaces == at }
+  claim every at, count in @all {
+    if count.replaced_by is some(later) { at < later < @all.size and @all[later].replaces == at }
   }
 
   claim every name, at in @latest { at < @all.size and @all[at].name == name }
-  claim every at, bag in @all {
-    if bag.name is some(name) { @latest.get(name) is some(last) and at <= last }
+  claim every at, count in @all {
+    if count.name is some(name) { @latest.get(name) is some(last) and at <= last }
   }
 
-pub fn Bags.new() -> Bags { Bags { all: [Bag { name: none, line: 0 }] } }
+pub fn Counts.new() -> Counts { Counts { all: [Count { name: none, line: 0 }] } }
 
-pub fn Bags.current(self) -> Size { @all.size - 1 }
+pub fn Counts.current(self) -> CountId { @all.size - 1 }
 
-// The bag whose note the device is holding.
-pub fn Bags.holding_bag(self) -> Size? { @held?.bag }
+// The count whose note the device is holding.
+pub fn Counts.holding_count(self) -> CountId? { @held?.count_id }
 
-// Whether the finding is listed under the bag, for a stretch that ends at this line.
-pub spec fn Bags.lists(self, bag: Int, line: Int, finding: Finding) -> Bool {
+// Whether the finding is listed under the count, for a stretch that ends at this line.
+pub spec fn Counts.lists(self, count_id: Int, line: Int, finding: Finding) -> Bool {
   opaque
 
-  0 <= bag < @all.size
-    and @all[bag].findings.any(((stretch, listed)) => stretch.last == line and listed == finding)
+  0 <= count_id < @all.size
+    and @all[count_id].findings.any(
+      ((stretch, listed)) => stretch.last == line and listed == finding
+    )
 }
 
 // Whether all that was listed before is listed still.
-pub spec fn Bags.keeps_findings(self, before: Bags) -> Bool {
-  every bag: Int {
+pub spec fn Counts.keeps_findings(self, before: Counts) -> Bool {
+  every count_id: Int {
     every line: Int {
       every finding: Finding {
-        if before.lists(bag, line, finding) { @lists(bag, line, finding) }
+        if before.lists(count_id, line, finding) { @lists(count_id, line, finding) }
       }
     }
   }
 }
 
-// The same, with no bag opened since.
-pub spec fn Bags.keeps_bags(self, before: Bags) -> Bool {
+// The same, with no count opened since.
+pub spec fn Counts.keeps_counts(self, before: Counts) -> Bool {
   @keeps_findings(before) and @all.size == before.all.size
 }
 
-// Whether the open bag has this name, and is a recount or else a first count.
-pub spec fn Bags.has_open(self, name: [u8], is_recount: Bool) -> Bool {
-  bag = @all[@all.size - 1]
-  bag.name is some(own) and own == name and (bag.replaces is not none) == is_recount
+// Whether the open count has this name, and is a recount or else a first count.
+pub spec fn Counts.has_open(self, name: [u8], is_recount: Bool) -> Bool {
+  count = @all[@all.size - 1]
+  count.name is some(own) and own == name and (count.replaces is not none) == is_recount
 }
 
-pub fn Bags.open(edit self, name: [u8], line: Int) {
+pub fn Counts.open(edit self, name: [u8], line: Int) {
   claim @has_open(name, is_recount: false)
   claim @keeps_findings(old self)
 
   @latest[name] = @all.size
   @declared.clear()
-  @all.push(Bag { name, line })
+  @all.push(Count { name, line })
 }
 
-pub fn Bags.open_again(edit self, name: [u8], line: Int) {
-  claim succeeds == (old @all).any(bag => bag.name is some(own) and own == name)
+pub fn Counts.open_again(edit self, name: [u8], line: Int) {
+  claim succeeds == (old @all).any(count => count.name is some(own) and own == name)
   claim if succeeds { @has_open(name, is_recount: true) }
   claim @keeps_findings(old self)
 
   earlier = @latest.get(name) else fail Refusal.no_such_bag
-  recount = Bag { name, line, replaces: earlier, slip: @all[earlier].slip }
+  recount = Count { name, line, replaces: earlier, slip: @all[earlier].slip }
   @all[earlier].replaced_by = @all.size
   @latest[name] = @all.size
   @declared.clear()
   @all.push(recount)
 }
 
-pub fn Bags.declare(edit self, country: Country, cents: Cents) {
-  claim @keeps_bags(old self)
+pub fn Counts.declare(edit self, country: Country, cents: Cents) {
+  claim @keeps_counts(old self)
 
-  bag = @current()
-  if bag == 0 { fail Refusal.slip_before_bag }
+  count_id = @current()
+  if count_id == 0 { fail Refusal.slip_before_bag }
   if @declared.has(country) { fail Refusal.declared_twice }
   @declared.add(country)
-  @all[bag].slip[country] = cents
+  @all[count_id].slip[country] = cents
 }
 
-pub fn Bags.list(edit self, bag: Size, stretch: Stretch, finding: Finding) {
-  claim @lists(bag, stretch.last, finding) and @keeps_findings(old self)
+pub fn Counts.list(edit self, count_id: CountId, stretch: Stretch, finding: Finding) {
+  claim @lists(count_id, stretch.last, finding) and @keeps_findings(old self)
 
-  @all[bag].findings.push((stretch, finding))
+  @all[count_id].findings.push((stretch, finding))
 }
 
-pub fn Bags.list_here(edit self, line: Int, finding: Finding) {
+pub fn Counts.list_here(edit self, line: Int, finding: Finding) {
   @list(@current(), Stretch { first: line, last: line }, finding)
 }
 
 // Call this when the log can no longer show what became of a held note.
-pub fn Bags.lose_track(edit self, line: Int) {
-  claim @keeps_bags(old self)
+pub fn Counts.lose_track(edit self, line: Int) {
+  claim @keeps_counts(old self)
 
   note = @held.take() else return
-  @list(note.bag, Stretch { first: note.line, last: line }, :lost_note(note.channel))
+  @list(note.count_id, Stretch { first: note.line, last: line }, :lost_note(note.channel))
 }
 
-fn Bags.hold(edit self, channel: Channel, line: Int) {
+fn Counts.hold(edit self, channel: Channel, line: Int) {
   @lose_track(line)
-  @held = HeldNote { bag: @current(), channel, line }
+  @held = HeldNote { count_id: @current(), channel, line }
 }
 
-// Ends the hold, if there is one, and returns the bag of the note that's leaving. A note belongs to
-// the bag that was open when it was fed in.
-fn Bags.release(edit self) -> Size { @held.take()?.bag else @current() }
+// Ends the hold, if there is one, and returns the count of the note that's leaving. A note belongs
+// to the count that was open when it was fed in.
+fn Counts.release(edit self) -> CountId { @held.take()?.count_id else @current() }
 
-// Whether the open bag lists a jam on this line, if the event has one of ccTalk's codes for one.
-pub spec fn Bags.lists_jam(self, event: Event, line: Int) -> Bool {
+// Whether the open count lists a jam on this line, if the event has one of ccTalk's codes for one.
+pub spec fn Counts.lists_jam(self, event: Event, line: Int) -> Bool {
   event.channel > 0 or match event.code {
     6 | 16 => @lists(@all.size - 1, line, :notice(:transport_jam))
     7 => @lists(@all.size - 1, line, :notice(:stacker_note_jam))
@@ -219,7 +224,7 @@ pub spec fn Bags.lists_jam(self, event: Event, line: Int) -> Bool {
 }
 
 // Takes a new event, which the reply on this line showed.
-fn Bags.apply(edit self, event: Event, line: Int) {
+fn Counts.apply(edit self, event: Event, line: Int) {
   // An event earns one credit if it says that a note was stacked, and otherwise none.
   claim if event.channel > 0 and event.code == 0 {
     @credits.size == (old @credits).size + 1
@@ -229,22 +234,22 @@ fn Bags.apply(edit self, event: Event, line: Int) {
     @credits == old @credits
   }
 
-  claim @keeps_bags(old self) and @lists_jam(event, line)
+  claim @keeps_counts(old self) and @lists_jam(event, line)
 
   match event.meaning() {
     :held(channel) => @hold(channel, line)
     :stacked(channel) => {
       if @held is some(note) and note.channel != channel { @lose_track(line) }
-      bag = @release()
-      @credits.push(Credit { bag, channel })
+      count_id = @release()
+      @credits.push(Credit { count_id, channel })
     }
     :returned => {
-      bag = @release()
-      @all[bag].returned += 1
+      count_id = @release()
+      @all[count_id].returned += 1
     }
     :rejected => {
-      bag = @current()
-      @all[bag].rejected += 1
+      count_id = @current()
+      @all[count_id].rejected += 1
     }
     :notice(notice) => {
       if notice is :unknown_note { @lose_track(line) }
@@ -266,18 +271,18 @@ pub spec fn credits_exactly(before: [Credit], after: [Credit], events: [Event]) 
 }
 
 // Takes the new events of a reply, newest first as the reply lists them.
-pub fn Bags.apply_all(edit self, events: [Event], line: Int) {
+pub fn Counts.apply_all(edit self, events: [Event], line: Int) {
   claim credits_exactly(old @credits, @credits, events)
-  claim @keeps_bags(old self)
+  claim @keeps_counts(old self)
   claim every event in events { @lists_jam(event, line) }
 
   for event in reverse events { @apply(event, line) }
 }
 
 // Takes a reply's events, newest first, when none of them is known to be new. They earn no credit,
-// but a note that they leave held still belongs to the open bag.
-pub fn Bags.follow_hold(edit self, events: [Event], line: Int) {
-  claim @keeps_bags(old self) and @credits == old @credits
+// but a note that they leave held still belongs to the open count.
+pub fn Counts.follow_hold(edit self, events: [Event], line: Int) {
+  claim @keeps_counts(old self) and @credits == old @credits
 
   for event in events {
     meaning = event.meaning()
@@ -287,8 +292,8 @@ pub fn Bags.follow_hold(edit self, events: [Event], line: Int) {
 }
 
 // Takes the same events, and lists their jams and faults, which may be new.
-pub fn Bags.list_jams_and_faults(edit self, events: [Event], line: Int) {
-  claim @keeps_bags(old self) and @credits == old @credits
+pub fn Counts.list_jams_and_faults(edit self, events: [Event], line: Int) {
+  claim @keeps_counts(old self) and @credits == old @credits
   claim every event in events { @lists_jam(event, line) }
 
   for event in reverse events {
@@ -298,7 +303,7 @@ pub fn Bags.list_jams_and_faults(edit self, events: [Event], line: Int) {
   }
 }
 
-pub fn Bags.finish(edit self, line: Int) {
+pub fn Counts.finish(edit self, line: Int) {
   note = @held.take() else return
-  @list(note.bag, Stretch { first: note.line, last: line }, :still_held(note.channel))
+  @list(note.count_id, Stretch { first: note.line, last: line }, :still_held(note.channel))
 }
