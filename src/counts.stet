@@ -50,7 +50,7 @@ pub type CountId = Size
 
 // One pass of a till bag through the counter. A recount is a Count of its own.
 pub data Count {
-  name: Name?,  // The first has none, and takes whatever comes before the first bag line.
+  name: Name?,  // its bag's
   line: Int,
 
   // The same bag's counts just before and after this one.
@@ -62,6 +62,9 @@ pub data Count {
   rejected: Size = 0,
   findings: List<(Stretch, Finding)> = [],
 }
+
+// Whatever comes before the log's first bag line is kept as a count too, which has no bag.
+pub fn Count.is_outside_any_bag(self) -> Bool { @name is none }
 
 // Whether this count is in the deposit.
 pub fn Count.stands(self) -> Bool { @replaced_by is none }
@@ -92,6 +95,9 @@ pub type Counts {
   latest: Map<Name, CountId> = Map(),  // the last count with each name
   declared: Set<Country> = Set(),      // in the open count's own lines, and not inherited
 }
+  // Only the first count is outside any bag.
+  claim every at, count in @all { count.is_outside_any_bag() == (at == 0) }
+
   // Every note is in a count that exists.
   claim every credit in @credits { credit.count_id < @all.size }
   claim if @held is some(note) { note.count_id < @all.size }
@@ -118,6 +124,8 @@ pub type Counts {
 pub fn Counts.new() -> Counts { Counts { all: [Count { name: none, line: 0 }] } }
 
 pub fn Counts.current(self) -> CountId { @all.size - 1 }
+
+pub fn Counts.is_in_bag(self) -> Bool { not @all[@current()].is_outside_any_bag() }
 
 // The count whose note the device is holding.
 pub fn Counts.holding_count(self) -> CountId? { @held?.count_id }
@@ -179,10 +187,10 @@ pub fn Counts.open_again(edit self, name: [u8], line: Int) {
 pub fn Counts.declare(edit self, country: Country, cents: Cents) {
   claim @keeps_counts(old self)
 
-  count_id = @current()
-  if count_id == 0 { fail Refusal.slip_before_bag }
+  if not @is_in_bag() { fail Refusal.slip_before_bag }
   if @declared.has(country) { fail Refusal.declared_twice }
   @declared.add(country)
+  count_id = @current()
   @all[count_id].slip[country] = cents
 }
 

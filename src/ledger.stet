@@ -156,7 +156,7 @@ fn Ledger.list_doubts(edit self, reply: Status, progress: Progress, line: Int) {
 fn Ledger.list_earlier_events(edit self, reply: Status, line: Int) {
   if reply.event_count == 0 and reply.events.all(event => event == status.blank) { return }
   notes = stacked_in(reply)
-  is_in_bag = @counts.current() > 0
+  is_in_bag = @counts.is_in_bag()
   finding: Finding = if is_in_bag { :before_first_reply(notes) } else { :before_first_bag(notes) }
   @list_since_checkpoint(line, finding)
   @counts.follow_hold(reply.events, line)
@@ -165,7 +165,7 @@ fn Ledger.list_earlier_events(edit self, reply: Status, line: Int) {
 
 // A reset at the start of the log can't have erased anything that the log is about.
 fn Ledger.is_at_start(self) -> Bool {
-  @last_reply is none and not @was_reset and @counts.current() == 0
+  @last_reply is none and not @was_reset and not @counts.is_in_bag()
 }
 
 fn Ledger.add_reply(edit self, reply: Status, line: Int) {

@@ -131,7 +131,7 @@ fn name_of(count: Count) -> Text {
 }
 
 fn title(count: Count) -> Text {
-  if count.name is none { return name_of(count) }
+  if count.is_outside_any_bag() { return name_of(count) }
   kind = if count.replaces is none { "Bag" } else { "Recount" }
   "{kind} {name_of(count)} (line {count.line})"
 }
@@ -162,11 +162,20 @@ fn add_count(edit text: Text, count: Count, section: Section, ledger: Ledger) {
   text.add("\n")
 }
 
+fn is_blank(count: Count, section: Section) -> Bool {
+  section.deposit.is_empty()
+    and count.returned == 0
+    and count.rejected == 0
+    and count.findings.is_empty()
+}
+
 fn full_text(figures: Statement, ledger: Ledger) -> Text {
   var text = ""
   for i, count in ledger.counts.all {
     section = figures.sections[i]
-    if count == Count { name: none, line: 0 } and section.deposit.is_empty() { continue }
+
+    // The clerk didn't ask for this section, and most logs have nothing to put in it.
+    if count.is_outside_any_bag() and is_blank(count, section) { continue }
     add_count(edit text, count, section, ledger)
   }
 

@@ -42,6 +42,17 @@ test "gives each bag's total, and the whole log's" {
     """
 }
 
+test "what's outside any bag is shown exactly if something happened there" {
+  (event, is_shown) = each(
+    (routine, false),
+    (stacked(twenty), true),
+    (returned, true),
+    (rejected, true),
+    (stacker_full, true),
+  )
+  expect report_of([reply(0), reply(1, [event])]).text.starts_with("Outside any bag") == is_shown
+}
+
 test "a note with no known value is in no total, and calls for a check" {
   report = report_of([reply(0), reply(1, [stacked(unpriced)])])
   expect report.needs_check

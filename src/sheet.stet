@@ -94,7 +94,7 @@ pub fn rows_of(figures: Statement, counts: Counts) -> List<Row> {
     if not count.stands() { continue }
     section = figures.sections[at]
     own = rows_of_count(at, section, count.slip)
-    if own.is_empty() and (count.name is not none or section.is_in_doubt) {
+    if own.is_empty() and (not count.is_outside_any_bag() or section.is_in_doubt) {
       rows.push(Row { count_id: at, country: none })
     }
 
