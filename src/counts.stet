@@ -162,26 +162,35 @@ pub spec fn Counts.has_open(self, name: [u8], is_recount: Bool) -> Bool {
   count.name is some(own) and own == name and (count.replaces is not none) == is_recount
 }
 
-pub fn Counts.open(edit self, name: [u8], line: Int) {
-  claim @has_open(name, is_recount: false)
-  claim @keeps_findings(old self)
+// A recount starts with the slip of the count that it replaces.
+fn Counts.open(edit self, name: [u8], line: Int, replaces: CountId?) {
+  proved require replaces is none or replaces == @latest.get(name)
+
+  var count = Count { name, line, replaces }
+  if replaces is some(earlier) {
+    count.slip = @all[earlier].slip
+    @all[earlier].replaced_by = @all.size
+  }
 
   @latest[name] = @all.size
   @declared.clear()
-  @all.push(Count { name, line })
+  @all.push(count)
 }
 
-pub fn Counts.open_again(edit self, name: [u8], line: Int) {
+pub fn Counts.open_bag(edit self, name: [u8], line: Int) {
+  claim @has_open(name, is_recount: false)
+  claim @keeps_findings(old self)
+
+  @open(name, line, replaces: none)
+}
+
+pub fn Counts.open_recount(edit self, name: [u8], line: Int) {
   claim succeeds == (old @all).any(count => count.name is some(own) and own == name)
   claim if succeeds { @has_open(name, is_recount: true) }
   claim @keeps_findings(old self)
 
   earlier = @latest.get(name) else fail Refusal.no_such_bag
-  recount = Count { name, line, replaces: earlier, slip: @all[earlier].slip }
-  @all[earlier].replaced_by = @all.size
-  @latest[name] = @all.size
-  @declared.clear()
-  @all.push(recount)
+  @open(name, line, replaces: earlier)
 }
 
 pub fn Counts.declare(edit self, country: Country, cents: Cents) {

@@ -5,7 +5,7 @@ import ./helpers/prices { fifty, ten }
 fn counts_after(first: [Event], second: [Event] = []) -> Counts {
   var counts = Counts.new(), line = 0
   for events in [first, second] {
-    counts.open("till", line)
+    counts.open_bag("till", line)
     for event in events {
       line += 1
       counts.apply(event, line)

@@ -192,8 +192,9 @@ fn Ledger.add_reset(edit self, line: Int) {
   @catch_up(line)
 }
 
-fn Ledger.open_bag(edit self, name: [u8], is_recount: Bool, line: Int) {
-  if is_recount { @counts.open_again(name, line) } else { @counts.open(name, line) }
+// Call this once a count has been opened. If the one before it has had its last reply, no later
+// event can belong there.
+fn Ledger.await_first_reply(edit self) {
   if not @is_behind { @checkpoint.count_id = @counts.current() }
   @is_behind = true
 }
@@ -285,8 +286,14 @@ pub fn Ledger.add(edit self, entry: Entry, line: Int) {
   }
 
   match entry {
-    :bag(name) => @open_bag(name, is_recount: false, line)
-    :recount(name) => @open_bag(name, is_recount: true, line)
+    :bag(name) => {
+      @counts.open_bag(name, line)
+      @await_first_reply()
+    }
+    :recount(name) => {
+      @counts.open_recount(name, line)
+      @await_first_reply()
+    }
     :declared(country, cents) => @counts.declare(country, cents)
     :poll => {
       @polls += 1

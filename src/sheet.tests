@@ -10,7 +10,7 @@ fn stack(edit counts: Counts, notes: [u8]) { counts.apply_all(notes.map(stacked)
 
 test "a bag has a row for each country with a total or a declared amount, alphabetically" {
   var counts = Counts.new()
-  counts.open("a", 1)
+  counts.open_bag("a", 1)
   counts.declare(us, 3000)
   counts.declare(gb, 0)
   stack(edit counts, [twenty, five_euros, unpriced, five])
@@ -33,7 +33,7 @@ test "a bag with no country gets one row, and so does what's outside any bag if 
   counts_with_rows: [Int] = if is_in_doubt { [0, 1] } else { [1] }
   var counts = Counts.new()
   stack(edit counts, notes)
-  counts.open("a", 1)
+  counts.open_bag("a", 1)
   stack(edit counts, notes)
   expect rows_for(counts) == counts_with_rows.map(count_id => Row { count_id, country: none })
 }
@@ -41,10 +41,10 @@ test "a bag with no country gets one row, and so does what's outside any bag if 
 test "a recounted bag has rows only where its last count is" {
   var counts = Counts.new()
   stack(edit counts, [five])
-  counts.open("a", 1)
+  counts.open_bag("a", 1)
   stack(edit counts, [five_euros])
-  counts.open("b", 2)
-  counts.open_again("a", 3)
+  counts.open_bag("b", 2)
+  counts.open_recount("a", 3)
   stack(edit counts, [twenty, twenty])
   expect rows_for(counts) == [
     Row { count_id: 0, country: us, notes: 1, counted: 500 },
