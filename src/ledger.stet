@@ -99,16 +99,26 @@ fn Ledger.progress_to(self, reply: Status) -> Progress? {
   progress.between(try @last_reply, reply)
 }
 
+// Whether a reset that got no answer has to be listed at this reply. It needn't be at the log's
+// start, or if the reply's own restart or contradiction is listed.
+fn Ledger.is_reset_in_doubt(self, progress: Progress?) -> Bool {
+  if not @is_reset_unconfirmed { return false }
+  link = progress?.link else return not @is_at_start()
+  match link {
+    :advanced(_) => true
+    // An event count that starts again may be a confirmed reset's doing, and can't show a second.
+    :restarted(_) => @was_reset
+    :restarted_or_wrapped(_, _) | :contradicted => false
+  }
+}
+
 // Whether each count that was waiting for a reply now lists what this one left in doubt.
 spec fn lists_doubts(counts: Counts, before: Ledger, link: Link, line: Int) -> Bool {
   first = before.checkpoint.count_id
-  lists_reset =
-    not before.is_reset_unconfirmed or lists_from(counts, first, line, :unconfirmed_reset)
   match link {
-    :advanced(missing) =>
-      (missing == 0 or lists_from(counts, first, line, :missing(missing))) and lists_reset
+    :advanced(missing) => missing == 0 or lists_from(counts, first, line, :missing(missing))
     :restarted(missing) => (missing == 0 or lists_from(counts, first, line, :missing(missing)))
-      and if before.was_reset { lists_reset } else { lists_from(counts, first, line, :restart) }
+      and (before.was_reset or lists_from(counts, first, line, :restart))
     :restarted_or_wrapped(fewer, more) =>
       lists_from(counts, first, line, :restart_or_wrap(fewer, more))
     :contradicted => any notes: List<Channel> {
@@ -126,16 +136,9 @@ fn Ledger.list_doubts(edit self, reply: Status, progress: Progress, line: Int) {
   claim @counts.keeps_counts(old @counts)
 
   match progress.link {
-    :advanced(missing) => {
-      if @is_reset_unconfirmed { @list_unconfirmed_reset(line) }
-      if missing > 0 { @list_gap(line, :missing(missing)) }
-    }
+    :advanced(missing) => if missing > 0 { @list_gap(line, :missing(missing)) }
     :restarted(missing) => {
       if not @was_reset { @list_gap(line, :restart) }
-
-      // An event count that starts again may be the confirmed reset's doing, and can't show a
-      // second one.
-      if @was_reset and @is_reset_unconfirmed { @list_since_checkpoint(line, :unconfirmed_reset) }
       if missing > 0 { @list_gap(line, :missing(missing)) }
     }
     :restarted_or_wrapped(fewer, more) => @list_gap(line, :restart_or_wrap(fewer, more))
@@ -169,15 +172,13 @@ fn Ledger.is_at_start(self) -> Bool {
 }
 
 fn Ledger.add_reply(edit self, reply: Status, line: Int) {
+  found = @progress_to(reply)
   @list_silence(line)
-  if @progress_to(reply) is some(progress) {
+  if @is_reset_in_doubt(found) { @list_unconfirmed_reset(line) }
+  if found is some(progress) {
     @list_doubts(reply, progress, line)
     @counts.apply_all(reply.events[..progress.new_events], line)
   } else {
-    if @is_reset_unconfirmed and not @is_at_start() {
-      @list_since_checkpoint(line, :unconfirmed_reset)
-    }
-
     @list_earlier_events(reply, line)
   }
 
@@ -234,6 +235,14 @@ pub fn Ledger.add(edit self, entry: Entry, line: Int) {
   claim if entry is :status(reply) and (old self).progress_to(reply) is some(progress) {
     lists_doubts(@counts, old self, progress.link, line)
       and every event in reply.events[..progress.new_events] { @counts.lists_jam(event, line) }
+  }
+
+  // So is a reset that got no answer, if the reply carries on or follows a confirmed one.
+  claim if entry is :status(reply)
+      and old @is_reset_unconfirmed
+      and (old self).progress_to(reply) is some(progress)
+      and (progress.link is :advanced(_) or progress.link is :restarted(_) and old @was_reset) {
+    lists_from(@counts, old @checkpoint.count_id, line, :unconfirmed_reset)
   }
 
   // So are the polls that got no good reply, if there were 50 or more and this isn't the first.
