@@ -176,18 +176,7 @@ pub spec fn Channels.has_price(self, channel: Channel, price: Price) -> Bool {
 }
 
 pub fn Channels.value(self, channel: Channel) -> Value {
-  // A price is exactly what every answer about the channel and its country says.
-  claim if result is :priced(price) {
-    @ids.get(channel) is some(ids)
-      and @scales.get(price.country) is some(scales)
-      and ids.size > 0
-      and scales.size > 0
-      and every id in ids {
-        id.country == price.country and every scale in scales { is_worth(id, scale, price.cents) }
-      }
-  }
-
-  // A note is left without a price only if the answers don't give it one.
+  // A note has a price exactly if every answer about its channel and its country gives it that one.
   claim every price: Price {
     (result is :priced(found) and found == price) == @has_price(channel, price)
   }

@@ -3,7 +3,7 @@
 part of deposit
 
 // A sum that leaves out all keys but one is that key's term.
-proof fn sum_of_one_key<K: Key + Copy>(map: Map<K, Int>, key: K, term: fn(Int) -> Int) {
+pub proof fn sum_of_one_key<K: Key + Copy, V>(map: Map<K, V>, key: K, term: fn(V) -> Int) {
   claim map.entry_list().sum(entry => if entry.key == key { term(entry.value) } else { 0 })
     == if map.get(key) is some(value) { term(value) } else { 0 }
 }

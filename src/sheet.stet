@@ -62,7 +62,7 @@ fn rows_of_count(count_id: CountId, section: Section, slip: Slip) -> List<Row> {
 
   // A country has at most one row, and has one if it has a total.
   prove every country: Country { column_sum(rows, country) == cents_in(totals, country) } by {
-    sum_of_one_country(balances, country, cents_in(totals, country))
+    deposit.sum_of_one_key(balances, country, _ => cents_in(totals, country))
     permutation_sum(entries, balances.entry_list(), entry => if entry.key == country {
       cents_in(totals, country)
     } else {

@@ -39,11 +39,6 @@ spec fn column_sum(rows: [Row], country: Country) -> Int {
   rows.sum(row => if row.country == country { row.counted } else { 0 })
 }
 
-proof fn sum_of_one_country(balances: Balances, country: Country, cents: Int) {
-  claim balances.entry_list().sum(entry => if entry.key == country { cents } else { 0 })
-    == if balances.has(country) { cents } else { 0 }
-}
-
 // The spreadsheet's sum is the deposit, so no money is left out of it or is in it twice.
 pub proof fn adds_up_to_whole_log(counts: Counts, channels: Channels, country: Country) {
   claim column_sum(rows_of(statement.draw_up(counts, channels), counts), country)
