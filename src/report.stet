@@ -181,7 +181,7 @@ fn full_text(figures: Statement, ledger: Ledger) -> Text {
 
   text.add("Whole log: {verdict(figures.whole_log)}\n")
   add_deposit(edit text, figures.whole_log.deposit)
-  add_balances(edit text, figures.whole_log, outcomes)
+  if figures.has_slips { add_balances(edit text, figures.whole_log, outcomes) }
   text
 }
 
@@ -192,6 +192,10 @@ pub fn write(ledger: Ledger, layout: Layout = :full) -> Report {
   needs_check = figures.whole_log.needs_check
   match layout {
     :full => Report { text: full_text(figures, ledger), needs_check }
-    :csv => Report { text: csv_text(figures, ledger), gaps: gaps_in(ledger), needs_check }
+    :csv => Report {
+      text: csv_text(sheet.rows_of(figures, ledger.counts), figures, ledger),
+      gaps: gaps_in(ledger),
+      needs_check,
+    }
   }
 }

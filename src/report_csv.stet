@@ -37,9 +37,9 @@ fn csv_line(row: Row, count: Count, section: Section) -> Text {
   "{name},{country},{row.notes},{plain_amount(row.counted)},{declared},{outcome}\n"
 }
 
-fn csv_text(figures: Statement, ledger: Ledger) -> Text {
+fn csv_text(rows: [Row], figures: Statement, ledger: Ledger) -> Text {
   var text = "bag,country,notes,counted,declared,result\n"
-  for row in sheet.rows_of(figures, ledger.counts) {
+  for row in rows {
     text.add(csv_line(row, ledger.counts.all[row.count_id], figures.sections[row.count_id]))
   }
 

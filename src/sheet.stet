@@ -2,7 +2,7 @@
 
 part sheet_proofs
 
-import ./balance { Balance, Balances }
+import ./balance { Balance }
 import ./channels { Channels, Country }
 import ./counts { CountId, Counts }
 import ./deposit { cents_in }
@@ -18,6 +18,7 @@ pub data Row {
 }
 
 fn rows_of_count(count_id: CountId, section: Section, slip: Slip) -> List<Row> {
+  proved require section.is_balanced_against(slip)
   claim every row in result {
     row.count_id == count_id and row.has_figures_of(section, slip)
   }
@@ -33,9 +34,7 @@ fn rows_of_count(count_id: CountId, section: Section, slip: Slip) -> List<Row> {
   }
 
   totals = section.deposit.cents_by_country()
-
-  // The section has no balances to take the countries from if the log declares nothing.
-  balances = balance.of_count(totals, slip)
+  balances = section.balances
   entries = balances.entry_list().sorted_by(entry => entry.key)
   prove every entry in entries {
     entry.value.is_true_of(entry.key, section.deposit.total(entry.key), slip)
@@ -74,7 +73,10 @@ fn rows_of_count(count_id: CountId, section: Section, slip: Slip) -> List<Row> {
 }
 
 pub fn rows_of(figures: Statement, counts: Counts) -> List<Row> {
-  require figures.sections.size == counts.all.size
+  proved require figures.sections.size == counts.all.size
+  proved require every count_id, section in figures.sections {
+    section.is_balanced_against(counts.all[count_id].slip)
+  }
 
   // No row is of a count that was replaced, or has a figure that isn't its count's.
   claim every row in result { row.is_true_of(figures, counts) }

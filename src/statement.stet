@@ -7,17 +7,18 @@ import ./channels { Channels, Country }
 import ./counts { CountId, Counts, Credit }
 import ./deposit { Deposit, Totals, add_up, cents_in, worth }
 import ./recount { History }
+import ./slip { Slip }
 
 pub data Section {
   deposit: Deposit,
-  balances: Balances,          // There are none if the log declares nothing.
+  balances: Balances,
   shortfalls: Totals = Map(),  // from an earlier count of the same bag
   is_in_doubt: Bool,           // It needs a check for a reason besides being over or short.
   needs_check: Bool,
 }
 
 // There's one section for each count, in the same order.
-pub data Statement { sections: List<Section>, whole_log: Section }
+pub data Statement { sections: List<Section>, whole_log: Section, has_slips: Bool }
 
 fn credits_by_count(counts: Counts) -> List<List<Credit>> {
   claim result.size == counts.all.size
@@ -35,13 +36,12 @@ fn section_of(
   count_id: CountId,
   credits: [Credit],
   history: History,
-  has_slips: Bool,
   counts: Counts,
   channels: Channels,
 ) -> Section {
   proved require count_id < counts.all.size and credits == credits_of(count_id, counts)
   proved require is_history_of(history, count_id, counts, channels)
-    and has_slips == any_slip(counts)
+
   claim result.has_notes_of(count_id, counts, channels)
   claim result.has_figures_of(count_id, counts, channels)
   claim result.is_in_doubt == is_in_doubt(count_id, counts, channels)
@@ -50,12 +50,7 @@ fn section_of(
   counted = add_up(credits, channels)
   totals = counted.cents_by_country()
   shortfalls = history.shortfalls(totals)
-  balances = if has_slips {
-    balance.of_count(totals, counts.all[count_id].slip)
-  } else {
-    Balances()
-  }
-
+  balances = balance.of_count(totals, counts.all[count_id].slip)
   is_in_doubt = counts.all[count_id].has_warning()
     or not counted.unpriced.is_empty()
     or not shortfalls.is_empty()
@@ -67,7 +62,6 @@ fn sections_of(counts: Counts, channels: Channels) -> List<Section> {
   claim result.size == counts.all.size
   claim every count_id, section in result { section.is_true_of(count_id, counts, channels) }
 
-  has_slips = counts.all.any(count => not count.slip.is_empty())
   var sections = List<Section>()
   var histories = Map<CountId, History>()  // for each recount that's still to come
   for count_id, credits in credits_by_count(counts) {
@@ -80,7 +74,7 @@ fn sections_of(counts: Counts, channels: Channels) -> List<Section> {
     invariant every later, history in histories { is_history_of(history, later, counts, channels) }
 
     var history = histories.swap_remove(count_id) else History {}
-    section = section_of(count_id, credits, history, has_slips, counts, channels)
+    section = section_of(count_id, credits, history, counts, channels)
     if counts.all[count_id].replaced_by is some(next) {
       history.add(section.deposit.cents_by_country())
       histories[next] = history
@@ -112,6 +106,7 @@ pub fn draw_up(counts: Counts, channels: Channels) -> Statement {
     section.is_true_of(count_id, counts, channels)
   }
 
+  claim result.has_slips == any_slip(counts)
   claim result.whole_log.needs_check == is_check_due(counts, channels)
   claim result.whole_log.is_in_doubt == any count_id in 0..counts.all.size {
     stands(count_id, counts) and is_in_doubt(count_id, counts, channels)
@@ -135,12 +130,10 @@ pub fn draw_up(counts: Counts, channels: Channels) -> Statement {
   }
 
   // All of the money is accounted for.
-  claim if any_slip(counts) {
-    every country: Country {
-      sums = row(result.whole_log.balances, country)
-      result.whole_log.deposit.total(country)
-        == sums.declared + sums.over - sums.short + sums.undeclared
-    }
+  claim every country: Country {
+    sums = row(result.whole_log.balances, country)
+    result.whole_log.deposit.total(country)
+      == sums.declared + sums.over - sums.short + sums.undeclared
   }
 
   // A last count that finds less than the one it replaces never passes without a warning.
@@ -181,5 +174,5 @@ pub fn draw_up(counts: Counts, channels: Channels) -> Statement {
     )
   }
 
-  Statement { sections, whole_log }
+  Statement { sections, whole_log, has_slips: counts.all.any(count => not count.slip.is_empty()) }
 }

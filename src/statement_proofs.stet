@@ -75,13 +75,20 @@ spec fn Section.has_notes_of(self, count_id: Int, counts: Counts, channels: Chan
   @deposit.is_sum_of(credits_of(count_id, counts), channels)
 }
 
-spec fn Section.has_figures_of(self, count_id: Int, counts: Counts, channels: Channels) -> Bool {
-  0 <= count_id < counts.all.size and every country: Country {
-    cents_in(@shortfalls, country) == shortfall(count_id, country, counts, channels)
-      and (not any_slip(counts)
-        or row(@balances, country)
-          .is_true_of(country, @deposit.total(country), counts.all[count_id].slip))
+// Whether the balances compare the section's totals with this slip, and leave out nothing on it.
+pub spec fn Section.is_balanced_against(self, slip: Slip) -> Bool {
+  every country: Country {
+    row(@balances, country).is_true_of(country, @deposit.total(country), slip)
+      and (not slip.has(country) or @balances.has(country))
   }
+}
+
+spec fn Section.has_figures_of(self, count_id: Int, counts: Counts, channels: Channels) -> Bool {
+  0 <= count_id < counts.all.size
+    and @is_balanced_against(counts.all[count_id].slip)
+    and every country: Country {
+      cents_in(@shortfalls, country) == shortfall(count_id, country, counts, channels)
+    }
 }
 
 // Whether the section has exactly this count's notes, figures and verdicts.
