@@ -6,7 +6,7 @@ import printf
 import unicode
 import ./balance { Balance }
 import ./channels { Channels, Country }
-import ./counts { Count, Finding, Stretch }
+import ./counts { Count, Counts, Finding, Stretch }
 import ./deposit { Deposit }
 import ./ledger { Ledger }
 import ./sheet { Row }
@@ -99,29 +99,31 @@ fn verdict(section: Section) -> Str {
   if section.needs_check { "CHECK" } else { "ok" }
 }
 
-fn outcome_in(figures: Balance, amount: fn(i128) -> Text) -> Text {
+fn over_or_short(figures: Balance, amount: fn(i128) -> Text) -> Text {
   if figures.over > 0 { return "over {amount(figures.over)}" }
   if figures.short > 0 { return "short {amount(figures.short)}" }
   "balanced"
 }
 
-fn outcome(country: Country, figures: Balance) -> Text {
-  outcome_in(figures, cents => money(country, cents))
+fn count_result(country: Country, figures: Balance) -> Text {
+  over_or_short(figures, cents => money(country, cents))
 }
 
-fn outcomes(country: Country, sums: Balance) -> Text {
+fn whole_log_sums(country: Country, sums: Balance) -> Text {
   "over {money(country, sums.over)}, short {money(country, sums.short)},"
     + " undeclared {money(country, sums.undeclared)}"
 }
 
-fn warning(section: Section) -> Str {
-  if section.is_in_doubt { " (count in doubt)" } else { "" }
+const doubt_warning = "(count in doubt)"
+
+fn with_warning(take words: Text, is_in_doubt: Bool) -> Text {
+  if is_in_doubt { "{words} {doubt_warning}" } else { words }
 }
 
 fn add_balances(edit text: Text, section: Section, wording: fn(Country, Balance) -> Text) {
   for row in section.balances.entry_list().sorted_by(entry => entry.key) {
-    declared = money(row.key, row.value.declared)
-    text.add("  Declared {declared}: {wording(row.key, row.value)}{warning(section)}\n")
+    words = with_warning(wording(row.key, row.value), section.is_in_doubt)
+    text.add("  Declared {money(row.key, row.value.declared)}: {words}\n")
   }
 }
 
@@ -143,7 +145,7 @@ fn add_count(edit text: Text, count: Count, section: Section, ledger: Ledger) {
   }
 
   add_deposit(edit text, section.deposit)
-  if not count.slip.is_empty() { add_balances(edit text, section, outcome) }
+  if not count.slip.is_empty() { add_balances(edit text, section, count_result) }
   if count.returned > 0 or count.rejected > 0 {
     text.add("  {count.returned} returned, {count.rejected} rejected\n")
   }
@@ -181,7 +183,7 @@ fn full_text(figures: Statement, ledger: Ledger) -> Text {
 
   text.add("Whole log: {verdict(figures.whole_log)}\n")
   add_deposit(edit text, figures.whole_log.deposit)
-  if figures.has_slips { add_balances(edit text, figures.whole_log, outcomes) }
+  if figures.has_slips { add_balances(edit text, figures.whole_log, whole_log_sums) }
   text
 }
 
@@ -192,10 +194,9 @@ pub fn write(ledger: Ledger, layout: Layout = :full) -> Report {
   needs_check = figures.whole_log.needs_check
   match layout {
     :full => Report { text: full_text(figures, ledger), needs_check }
-    :csv => Report {
-      text: csv_text(sheet.rows_of(figures, ledger.counts), figures, ledger),
-      gaps: gaps_in(ledger),
-      needs_check,
+    :csv => {
+      rows = sheet.rows_of(figures, ledger.counts)
+      Report { text: csv_text(rows, ledger.counts), gaps: gaps_in(ledger), needs_check }
     }
   }
 }

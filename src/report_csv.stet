@@ -15,34 +15,29 @@ fn name_cell(name: Str) -> Text {
   "\"{name.replace(`"`, `""`)}\""
 }
 
-// The balance is none if the count has no slip.
-fn result_cell(balance: Balance?, section: Section) -> Text {
-  claim if section.is_in_doubt {
-    if balance is none {
+fn result_cell(row: Row) -> Text {
+  claim if row.is_in_doubt {
+    if row.balance is none {
       result == "(count in doubt)"
     } else {
       result.bytes.ends_with(" (count in doubt)".bytes)
     }
   }
 
-  figures = balance else return warning(section).trim_start()
-  outcome_in(figures, plain_amount) + warning(section)
+  figures = row.balance else return if row.is_in_doubt { doubt_warning } else { "" }
+  with_warning(over_or_short(figures, plain_amount), row.is_in_doubt)
 }
 
-fn csv_line(row: Row, count: Count, section: Section) -> Text {
+fn csv_line(row: Row, count: Count) -> Text {
+  name = name_cell(as_plain_text(name_of(count)))
   country = row.country?.utf8_lossy() else ""
   declared = row.balance.map(figures => plain_amount(figures.declared)) else ""
-  outcome = result_cell(row.balance, section)
-  name = name_cell(as_plain_text(name_of(count)))
-  "{name},{country},{row.notes},{plain_amount(row.counted)},{declared},{outcome}\n"
+  "{name},{country},{row.notes},{plain_amount(row.counted)},{declared},{result_cell(row)}\n"
 }
 
-fn csv_text(rows: [Row], figures: Statement, ledger: Ledger) -> Text {
+fn csv_text(rows: [Row], counts: Counts) -> Text {
   var text = "bag,country,notes,counted,declared,result\n"
-  for row in rows {
-    text.add(csv_line(row, ledger.counts.all[row.count_id], figures.sections[row.count_id]))
-  }
-
+  for row in rows { text.add(csv_line(row, counts.all[row.count_id])) }
   text
 }
 

@@ -15,6 +15,7 @@ pub data Row {
   notes: Int = 0,
   counted: i128 = 0,
   balance: Balance? = none,  // It's none if the count has no slip.
+  is_in_doubt: Bool = false,
 }
 
 fn rows_of_count(count_id: CountId, section: Section, slip: Slip) -> List<Row> {
@@ -51,6 +52,7 @@ fn rows_of_count(count_id: CountId, section: Section, slip: Slip) -> List<Row> {
     notes: section.deposit.notes_from(entry.key),
     counted: totals.get(entry.key) else 0,
     balance: if slip.is_empty() { none } else { entry.value },
+    is_in_doubt: section.is_in_doubt,
   })
 
   prove every row in rows {
@@ -97,7 +99,7 @@ pub fn rows_of(figures: Statement, counts: Counts) -> List<Row> {
     section = figures.sections[at]
     own = rows_of_count(at, section, count.slip)
     if own.is_empty() and (not count.is_outside_any_bag() or section.is_in_doubt) {
-      rows.push(Row { count_id: at, country: none })
+      rows.push(Row { count_id: at, country: none, is_in_doubt: section.is_in_doubt })
     }
 
     rows.append(own)

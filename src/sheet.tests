@@ -14,11 +14,12 @@ test "a bag has a row for each country with a total or a declared amount, alphab
   counts.declare(us, 3000)
   counts.declare(gb, 0)
   stack(edit counts, [twenty, five_euros, unpriced, five])
+  doubted = Row { count_id: 1, country: none, is_in_doubt: true }
   expect rows_for(counts) == [
-    Row { count_id: 1, country: eu, notes: 1, counted: 500, balance: Balance { over: 500 } },
-    Row { count_id: 1, country: gb, balance: Balance {} },
+    Row { ..doubted, country: eu, notes: 1, counted: 500, balance: Balance { over: 500 } },
+    Row { ..doubted, country: gb, balance: Balance {} },
     Row {
-      count_id: 1,
+      ..doubted,
       country: us,
       notes: 2,
       counted: 2500,
@@ -35,7 +36,8 @@ test "a bag with no country gets one row, and so does what's outside any bag if 
   stack(edit counts, notes)
   counts.open_bag("a", 1)
   stack(edit counts, notes)
-  expect rows_for(counts) == counts_with_rows.map(count_id => Row { count_id, country: none })
+  expect rows_for(counts)
+    == counts_with_rows.map(count_id => Row { count_id, country: none, is_in_doubt })
 }
 
 test "a recounted bag has rows only where its last count is" {
@@ -49,6 +51,7 @@ test "a recounted bag has rows only where its last count is" {
   expect rows_for(counts) == [
     Row { count_id: 0, country: us, notes: 1, counted: 500 },
     Row { count_id: 2, country: none },
-    Row { count_id: 3, country: us, notes: 2, counted: 4000 },
+    // The first count found euros.
+    Row { count_id: 3, country: us, notes: 2, counted: 4000, is_in_doubt: true },
   ]
 }

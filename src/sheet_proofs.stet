@@ -3,6 +3,7 @@
 part of sheet
 
 spec fn Row.has_figures_of(self, section: Section, slip: Slip) -> Bool {
+  if @is_in_doubt != section.is_in_doubt { return false }
   country =
     @country else return @notes == 0 and @counted == 0 and @balance is none and slip.size == 0
   piles = section.deposit.piles
@@ -46,14 +47,13 @@ pub proof fn adds_up_to_whole_log(counts: Counts, channels: Channels, country: C
 }
 
 // Whether the row is over, short or in doubt.
-spec fn Row.shows_trouble(self, figures: Statement) -> Bool {
-  (@balance is some(own) and (own.over > 0 or own.short > 0))
-    or (figures.sections.get(@count_id) is some(section) and section.is_in_doubt)
+spec fn Row.shows_trouble(self) -> Bool {
+  @is_in_doubt or @balance is some(own) and (own.over > 0 or own.short > 0)
 }
 
 // The table shows every reason for a check, and raises no false alarm.
 pub proof fn shows_when_check_is_due(counts: Counts, channels: Channels) {
   spec figures = statement.draw_up(counts, channels)
-  claim rows_of(figures, counts).any(row => row.shows_trouble(figures))
+  claim rows_of(figures, counts).any(row => row.shows_trouble())
     == statement.is_check_due(counts, channels)
 }
