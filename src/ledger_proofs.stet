@@ -141,6 +141,9 @@ fn Ledger.take_step(edit self, step: Step, day: ProofOnly<Day>) {
     stays_accounted_for(before, day, step)
     if step is :line(number, :status(reply)) and day.has_begun() {
       new_events_are_shown(before, day, reply)
+      prove if day.trouble_at(reply) is some(:whole_turn) {
+        @counts.lists(day.count_id, number, :silence(before.polls - 1))
+      }
     }
   }
 }

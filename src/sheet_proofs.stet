@@ -56,4 +56,35 @@ pub proof fn shows_when_check_is_due(counts: Counts, channels: Channels) {
   spec figures = statement.draw_up(counts, channels)
   claim rows_of(figures, counts).any(row => row.shows_trouble())
     == statement.is_check_due(counts, channels)
+
+  rows = rows_of(figures, counts)
+  prove every row in rows {
+    if row.shows_trouble() { figures.sections[row.count_id].needs_check }
+  }
+
+  prove every count_id, section in figures.sections {
+    if stands(count_id, counts) and section.needs_check { rows.any(row => row.shows_trouble()) }
+  } by {
+    if stands(count_id, counts) and section.needs_check {
+      trouble_has_a_row(count_id, rows, figures, counts, channels)
+    }
+  }
+}
+
+proof fn trouble_has_a_row(
+  count_id: Int,
+  rows: [Row],
+  figures: Statement,
+  counts: Counts,
+  channels: Channels,
+) {
+  require stands(count_id, counts), count_id < figures.sections.size
+
+  spec section = figures.sections[count_id]
+
+  require section.is_true_of(count_id, counts, channels), section.needs_check
+  require has_rows_for(count_id, rows, figures, counts),
+    every row in rows { row.is_true_of(figures, counts) }
+
+  claim rows.any(row => row.shows_trouble())
 }

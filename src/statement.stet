@@ -100,6 +100,22 @@ fn sum_of_balances(sections: [Section], counts: Counts) -> Balances {
   sums
 }
 
+// Whether any count that stands passes the test.
+fn any_standing(sections: [Section], counts: Counts, passes: fn(Section) -> Bool) -> Bool {
+  proved require sections.size == counts.all.size
+  claim result == any count_id in 0..counts.all.size {
+    stands(count_id, counts) and passes(sections[count_id])
+  }
+
+  any count_id, section in sections { counts.all[count_id].stands() and passes(section) }
+}
+
+fn whole_deposit(counts: Counts, channels: Channels) -> Deposit {
+  claim result.is_sum_of(counts.credits.filter(credit => stands(credit.count_id, counts)), channels)
+
+  add_up(counts.credits.filter(credit => counts.all[credit.count_id].stands()), channels)
+}
+
 pub fn draw_up(counts: Counts, channels: Channels) -> Statement {
   claim result.sections.size == counts.all.size
   claim every count_id, section in result.sections {
@@ -149,17 +165,10 @@ pub fn draw_up(counts: Counts, channels: Channels) -> Statement {
 
   sections = sections_of(counts, channels)
   whole_log = Section {
-    deposit: add_up(
-      counts.credits.filter(credit => counts.all[credit.count_id].stands()),
-      channels,
-    ),
+    deposit: whole_deposit(counts, channels),
     balances: sum_of_balances(sections, counts),
-    is_in_doubt: any count_id, section in sections {
-      counts.all[count_id].stands() and section.is_in_doubt
-    },
-    needs_check: any count_id, section in sections {
-      counts.all[count_id].stands() and section.needs_check
-    },
+    is_in_doubt: any_standing(sections, counts, section => section.is_in_doubt),
+    needs_check: any_standing(sections, counts, section => section.needs_check),
   }
 
   prove every country: Country {
@@ -172,6 +181,13 @@ pub fn draw_up(counts: Counts, channels: Channels) -> Statement {
       credit => worth(credit.channel, country, channels),
       section => section.deposit.total(country),
     )
+  }
+
+  prove every country: Country {
+    sums = row(whole_log.balances, country)
+    whole_log.deposit.total(country) == sums.declared + sums.over - sums.short + sums.undeclared
+  } by {
+    balances_add_up(sections, counts, country)
   }
 
   Statement { sections, whole_log, has_slips: counts.all.any(count => not count.slip.is_empty()) }

@@ -122,6 +122,24 @@ pub spec fn is_sum_of_rows(
       == sum_standing(sections, counts, section => row(section.balances, country).undeclared)
 }
 
+// Each count's figures account for its total, so their sums account for the sum of the totals.
+proof fn balances_add_up(sections: [Section], counts: Counts, country: Country) {
+  require sections.size <= counts.all.size
+  require every count_id, section in sections {
+    section.is_balanced_against(counts.all[count_id].slip)
+  }
+
+  claim sum_standing(sections, counts, section => section.deposit.total(country))
+    == sum_standing(sections, counts, section => row(section.balances, country).declared)
+      + sum_standing(sections, counts, section => row(section.balances, country).over)
+      - sum_standing(sections, counts, section => row(section.balances, country).short)
+      + sum_standing(sections, counts, section => row(section.balances, country).undeclared)
+
+  if sections.size > 0 {
+    balances_add_up(sections[..sections.size - 1], counts, country)
+  }
+}
+
 // Each credit is in exactly one count, so those that stand add up to the whole log.
 proof fn sum_by_count(
   sections: [Section],
