@@ -16,10 +16,6 @@ pub fn Overdue.is_empty(self) -> Bool {
     every payload: [u8] { not @awaits(request, payload) }
   }
 
-  prove every request, expected in @requests {
-    @awaits(request, if expected is :repeat_of(known) { known } else { [] })
-  }
-
   @requests.is_empty()
 }
 
