@@ -7,6 +7,7 @@ import ./helpers/prices { eu, five_euros, twenty }
 
 const morning: [u8] = embed "../examples/morning.log"
 const morning_report: [u8] = embed "../examples/morning.txt"
+const readme: [u8] = embed "../README.md"
 
 const empty_bag = "Bag a (line 1): ok\n  No notes credited\n\nWhole log: ok\n  No notes credited\n"
 const no_reply = "no poll of address 40 has a good reply; check --address and --crc"
@@ -15,6 +16,18 @@ test "the example gives its report, from a file or from standard input" with sce
   expected = CommandResult { exit_code: 1, stdout: morning_report.utf8_lossy() }
   expect result_of("examples/morning.log") == expected
   expect result_of("-", input: morning.replace("\n", "\r\n")) == expected
+}
+
+test "each example in README.md runs as shown" with scenarios {
+  examples = readme.utf8_lossy().split_text("\n    $ tmp/main ").map(example => "{example}")[1..]
+  expect examples.size == 4
+  for example in examples {
+    lines = example.lines()
+    end = try lines[1..].find_where(line => not line.is_empty() and not line.starts_with("    "))
+    shown = lines[1..end].map(line => "{line.trim_prefix("    ")}\n").join("")
+    ran = result_of(lines[0])
+    expect ran.stdout + ran.stderr == shown
+  }
 }
 
 test "a log with nothing to check exits with 0" with scenarios {
