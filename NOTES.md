@@ -25,64 +25,60 @@ rule 4, for a late reply before a silence. README.md gives both.
 
 ## Other rules
 
-- A note belongs to the bag that was open when a reply first showed it, held or stacked. That
-  goes for a note that's held in the log's first reply, or in one that contradicts the last.
-- After a gap or a restart, a held note is listed as lost under its bag. If it's then stacked, it goes
-  to the bag that's open. After an unanswered reset it stays with its bag, which lists the reset.
-- A jam or a fault is listed under the open bag, even while an earlier bag's note is held.
-- A stacked note is credited even if it wasn't seen held, as a device may be set not to hold notes.
-- Each `bag` line begins a new bag, even if its name was used before. Whatever comes before the first
-  is reported as "Outside any bag", and counts in the whole log's total.
-- Each country has its own total.
-- If the device gives one channel two values, or one country two scaling factors, the notes concerned
-  are counted but are in no total. The log doesn't show when the change happened.
-- A bill id or a scale that may be a late answer about another channel or country is skipped with a
-  remark. So is a scale that may be a late serial number (header 242) or comms revision (4). No other
-  request casts doubt, since a counter ignores those that it doesn't support.
-- A damaged line stands for an answer only if it's a row of exactly as many hex bytes: 12 for an id, 8
-  for a scale, a serial number or a comms revision, and 16 for a poll's reply. After any other, the
-  request counts as unanswered, even if its answer comes next. None stands for the answer to any other
-  request, such as a reset, whose echo has the same size.
-- If a request gets good answers that differ, refusals included, before the host's next frame, it counts
-  as unanswered. That frame may be damaged, and no other line ends the wait for it. The first answer is
-  remarked on as perhaps late only if it would have been used. One that's only repeated is used once.
+### Lines
+
+- A log is refused if no poll has a good reply, or if a line isn't a frame, a comment, a bag, a recount or
+  a declared amount. So is one with "bag", "recount" or "declared" in a damaged frame.
+- It's also refused if a `recount` names no earlier bag, or if a `declared` line is malformed, comes before
+  the first bag or repeats a country in one count.
+- A declared amount is under a billion, and has no sign and no leading zero. Any spaces or tabs may
+  separate the words of its line.
+- A recount's name has to match byte for byte, apart from the spaces around it.
+
+### Answers
+
+- A damaged line stands for an answer only if it's a row of exactly as many hex bytes: 12 for an id, 8 for
+  a scale, a serial number or a comms revision, and 16 for a poll's reply. None stands for the answer to
+  any other request, such as a reset, whose echo has the same size.
+- A refusal is among the answers that can differ, and the host's next frame ends the wait for them even if
+  it's damaged. A dropped answer is remarked on as perhaps late only if it would have been used. One
+  that's only repeated is used once.
 - The doubt over an id or a scale ends at an answer that can't be late, such as a poll's, or one that
   differs from what a repeated request has already got. A serial number or a comms revision ends it just
   as a scale would.
 - An answer that a channel or a country isn't in use is ignored, and doesn't undo an earlier value.
-- Missing events are counted as events and not as notes. A held and stacked note is two.
-- A good reply that follows 50 or more polls with none lists that silence as uncertain, ahead of its
-  other findings, and under the bags that missing events would have. It changes no credit, and a held
-  note is still followed. Only polls of the counter in good frames count, since the last good reply or
-  confirmed reset, and none before the log's first good reply.
-- If the count falls to 5 or more, the device may have restarted or wrapped. The five events shown are
-  new either way, so they're credited, and the stretch is uncertain.
-- A reply that contradicts the one before earns no credit. Its stacked notes, jams and faults are
-  listed, even if they were before, and counting goes on from it. So are those of the log's first
-  reply, if it's inside a bag.
-- If the last good reply before a confirmed reset had a count above 0, and the next repeats it or
-  carries on with up to four new events, that's a contradiction, even if a restart could have left the
-  same list. A reply with a count of 0 never carries on.
-- The first good reply after a confirmed reset is also a contradiction if its count is 1 to 4, and it
-  lists an event beyond that count.
-- Every restart is uncertain, and so is a reset that got no answer. The exception is a reset at
-  the log's start, if it's confirmed, or a poll is answered, before the first bag.
 - A reset that's broadcast to address 0 is a reset of the counter. With `--crc` it always counts as
   unanswered, since the answer doesn't say who sent it. Other broadcasts are ignored.
-- If a bag has no good reply, or none after its last poll or damaged frame, the next reply's notes,
-  jams, faults and gaps are uncertain for it too. So is the end of the log, if no reply follows.
-- A damaged frame is skipped with a remark, since the next reply repeats its events. A line that isn't
-  a frame, a comment, a bag, a recount or a declared amount stops the program, since it may have been
-  meant to begin a bag. So does a damaged frame with "bag", "recount" or "declared" in it.
-- A log in which no poll has a good reply is refused.
-- A jam, a fault, an uncertain stretch or a note of unknown value marks its bag CHECK. A remark doesn't.
-- A declared amount has no sign and no leading zero, and may leave out both its commas and its cents.
-  Any spaces or tabs may separate the words of its line.
-- A slip that declares 0.00 is still a slip, so none of that bag's money is undeclared.
-- A recount's name has to match byte for byte, apart from the spaces around it.
-- A recount is compared with all of its bag's earlier counts, even those in doubt. A higher figure
-  stands at once.
-- In the table, a note with no price is in no row's `notes`. What's outside any bag gets the row with
-  no country only if it's in doubt and has no total.
-- Each row of a count that's in doubt and has no slip has `(count in doubt)` as its whole `result`.
-- In the table only, a name that begins with `=`, `+`, `-` or `@` has `'` before it, inside any quotes.
+
+### Notes
+
+- A note belongs to the count that was open when a reply first showed it, held or stacked, even if that
+  reply was the log's first or a contradiction. A stacked note is credited even if it wasn't seen held.
+- After missing events or a restart, a held note is listed as lost under its count. If it's then stacked,
+  it goes to the count that's open. After an unanswered reset it stays with its count, which lists the reset.
+- If a count has no good reply, or none after its last poll or damaged frame, the next reply's notes, jams,
+  faults, missing events and silence are uncertain for it too. So is the end of the log, if no reply follows.
+- A silence is measured in good polls of the counter, since the last good reply or confirmed reset. It's
+  listed ahead of the reply's other findings. It changes no credit, and a held note is still followed.
+- If the event count falls to 5 or more, the counter may have restarted or wrapped. The five events shown
+  are new either way, so they're credited, and the stretch is uncertain.
+- Every restart is uncertain, and so is a reset that got no answer. The exception is a reset at the log's
+  start, if it's confirmed, or a poll is answered, before the first bag.
+- A reply that contradicts the one before earns no credit. Its stacked notes, jams and faults are listed,
+  even if they were before, and counting goes on from it. So are those of the log's first reply, if it's
+  inside a bag.
+- The first good reply after a confirmed reset is a contradiction in two cases, and never if its event count
+  is 0. In one, it repeats a reply whose event count was above 0, or adds up to four events to it. In the
+  other, its event count is 1 to 4, and it lists an event beyond that.
+
+### Slips, recounts and the table
+
+- A count with a slip gets a row for each country that's declared or has a total, and one that isn't
+  declared counts as 0.00. A slip of 0.00 is still a slip, so none of that bag's money is undeclared.
+- A recount is compared with all of its bag's earlier counts, even those in doubt. A higher figure stands
+  at once.
+- The table's rows are in log order, and then alphabetical by country, with none for the whole log. A count
+  with no total and no slip gets one row with no country. What's outside any bag gets that row only if it's
+  in doubt.
+- In the table, a note with no price is in no row's `notes`. A name is quoted if it has a comma or a double
+  quote, and any `'` before it goes inside the quotes. The report and standard error give no such `'`.
