@@ -233,7 +233,7 @@ fn rows_in(text: Str) -> List<Text> {
     .map(line => line.words().list().join(" "))
 }
 
-fn expect_true_report(steps: [Step]) {
+fn expect_as_modeled(steps: [Step]) {
   var office = Office.new()
   for step in steps {
     if office.run(step) { continue }
@@ -250,13 +250,13 @@ fn expect_true_report(steps: [Step]) {
 }
 
 test "the report on a day of slips and recounts is the model's" (steps: List<Step>) {
-  expect_true_report(steps)
+  expect_as_modeled(steps)
 }
 
 test "and so it is for any five steps after a bag with a note" {
   choices: [Step] = [:bag(:a), :recount(:a), :declare(:us, 1), :stack(:us), :jam]
   for number in 0..choices.size.pow(5) {
     steps = List.filled_by(5, i => choices[number / choices.size.pow(i) % choices.size])
-    expect_true_report([Step.bag(:a), :stack(:us)][..] + steps)
+    expect_as_modeled([Step.bag(:a), :stack(:us)][..] + steps)
   }
 }

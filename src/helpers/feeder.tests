@@ -5,7 +5,7 @@ import ../frame { Checksum }
 import ../status { Channel, Event }
 import ./events { held, stacked }
 import ./prices { five, id_of, twenty, us }
-import ./wire { Header, answer, counter_address, request }
+import ./wire { Header, answer, counter_address, request, status_reply }
 
 pub data Feeder {
   checksum: Checksum = :sum,
@@ -35,10 +35,8 @@ pub fn Feeder.scale_answer(self) -> Text { @answer([100, 0, 2]) }
 pub fn Feeder.reply(edit self, events: [Event] = []) -> Text {
   @history.extend(events)
   event_count = if @history.is_empty() { 0 } else { (@history.size - 1) % 255 + 1 }
-  var payload: List<u8> = [u8(event_count)]
-  for event in reverse @history.last_items(5) { payload.extend([event.channel, event.code]) }
-  payload.grow_to(11, 0)
-  @answer(payload)
+  newest_first = @history.last_items(5).reversed().map(event => (event.channel, event.code))
+  status_reply(u8(event_count), newest_first, @checksum, from: @address)
 }
 
 pub fn Feeder.restart(edit self) { @history.clear() }

@@ -84,11 +84,16 @@ pub fn refusal() -> Text { frame_line("<", host_address, counter_address, 5, [])
 pub fn busy() -> Text { frame_line("<", host_address, counter_address, 6, []) }
 
 // Takes the events as pairs of bytes, newest first, and fills the list with blanks.
-pub fn status_reply(event_count: u8, events: [(u8, u8)], checksum: Checksum = :sum) -> Text {
+pub fn status_reply(
+  event_count: u8,
+  events: [(u8, u8)],
+  checksum: Checksum = :sum,
+  from: u8 = counter_address,
+) -> Text {
   var payload: List<u8> = [event_count]
   for (channel, code) in events { payload.extend([channel, code]) }
   payload.grow_to(11, 0)
-  answer(payload, checksum)
+  answer(payload, checksum, from)
 }
 
 // Changes one of the hex digits in a frame's line.
