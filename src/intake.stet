@@ -66,6 +66,7 @@ pub fn Intake.finish(take self) -> Ledger {
   }
 
   claim before Ledger.finish(_, _) { Intake.pass_on returned _ }
+  claim Reader.end_turn.calls.size == 1 and Intake.pass_on.calls.size == 1
 
   @pass_on(@reader.end_turn())
   @ledger.finish(@line)

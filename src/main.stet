@@ -25,6 +25,7 @@ type NoReplies {}
 fn read_log(options: Options) -> Ledger {
   // The ledger gets only the entries of turns that have ended.
   claim never uses Ledger.add except [Intake.pass_on]
+  claim never uses Intake.pass_on except [Intake.read, Intake.finish]
   claim if succeeds { Ledger.finish called }
 
   bus = Bus { counter: options.address, checksum: if options.crc { :crc } else { :sum } }
